@@ -1,0 +1,16 @@
+// Steps that the scenes share. A scene runs the real server on a simulated network, disk and clock.
+import server/scenarios { Reply, TestClient, anonymous, as_user }
+import ./main
+
+pub fn with_server(scene: fn()) {
+  scenarios.run(main.main, settings: ["ADMIN_NAME=ada", "ADMIN_PASSWORD=ada password"], scene)
+}
+
+pub fn log_in(name: Str) -> TestClient {
+  as_user(name)
+    .with_login(anonymous().post("/login", "name={name}&password={name}+password", :form))
+}
+
+pub fn put_file(client: TestClient, name: Str, bytes: [u8], department: Str = "Brand") -> Reply {
+  client.call_with_bytes("PUT", "/assets/{name.percent_encode()}?department={department}", bytes)
+}

@@ -1,0 +1,21 @@
+// These tests break each rule in `State.rules` on purpose. The routes never do, so nothing else
+// would notice if a rule were weakened or removed.
+
+// Returns whether the rules let someone in `role` make this edit, where there's one asset.
+fn is_allowed(role: Role, make_edit: fn(edit State)) -> Bool {
+  var before = State {}
+  add_asset(edit before, "logo.png")
+  var after = copy before, tx = saved_state.fake_tx("ann", Moment.epoch(), role.rank)
+  make_edit(edit after)
+  saved_state.run_rules(before, after, edit tx)
+  tx.broken_rule is none
+}
+
+fn add_asset(edit state: State, name: Str) {
+  state.assets.put(name, Asset { department: "Brand", digest: "00", uploaded_at: Moment.epoch() })
+}
+
+test "only a designer changes an asset" {
+  expect is_allowed(:designer, state => add_asset(edit state, "page.html"))
+  expect not is_allowed(:staff, state => add_asset(edit state, "page.html"))
+}
