@@ -1,17 +1,18 @@
 // The routes that upload, list and download assets.
 import error
 import json { Json }
-import server/http { Request, Response }
+import server/http { Request, Response, SignedIn }
 import server/verbs { Verbs }
 import ./access { Designer }
 import ./labels { Department, Digest, Name }
-import ./state { Asset, database }
+import ./state { Asset, File, database }
 
 const max_file_bytes = 32 << 20
 
 pub fn add_routes(edit router: http.Router<Text>) {
   router.with(http.Options { max_body: max_file_bytes, cpu: 10s }, group => {
     group.write("PUT /assets/:name", upload)
+    group.read("GET /assets/:name/content", download)
   })
 }
 
@@ -39,8 +40,20 @@ fn upload(
       )
     }
 
+    if not state.files.has(digest) {
+      state.files.insert(digest, File { size: body.bytes.size })
+      state.contents.add(digest, body.bytes)
+    }
+
     state.assets.put(name, asset)
     status: u16 = if earlier is none { 201 } else { 200 }
     http.json_of(status, Uploaded { name, department, sha256: digest })
+  })
+}
+
+fn download(_: SignedIn<Text>, request: Request, name: Name) -> Response {
+  database.read(request, state => {
+    asset = error.found(state.assets.get(name))
+    http.user_file_download("application/octet-stream", name, state.contents.get(asset.digest))
   })
 }

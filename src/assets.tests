@@ -1,4 +1,4 @@
-import server/scenarios { anonymous }
+import server/scenarios { anonymous, power_loss, start }
 import ./scenes { log_in, put_file, with_server }
 
 with scenarios
@@ -22,5 +22,22 @@ test "an upload needs a login, a department and a name of its own" {
     expect ada.call_with_bytes("PUT", "/assets/logo.png", "abc").status() == 400
     expect put_file(ada, "logo.png", "abc").status() == 201
     expect put_file(ada, "LOGO.png", "abc").text_at("error") == "name_taken"
+  })
+}
+
+test "a download has the bytes that were last uploaded, even after a power failure" {
+  with_server(() => {
+    ada = log_in("ada")
+    bytes = List.filled_by(70_000, i => u8(i % 256))
+    for name in ["a.bin", "b.bin"] { expect put_file(ada, name, bytes).status() == 201 }
+    expect put_file(ada, "b.bin", "").status() == 200
+
+    power_loss()
+    start([])
+    expect ada.get("/assets/a.bin/content").bytes() == bytes
+    emptied = ada.get("/assets/b.bin/content")
+    expect emptied.status() == 200 and emptied.body == ""
+    expect ada.get("/assets/c.bin/content").status() == 404
+    expect anonymous().get("/assets/a.bin/content").status() == 401
   })
 }

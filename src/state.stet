@@ -2,6 +2,7 @@
 import server/saved_state { Tx }
 import server/store
 import ./access { Role }
+import ./contents { Contents }
 import ./labels { Department, Digest, Name }
 
 // A name that staff download by, and the file that it stands for today.
@@ -16,8 +17,13 @@ pub AssetIndexes is store.Indexes<Text, Asset> {
   }
 }
 
+// Some bytes that were uploaded, under one name or several. A file is never changed or removed.
+pub data File { size: Size }
+
 pub type State {
   pub assets: store.Table<Text, Asset, store.InMemory, AssetIndexes> = store.Table(),
+  pub files: store.Table<Digest, File> = store.Table(),
+  pub contents: Contents = Contents.new(),
 }
 
 pub State is store.Tables
@@ -29,9 +35,13 @@ pub State is saved_state.Stored {
 
   fn rules(before: State, after: State, edit tx: Tx) {
     // A new table won't compile until it's listed here.
-    State { assets } = after
+    State { assets, files, contents: _ } = after
 
     by_designer = assets.all_changes(before.assets, (_, _, _) => tx.role >= Role.designer.rank)
     tx.guard_rule("only a designer changes an asset", by_designer)
+
+    has_file = assets.all_new_values(before.assets, asset => asset.digest, id => files.has(id))
+      and files.all_changes(before.files, (_, _, file) => file is not none)
+    tx.guard_rule("an asset's file is kept", has_file)
   }
 }

@@ -12,10 +12,18 @@ fn is_allowed(role: Role, make_edit: fn(edit State)) -> Bool {
 }
 
 fn add_asset(edit state: State, name: Str) {
+  state.files.put("00", File { size: 0 })
   state.assets.put(name, Asset { department: "Brand", digest: "00", uploaded_at: Moment.epoch() })
 }
 
 test "only a designer changes an asset" {
   expect is_allowed(:designer, state => add_asset(edit state, "page.html"))
   expect not is_allowed(:staff, state => add_asset(edit state, "page.html"))
+}
+
+test "an asset's file is kept" {
+  expect not is_allowed(:admin, state => state.files.remove("00"))
+  expect not is_allowed(:admin, state => {
+    _ = state.assets.update("logo.png", asset => { asset.digest = "01" })
+  })
 }
