@@ -1,0 +1,38 @@
+import server/scenarios { anonymous }
+import ./scenes { hire, put_file, with_server }
+
+with scenarios
+
+test "designers and those above them upload, and everyone downloads" {
+  with_server(() => {
+    (sam, dee, max) = (hire("sam", "staff"), hire("dee", "designer"), hire("max", "brand_manager"))
+    expect put_file(sam, "a.txt", "abc").status() == 403
+    expect put_file(dee, "a.txt", "abc").status() == 201
+    expect put_file(max, "a.txt", "abcd").status() == 200
+    expect sam.get("/assets/a.txt/content").body == "abcd"
+  })
+}
+
+test "only an admin adds and removes members, and a removed one is shut out" {
+  with_server(() => {
+    (dee, max) = (hire("dee", "designer"), hire("max", "brand_manager"))
+    intruder = `{"name":"eve","password":"eve password","role":"admin"}`
+    expect anonymous().post("/members", intruder).status() == 401
+    expect max.post("/members", intruder).status() == 403
+    expect max.delete("/members/dee").status() == 403
+    expect put_file(dee, "a.txt", "abc").status() == 201
+
+    expect scenes.log_in("ada").delete("/members/dee").status() == 204
+    expect dee.get("/assets/a.txt/content").status() == 401
+    expect max.get("/assets/a.txt/content").body == "abc"
+  })
+}
+
+test "a member replaces the password that the admin gave them" {
+  with_server(() => {
+    change = `{"old_password":"sam password","password":"only sam knows"}`
+    expect hire("sam", "staff").put("/me/password", change).status() == 200
+    expect anonymous().post("/login", `{"name":"sam","password":"sam password"}`).status() == 401
+    expect anonymous().post("/login", `{"name":"sam","password":"only sam knows"}`).status() == 200
+  })
+}
