@@ -1,0 +1,21 @@
+fn find(text: Str, name: Str = "logo.png") -> Int? { find_each(text, [copy name.bytes])[0] }
+
+test "a name is found in a path, a sentence or by itself, in any case" {
+  expect find(`<img src="../img/logo.png?v=2">`) == 17
+  expect find("url(LOGO.PNG)") == 4
+  expect find("Use logo.png.") == 4
+  expect find("\u{201c}logo.png\u{201d}") == 3
+  expect find("logo.png") == 0
+  expect find("see old logo (1).png", "Old Logo (1).png") == 4
+}
+
+test "part of a longer name isn't a reference" {
+  longer =
+    each("new-logo.png", "mylogo.png", "new.logo.png", "logo.png.bak", "logo.png2", "logo.pn")
+  expect find(longer) is none
+}
+
+test "a reference is found after a longer name, even one that overlaps it" {
+  expect find("new_logo.png logo.png") == 13
+  expect find("xa a a", "a a") == 3
+}
