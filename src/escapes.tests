@@ -1,0 +1,37 @@
+test "the escapes of URLs, XML and JSON are undone" {
+  expect undo("Old%20Logo%2f%C3%a9") == some(copy "Old Logo/é".bytes)
+  expect undo("R&amp;D&#10;&#xA;&#233;") == some(copy "R&D\n\né".bytes)
+  expect undo(`a\r\nb\u002B\\n`) == some(copy "a\r\nb+\\n".bytes)
+}
+
+test "what only looks like an escape is left alone" {
+  text =
+    each("", "100%", "%2", "%zz", "%+1", "&#", "&#;", "&#x;", "&#9999999;", `\u12`, `\ud800`, "&")
+  expect undo(text) is none
+}
+
+type Piece = letter | percent | entity | wide | stray
+
+table spell(piece: Piece) -> (Str, Str) {
+  :letter  => ("z", "z")
+  :percent => ("%41", "A")
+  :entity  => ("&#10;", "\n")
+  :wide    => (`\u00e9`, "é")
+  :stray   => ("%", "%")
+}
+
+test "each offset leads back to where its piece is written" (pieces: List<Piece>) {
+  text = pieces.map(piece => spell(piece).0).join("")
+  var written = 0, plain = ""
+  for piece in pieces {
+    expect original_offset(text, plain.size) == written
+    written += spell(piece).0.size
+    plain.add(spell(piece).1)
+  }
+
+  expect (undo(text) else copy text.bytes) == plain.bytes
+}
+
+test "any bytes can be read" (text: List<u8>) {
+  if undo(text) is some(plain) { expect original_offset(text, plain.size) == text.size }
+}
