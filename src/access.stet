@@ -11,3 +11,4 @@ pub table Role  | rank: Int {
 }
 
 pub type Designer = verbs.HasRole<Text, 1>
+pub type BrandManager = verbs.HasRole<Text, 2>

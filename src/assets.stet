@@ -4,8 +4,9 @@ import json { Json }
 import server/http { Request, Response, SignedIn }
 import server/verbs { Verbs }
 import ./access { Designer }
+import ./catalog
 import ./labels { Department, Digest, Name }
-import ./state { Asset, File, database }
+import ./state { database }
 
 const max_file_bytes = 32 << 20
 
@@ -29,25 +30,10 @@ fn upload(
 ) -> Response {
   digest = request.compute(() => labels.digest_of(body.bytes))
   database.write(request, designer.caller, (state, tx) => {
-    earlier = state.assets.get(name)
-    chosen = placement.department else earlier?.department
-    department = error.check_field("department", chosen, "is needed for a new asset")
-    asset = Asset { department, digest, uploaded_at: tx.now }
-    if state.assets.has_conflict(name, asset) {
-      fail error.conflict(
-        "Another asset's name differs from this only in case.",
-        code: "name_taken",
-      )
-    }
-
-    if not state.files.has(digest) {
-      state.files.insert(digest, File { size: body.bytes.size })
-      state.contents.add(digest, body.bytes)
-    }
-
-    state.assets.put(name, asset)
-    status: u16 = if earlier is none { 201 } else { 200 }
-    http.json_of(status, Uploaded { name, department, sha256: digest })
+    status: u16 = if state.assets.has(name) { 200 } else { 201 }
+    new = catalog.Upload { name, department: placement.department, digest, bytes: body.bytes }
+    asset = catalog.upload(edit state, new, tx.now)
+    http.json_of(status, Uploaded { name, department: asset.department, sha256: digest })
   })
 }
 

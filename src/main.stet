@@ -13,11 +13,13 @@ import server/saved_state_disk
 import ./access { Role }
 import ./accounts
 import ./assets
+import ./retirements
 import ./state { database }
 
 fn add_routes(edit router: http.Router<Text>) {
   accounts.add_routes(edit router)
   assets.add_routes(edit router)
+  retirements.add_routes(edit router)
   router.health("/healthz", () => true)
 }
 

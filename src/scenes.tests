@@ -22,3 +22,8 @@ pub fn hire(name: Str, role: Str) -> TestClient {
 pub fn put_file(client: TestClient, name: Str, bytes: [u8], department: Str = "Brand") -> Reply {
   client.call_with_bytes("PUT", "/assets/{name.percent_encode()}?department={department}", bytes)
 }
+
+pub fn put_retirement(client: TestClient, name: Str, successor: Str) -> Reply {
+  pairing = json.object().put("successor", successor).finish()
+  client.put("/retirements/{name.percent_encode()}", pairing)
+}

@@ -12,6 +12,7 @@ fn is_allowed(role: Role, make_edit: fn(edit State)) -> Bool {
 }
 
 fn add_asset(edit state: State, name: Str) {
+  state.versions.put((name, "00"), Moment.epoch())
   state.files.put("00", File { size: 0 })
   state.assets.put(name, Asset { department: "Brand", digest: "00", uploaded_at: Moment.epoch() })
 }
@@ -26,4 +27,14 @@ test "an asset's file is kept" {
   expect not is_allowed(:admin, state => {
     _ = state.assets.update("logo.png", asset => { asset.digest = "01" })
   })
+}
+
+test "no version is forgotten" {
+  expect not is_allowed(:admin, state => state.versions.remove(("logo.png", "00")))
+}
+
+test "only a brand manager changes a retirement" {
+  retirement = Retirement { successor: "new.png", retired_at: Moment.epoch() }
+  expect is_allowed(:brand_manager, state => state.retirements.put("logo.png", retirement))
+  expect not is_allowed(:designer, state => state.retirements.put("logo.png", retirement))
 }

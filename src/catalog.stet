@@ -1,0 +1,67 @@
+// The changes that people make: uploading a file, and retiring an asset.
+import error
+import ./labels { Department, Digest }
+import ./references
+import ./state { Asset, File, Retirement, State }
+
+// `digest` is that of `bytes`. It's worked out before the change, so that other writers don't wait.
+pub data Upload { name: Str, department: Department?, digest: Digest, bytes: [u8] }
+
+// Adds an asset, or gives one a new version. With no department, it stays in the one that it has.
+pub fn upload(edit state: State, new: Upload, now: Moment) -> Asset {
+  if state.retirements.has(new.name) {
+    fail error.conflict("This asset is retired. Upload to its successor.", code: "retired")
+  }
+
+  chosen = new.department else state.assets.get(new.name)?.department
+  department = error.check_field("department", chosen, "is needed for a new asset")
+  asset = Asset { department, digest: new.digest, uploaded_at: now }
+  if state.assets.has_conflict(new.name, asset) {
+    fail error.conflict("Another asset's name differs from this only in case.", code: "name_taken")
+  }
+
+  if not state.files.has(new.digest) {
+    state.files.insert(new.digest, File { size: new.bytes.size })
+    state.contents.add(new.digest, new.bytes)
+  }
+
+  state.assets.put(new.name, asset)
+  state.versions.put((new.name, new.digest), now)
+  asset
+}
+
+// Retires an asset's name and every version that it has had, or gives it another successor.
+pub fn retire(edit state: State, name: Str, successor: Str, now: Moment) {
+  _ = error.found(state.assets.get(name))
+  new = error.check_field("successor", state.assets.get(successor), "must be an asset's name")
+
+  // Using any of these successors would leave a file just as affected.
+  if state.retirements.has(successor) {
+    fail error.conflict("The successor is retired itself.", code: "successor_retired")
+  }
+
+  if state.versions.has((name, new.digest)) {
+    fail error.conflict("The successor has the retired asset's bytes.", code: "same_bytes")
+  }
+
+  if references.find_each(successor, [copy name.bytes])[0] is not none {
+    fail error.conflict("The successor's name reads as the retired one.", code: "similar_name")
+  }
+
+  state.retirements.put(name, Retirement { successor, retired_at: now })
+}
+
+pub fn reinstate(edit state: State, name: Str) {
+  _ = error.found(state.retirements.get(name))
+  state.retirements.remove(name)
+}
+
+// Returns what to use in place of a retired asset, whose successor may have been retired since.
+// An asset that isn't retired gets none.
+pub fn replacement(state: State, name: Str) -> Text? {
+  var successor = (try state.retirements.get(name)).successor
+
+  // This ends, since `retire` never points to an asset that has a successor.
+  while state.retirements.get(successor) is some(later) { successor = later.successor }
+  successor
+}

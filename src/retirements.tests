@@ -1,0 +1,65 @@
+import tasks
+import server/scenarios { TestClient }
+import ./scenes { hire, log_in, put_file, put_retirement, with_server }
+
+with scenarios
+
+fn add_logos(client: TestClient) {
+  for name in ["a.png", "b.png", "c.png"] { _ = put_file(client, name, "picture {name[..1]}") }
+}
+
+test "only a brand manager retires an asset, which can't change until they reinstate it" {
+  with_server(() => {
+    (dee, max) = (hire("dee", "designer"), hire("max", "brand_manager"))
+    add_logos(dee)
+    expect put_retirement(dee, "a.png", "b.png").status() == 403
+    expect put_retirement(max, "a.png", "b.png").status() == 204
+    expect dee.get("/retirements").text_at("retirements.0.successor") == "b.png"
+    expect put_file(dee, "a.png", "another").text_at("error") == "retired"
+
+    expect dee.delete("/retirements/a.png").status() == 403
+    expect max.delete("/retirements/a.png").status() == 204
+    expect max.delete("/retirements/a.png").status() == 404
+    expect put_file(dee, "a.png", "another").status() == 200
+  })
+}
+
+test "a successor that's retired in turn leads to its own" {
+  with_server(() => {
+    ada = log_in("ada")
+    add_logos(ada)
+    _ = put_retirement(ada, "a.png", "b.png")
+    _ = put_retirement(ada, "b.png", "c.png")
+    expect ada.get("/retirements").text_at("retirements.0.replace_with") == "c.png"
+    expect put_retirement(ada, "c.png", "a.png").text_at("error") == "successor_retired"
+  })
+}
+
+test "a successor has to exist, and be possible to tell from what it replaces" {
+  with_server(() => {
+    ada = log_in("ada")
+    add_logos(ada)
+    _ = put_file(ada, "a.png", "picture c")
+    _ = put_file(ada, "a.png", "retouched")
+    _ = put_file(ada, "New a.png", "new")
+    expect put_retirement(ada, "x.png", "a.png").status() == 404
+    expect put_retirement(ada, "a.png", "x.png").status() == 400
+    expect put_retirement(ada, "a.png", "a.png").text_at("error") == "same_bytes"
+    expect put_retirement(ada, "a.png", "c.png").text_at("error") == "same_bytes"
+    expect put_retirement(ada, "a.png", "New a.png").text_at("error") == "similar_name"
+    expect ada.get("/retirements").int_at("retirements.size") == 0
+  })
+}
+
+test "when two assets are paired with each other at once, only one is retired" {
+  with_server(() => {
+    ada = log_in("ada")
+    add_logos(ada)
+    names = ["a.png", "b.png"]
+    statuses = simulate(only: [], () => {
+      tasks.map_index(2, i => put_retirement(ada, names[i], names[1 - i]).status())
+    })
+
+    expect statuses.has(204) and statuses.has(409)
+  })
+}
