@@ -3,6 +3,7 @@ import error
 import ./labels { Department, Digest }
 import ./references
 import ./state { Asset, File, Retirement, State }
+import ./sweep
 
 // `digest` is that of `bytes`. It's worked out before the change, so that other writers don't wait.
 pub data Upload { name: Str, department: Department?, digest: Digest, bytes: [u8] }
@@ -27,6 +28,7 @@ pub fn upload(edit state: State, new: Upload, now: Moment) -> Asset {
 
   state.assets.put(new.name, asset)
   state.versions.put((new.name, new.digest), now)
+  if sweep.is_watched(state, :file(new.digest)) { sweep.watch(edit state, :name(new.name)) }
   asset
 }
 
@@ -49,6 +51,10 @@ pub fn retire(edit state: State, name: Str, successor: Str, now: Moment) {
   }
 
   state.retirements.put(name, Retirement { successor, retired_at: now })
+  sweep.watch(edit state, :name(name))
+  for (_, digest) in state.versions.all().under(name).keys() {
+    sweep.watch(edit state, :file(digest))
+  }
 }
 
 pub fn reinstate(edit state: State, name: Str) {

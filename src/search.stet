@@ -8,6 +8,13 @@ import ./references
 // What can be searched for: a file's bytes, or an asset's name.
 pub type Target = file(Digest) | name(Text)
 
+pub fn Target.key(self) -> (Text, Text) {
+  match self {
+    :file(digest) => ("file", digest)
+    :name(name) => ("name", name)
+  }
+}
+
 // In base64, `skip` bytes come before the copy in the group of four digits that it starts in.
 pub type Form = exact | base64(skip: Int) | reference
 

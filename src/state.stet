@@ -3,36 +3,66 @@ import server/saved_state { Tx }
 import server/store
 import ./access { Role }
 import ./contents { Contents }
+import ./search { Finding, Target }
 import ./labels { Department, Digest, Name }
 
 // A name that staff download by, and the file that it stands for today.
 pub data Asset { department: Department, digest: Digest, uploaded_at: Moment }
 
-pub data AssetIndexes { folded_name: store.Index<Text> }
+pub data AssetIndexes { folded_name: store.Index<Text>, digest: store.Index<Digest> }
 
 pub AssetIndexes is store.Indexes<Text, Asset> {
-  fn add_keys(edit self, name: Text, _asset: Asset) {
+  fn add_keys(edit self, name: Text, asset: Asset) {
     // References ignore case, so they couldn't tell "Logo.png" from "logo.png".
     @folded_name.add_unique(name.lower_ascii())
+    @digest.add(asset.digest)
   }
 }
 
-// Some bytes that were uploaded, under one name or several. A file is never changed or removed.
-pub data File { size: Size }
+// Some bytes that were uploaded, under one name or several. They're never changed or removed, and
+// have been searched for the first `searched` targets.
+pub data File { size: Size, searched: Size = 0 }
+
+pub data FileIndexes { searched: store.Index<Int> }
+
+pub FileIndexes is store.Indexes<Digest, File> {
+  fn add_keys(edit self, _digest: Digest, file: File) { @searched.add(file.searched) }
+}
+
+pub data TargetIndexes { target: store.Index<(Text, Text)> }
+
+pub TargetIndexes is store.Indexes<Int, Target> {
+  fn add_keys(edit self, _number: Int, target: Target) { @target.add_unique(target.key()) }
+}
 
 pub data Retirement { successor: Text, retired_at: Moment }
 
 pub type State {
   pub assets: store.Table<Text, Asset, store.InMemory, AssetIndexes> = store.Table(),
-  pub files: store.Table<Digest, File> = store.Table(),
+  pub files: store.Table<Digest, File, store.InMemory, FileIndexes> = store.Table(),
   pub contents: Contents = Contents.new(),
 
   // Every file that each asset has stood for, by name and digest, and when it was last uploaded.
   pub versions: store.Table<(Text, Digest), Moment> = store.Table(),
   pub retirements: store.Table<Text, Retirement> = store.Table(),
+
+  // What to search for, numbered from 0, and what has been found in each file. See sweep.stet.
+  pub targets: store.Table<Int, Target, store.InMemory, TargetIndexes> = store.Table(),
+  pub findings: store.Table<Digest, List<Finding>> = store.Table(),
 }
 
 pub State is store.Tables
+
+pub fn State.asset(self, name: Str) -> Asset {
+  @assets.get(name) else panic("a name that's stored is an asset's")
+}
+
+pub fn State.file(self, digest: Str) -> File {
+  @files.get(digest) else panic("a digest that's stored is a file's")
+}
+
+// A file has no row until something is found in it.
+pub fn State.findings_in(self, digest: Str) -> List<Finding> { @findings.get(digest) else [] }
 
 pub const database = saved_state.Database<State>.new()
 
@@ -41,7 +71,7 @@ pub State is saved_state.Stored {
 
   fn rules(before: State, after: State, edit tx: Tx) {
     // A new table won't compile until it's listed here.
-    State { assets, files, contents: _, versions, retirements } = after
+    State { assets, files, contents: _, versions, retirements, targets, findings: _ } = after
 
     by_designer = assets.all_changes(before.assets, (_, _, _) => tx.role >= Role.designer.rank)
     tx.guard_rule("only a designer changes an asset", by_designer)
@@ -53,6 +83,9 @@ pub State is saved_state.Stored {
     // Other files may still hold a copy of an earlier version.
     remembered = versions.all_changes(before.versions, (_, _, version) => version is not none)
     tx.guard_rule("no version is forgotten", remembered)
+
+    // A file's `searched` counts on the targets' numbers.
+    tx.guard_rule("a target is never changed", targets.all_old_rows(before.targets, _ => false))
 
     by_manager = retirements.all_changes(before.retirements, (_, _, _) => {
       tx.role >= Role.brand_manager.rank

@@ -5,6 +5,7 @@
 fn is_allowed(role: Role, make_edit: fn(edit State)) -> Bool {
   var before = State {}
   add_asset(edit before, "logo.png")
+  before.targets.insert(0, :name("logo.png"))
   var after = copy before, tx = saved_state.fake_tx("ann", Moment.epoch(), role.rank)
   make_edit(edit after)
   saved_state.run_rules(before, after, edit tx)
@@ -37,4 +38,10 @@ test "only a brand manager changes a retirement" {
   retirement = Retirement { successor: "new.png", retired_at: Moment.epoch() }
   expect is_allowed(:brand_manager, state => state.retirements.put("logo.png", retirement))
   expect not is_allowed(:designer, state => state.retirements.put("logo.png", retirement))
+}
+
+test "a target is never changed" {
+  expect is_allowed(:staff, state => state.targets.insert(1, :file("00")))
+  expect not is_allowed(:admin, state => state.targets.put(0, :file("00")))
+  expect not is_allowed(:admin, state => state.targets.remove(0))
 }

@@ -1,0 +1,90 @@
+// Keeps track of what each file still has to be searched for, and does that work in rounds.
+//
+// Searching every file for every other would take too long, so the targets are just the retired
+// assets and whatever has led to one: a file in which a target was found, and the name of an asset
+// that stands for such a file. Targets are numbered and never removed, so a single count says how
+// far a file's search has come. Once every count is up to date, every chain that ends in a retired
+// asset is among the findings.
+import ./labels { Digest }
+import ./search { Finding, Target, Wanted }
+import ./state { State }
+
+pub fn is_watched(state: State, target: Target) -> Bool {
+  state.targets.count_by(it => it.target, target.key()) > 0
+}
+
+// Has every file searched for this target.
+pub fn watch(edit state: State, target: Target) {
+  if is_watched(state, target) { return }
+  state.targets.insert(state.targets.size(), target)
+  if target is :file(digest) {
+    for name in state.assets.all_with_key(it => it.digest, digest).keys() {
+      watch(edit state, :name(name))
+    }
+  }
+}
+
+// Returns how many targets every file has been searched for.
+fn least_searched(state: State) -> Int {
+  slowest = state.files.all_by(it => it.searched).limit(1).values()
+  if slowest is [file] { file.searched } else { state.targets.size() }
+}
+
+pub fn is_finished(state: State) -> Bool { least_searched(state) == state.targets.size() }
+
+// These bound a round's memory and the size of the change that saves it. The files and the targets
+// may each go over `bytes` by one file.
+pub data RoundSize { files: Int = 100, targets: Int = 256, bytes: Int = 16 << 20 }
+
+// Some files to search for the targets from `from` up to `to`.
+pub type Round { files: List<(Digest, List<u8>)>, wanted: Wanted, from: Int, to: Int }
+
+pub fn next_round(state: State, limit: RoundSize = RoundSize {}) -> Round {
+  from = least_searched(state)
+  var files = List<(Digest, List<u8>)>(), file_bytes = 0, largest = 0
+  for row in state.files.all_with_key(it => it.searched, from).limit(limit.files) {
+    files.push((row.key(), state.contents.get(row.key())))
+    file_bytes += row.value().size
+    largest = max(largest, row.value().size)
+    if file_bytes >= limit.bytes { break }
+  }
+
+  var wanted = Wanted.new(), to = from, target_bytes = 0
+  for target in state.targets.all().from(from).limit(limit.targets).values() {
+    to += 1
+    match target {
+      :name(name) => wanted.add_name(name)
+      :file(digest) => {
+        size = state.file(digest).size
+        if size >= largest { continue }  // It's too large to be inside any of these files.
+        wanted.add_file(digest, state.contents.get(digest))
+        target_bytes += size
+        if target_bytes >= limit.bytes { break }
+      }
+    }
+  }
+
+  Round { files, wanted, from, to }
+}
+
+pub type Outcome { findings: List<(Digest, List<Finding>)>, from: Int, to: Int }
+
+pub fn Round.search(self) -> Outcome {
+  findings = @files.map(((digest, bytes)) => (digest, @wanted.find_in(bytes)))
+  Outcome { findings, from: @from, to: @to }
+}
+
+// Uploads and retirements may have come since the round began. They only add files and targets, so
+// what it found is still true.
+pub fn record(edit state: State, outcome: Outcome) {
+  for (digest, found) in outcome.findings {
+    var file = state.file(digest)
+    if file.searched != outcome.from { panic("only one round runs at a time") }
+    file.searched = outcome.to
+    state.files.put(digest, file)
+    if found.is_empty() { continue }
+
+    state.findings.put(digest, state.findings_in(digest) + found)
+    watch(edit state, :file(digest))
+  }
+}

@@ -1,0 +1,61 @@
+import codec
+import ./labels
+import ./shelf { put, retire, settle }
+
+fn found_in(state: State, name: Str) -> List<Target> {
+  state.findings_in(state.asset(name).digest).map(finding => finding.target)
+}
+
+fn file(bytes: Str) -> Target { :file(labels.digest_of(bytes)) }
+
+test "a search follows a retired file outward, in rounds of any size" {
+  badge = "<svg>{codec.base64("OLD LOGO")}</svg>"
+  header = "<header>{codec.base64(badge)}</header>"
+  var state = State {}
+  put(edit state, "page.html", "<include header.html>")
+  put(edit state, "header.html", header)
+  put(edit state, "badge.svg", badge)
+  put(edit state, "logo.png", "OLD LOGO")
+  put(edit state, "new.png", "NEW LOGO")
+  expect is_finished(state)
+
+  retire(edit state, "logo.png", "new.png")
+  expect not is_finished(state)
+  settle(edit state, RoundSize {
+    files: each(1, 100),
+    targets: each(1, 100),
+    bytes: each(1, 9_999),
+  })
+
+  expect found_in(state, "badge.svg") == [file("OLD LOGO")]
+  expect found_in(state, "header.html") == [file(badge)]
+  expect found_in(state, "page.html") == [:name("header.html")]
+  expect found_in(state, "new.png") == []
+}
+
+test "a file that's uploaded during a round gets its own turn" {
+  var state = State {}
+  put(edit state, "logo.png", "OLD LOGO")
+  put(edit state, "new.png", "NEW LOGO")
+  retire(edit state, "logo.png", "new.png")
+
+  round = next_round(state)
+  put(edit state, "late.html", "<OLD LOGO>")
+  record(edit state, round.search())
+  expect not is_finished(state)
+  settle(edit state)
+  expect found_in(state, "late.html") == [file("OLD LOGO")]
+}
+
+test "a new name for a watched file is watched too" {
+  var state = State {}
+  put(edit state, "page.html", "<img src=spare.png>")
+  put(edit state, "logo.png", "OLD LOGO")
+  put(edit state, "new.png", "NEW LOGO")
+  retire(edit state, "logo.png", "new.png")
+  settle(edit state)
+
+  put(edit state, "spare.png", "OLD LOGO")
+  settle(edit state)
+  expect found_in(state, "page.html") == [:name("spare.png")]
+}
