@@ -1,5 +1,7 @@
 // Steps for the tests that work on a State, with no server.
+import codec
 import ./catalog { Upload }
+import ./impact { Status }
 import ./labels
 import ./state { State }
 import ./sweep { RoundSize }
@@ -19,4 +21,23 @@ pub fn settle(edit state: State, limit: RoundSize = RoundSize {}) {
     outcome = sweep.next_round(state, limit).search()
     sweep.record(edit state, outcome)
   }
+}
+
+pub fn status(state: State, name: Text) -> Status {
+  impact.assess(state, [name]).status(state, name)
+}
+
+// A retired logo is in a badge, which is in a header, which a page references.
+pub fn rebranding() -> State {
+  badge = "<svg>{codec.base64("OLD LOGO")}</svg>"
+  var state = State {}
+  put(edit state, "logo.png", "OLD LOGO")
+  put(edit state, "new.png", "NEW LOGO")
+  put(edit state, "badge.svg", badge)
+  put(edit state, "header.html", "<header>{codec.base64(badge)}</header>", "Web")
+  put(edit state, "about.html", "<include header.html>", "Web")
+  put(edit state, "prices.txt", "Everything is free.", "Sales")
+  retire(edit state, "logo.png", "new.png")
+  settle(edit state)
+  state
 }

@@ -29,6 +29,12 @@ pub FileIndexes is store.Indexes<Digest, File> {
   fn add_keys(edit self, _digest: Digest, file: File) { @searched.add(file.searched) }
 }
 
+pub data VersionIndexes { digest: store.Index<Digest> }
+
+pub VersionIndexes is store.Indexes<(Text, Digest), Moment> {
+  fn add_keys(edit self, key: (Text, Digest), _uploaded_at: Moment) { @digest.add(key.1) }
+}
+
 pub data TargetIndexes { target: store.Index<(Text, Text)> }
 
 pub TargetIndexes is store.Indexes<Int, Target> {
@@ -43,7 +49,7 @@ pub type State {
   pub contents: Contents = Contents.new(),
 
   // Every file that each asset has stood for, by name and digest, and when it was last uploaded.
-  pub versions: store.Table<(Text, Digest), Moment> = store.Table(),
+  pub versions: store.Table<(Text, Digest), Moment, store.InMemory, VersionIndexes> = store.Table(),
   pub retirements: store.Table<Text, Retirement> = store.Table(),
 
   // What to search for, numbered from 0, and what has been found in each file. See sweep.stet.
@@ -59,6 +65,11 @@ pub fn State.asset(self, name: Str) -> Asset {
 
 pub fn State.file(self, digest: Str) -> File {
   @files.get(digest) else panic("a digest that's stored is a file's")
+}
+
+// Returns the names of the assets that stand for this file, or once did.
+pub fn State.holders(self, digest: Str) -> List<Text> {
+  @versions.all_with_key(it => it.digest, digest).keys().map(key => key.0)
 }
 
 // A file has no row until something is found in it.
