@@ -6,11 +6,16 @@ import server/verbs { Verbs }
 import ./access { Designer }
 import ./catalog
 import ./labels { Department, Digest, Name }
+import ./impact
+import ./report { Report }
+import ./searcher
 import ./state { database }
 
 const max_file_bytes = 32 << 20
 
 pub fn add_routes(edit router: http.Router<Text>) {
+  router.read("GET /assets", list)
+  router.read("GET /assets/:name", show)
   router.with(http.Options { max_body: max_file_bytes, cpu: 10s }, group => {
     group.write("PUT /assets/:name", upload)
     group.read("GET /assets/:name/content", download)
@@ -33,7 +38,30 @@ fn upload(
     status: u16 = if state.assets.has(name) { 200 } else { 201 }
     new = catalog.Upload { name, department: placement.department, digest, bytes: body.bytes }
     asset = catalog.upload(edit state, new, tx.now)
+    searcher.wake(state, edit tx)
     http.json_of(status, Uploaded { name, department: asset.department, sha256: digest })
+  })
+}
+
+type PageSize = Int where 1 <= it <= 500
+data Paging is http.Query { from: Text = "", limit: PageSize = 100 }
+
+data Listing { assets: List<Report>, next: Text? }
+Listing is Json { writes_null = true }
+
+fn list(_: SignedIn<Text>, request: Request, paging: Paging) -> Listing {
+  database.read(request, state => {
+    page = state.assets.all().page<Text>(paging.from, paging.limit, (name, _) => name)
+    assessed = impact.assess(state, page.items)
+    reports = page.items.map(name => report.describe(state, assessed, name))
+    Listing { assets: reports, next: page.next }
+  })
+}
+
+fn show(_: SignedIn<Text>, request: Request, name: Name) -> Report {
+  database.read(request, state => {
+    _ = error.found(state.assets.get(name))
+    report.describe(state, impact.assess(state, [name]), name)
   })
 }
 

@@ -1,5 +1,5 @@
 import server/scenarios { anonymous, power_loss, start }
-import ./scenes { log_in, put_file, with_server }
+import ./scenes { log_in, put_file, start_rebranding, status_of, wait_for_search, with_server }
 
 with scenarios
 
@@ -39,5 +39,52 @@ test "a download has the bytes that were last uploaded, even after a power failu
     expect emptied.status() == 200 and emptied.body == ""
     expect ada.get("/assets/c.bin/content").status() == 404
     expect anonymous().get("/assets/a.bin/content").status() == 401
+  })
+}
+
+test "an asset shows what was found in it, where, and what to use instead" {
+  with_server(() => {
+    ada = start_rebranding()
+    logo = ada.get("/assets/logo.png")
+    expect logo.text_at("status") == "retired" and logo.text_at("replace_with") == "new.png"
+
+    badge = ada.get("/assets/badge.svg")
+    expect badge.text_at("status") == "affected" and badge.int_at("findings.size") == 1
+    expect badge.text_at("findings.0.kind") == "base64"
+    expect badge.int_at("findings.0.offset") == 5 and badge.int_at("findings.0.skip") == 1
+    expect badge.text_at("findings.0.sha256") == logo.text_at("sha256")
+    expect badge.text_at("findings.0.replace_with") == "new.png"
+
+    header = ada.get("/assets/header.html")
+    expect header.text_at("findings.0.asset") == "badge.svg"
+    expect header.text_at("findings.0.kind") == "exact" and header.int_at("findings.0.offset") == 8
+    expect ada.get("/assets/about.html").json_at("findings")
+      == `[{"asset":"header.html","kind":"reference","offset":9,"is_escaped":false}]`
+    expect ada.get("/assets/nothing.png").status() == 404
+  })
+}
+
+test "a later upload is searched too, and a reinstated logo affects nothing" {
+  with_server(() => {
+    ada = start_rebranding()
+    _ = put_file(ada, "spare.png", "OLD LOGO")
+    _ = put_file(ada, "late.html", "<img src=spare.png>")
+    wait_for_search(ada)
+    expect status_of(ada, "late.html") == "affected"
+    expect ada.get("/assets/spare.png").text_at("findings.0.asset") == "logo.png"
+
+    _ = ada.delete("/retirements/logo.png")
+    expect status_of(ada, "late.html") == "clear" and status_of(ada, "logo.png") == "clear"
+  })
+}
+
+test "assets are listed by name, in pages" {
+  with_server(() => {
+    ada = start_rebranding()
+    first = ada.get("/assets?limit=4")
+    expect first.int_at("assets.size") == 4 and first.text_at("assets.0.name") == "about.html"
+    expect first.text_at("assets.0.status") == "affected"
+    rest = ada.get("/assets?limit=4&from={first.text_at("next")}")
+    expect rest.int_at("assets.size") == 2 and rest.json_at("next") == "null"
   })
 }

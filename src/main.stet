@@ -14,12 +14,14 @@ import ./access { Role }
 import ./accounts
 import ./assets
 import ./retirements
+import ./searcher
 import ./state { database }
 
 fn add_routes(edit router: http.Router<Text>) {
   accounts.add_routes(edit router)
   assets.add_routes(edit router)
   retirements.add_routes(edit router)
+  searcher.add_worker(edit router)
   router.health("/healthz", () => true)
 }
 

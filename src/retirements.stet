@@ -5,6 +5,7 @@ import server/verbs { Verbs }
 import ./access { BrandManager }
 import ./catalog
 import ./labels { Name }
+import ./searcher
 import ./state { Retirement, State, database }
 
 pub fn add_routes(edit router: http.Router<Text>) {
@@ -34,6 +35,7 @@ data Pairing is Json { successor: Name }
 fn retire(manager: BrandManager, request: Request, name: Name, pairing: Pairing) -> Response {
   database.write(request, manager.caller, (state, tx) => {
     catalog.retire(edit state, name, pairing.successor, tx.now)
+    searcher.wake(state, edit tx)
     http.empty(204)
   })
 }

@@ -1,6 +1,7 @@
 // Steps that the scenes share. A scene runs the real server on a simulated network, disk and clock.
+import codec
 import json
-import server/scenarios { Reply, TestClient, anonymous, as_user }
+import server/scenarios { Reply, TestClient, anonymous, as_user, becomes_true }
 import ./main
 
 pub fn with_server(scene: fn()) {
@@ -26,4 +27,37 @@ pub fn put_file(client: TestClient, name: Str, bytes: [u8], department: Str = "B
 pub fn put_retirement(client: TestClient, name: Str, successor: Str) -> Reply {
   pairing = json.object().put("successor", successor).finish()
   client.put("/retirements/{name.percent_encode()}", pairing)
+}
+
+pub fn status_of(client: TestClient, name: Str) -> Text {
+  client.get("/assets/{name.percent_encode()}").text_at("status")
+}
+
+// The successor is clear only once the whole search is over.
+pub fn wait_for_search(client: TestClient) {
+  expect becomes_true(5m, () => status_of(client, "new.png") == "clear")
+}
+
+// A logo is in a badge, which is in a header, which a page references. Nothing is retired yet.
+pub fn add_site(client: TestClient) {
+  badge = "<svg>{codec.base64("-OLD LOGO")}</svg>"
+  for (name, text, department) in [
+    ("logo.png", "OLD LOGO", "Brand"),
+    ("new.png", "NEW LOGO", "Brand"),
+    ("badge.svg", badge[..], "Brand"),
+    ("header.html", "<header>{badge}</header>", "Web"),
+    ("about.html", "<include header.html>", "Web"),
+    ("prices.txt", "Everything is free.", "Sales"),
+  ] {
+    expect put_file(client, name, text, department).status() == 201
+  }
+}
+
+// Adds the site, retires its logo, and returns the admin who did so.
+pub fn start_rebranding() -> TestClient {
+  ada = log_in("ada")
+  add_site(ada)
+  expect put_retirement(ada, "logo.png", "new.png").status() == 204
+  wait_for_search(ada)
+  ada
 }
