@@ -10,6 +10,7 @@ import ./impact
 import ./report { Report }
 import ./searcher
 import ./state { database }
+import ./warnings
 
 const max_file_bytes = 32 << 20
 
@@ -68,6 +69,12 @@ fn show(_: SignedIn<Text>, request: Request, name: Name) -> Report {
 fn download(_: SignedIn<Text>, request: Request, name: Name) -> Response {
   database.read(request, state => {
     asset = error.found(state.assets.get(name))
-    http.user_file_download("application/octet-stream", name, state.contents.get(asset.digest))
+    notice = warnings.notice_for(state, name)
+    response = http.user_file_download(
+      "application/octet-stream",
+      name,
+      state.contents.get(asset.digest),
+    ).header("x-brand-status", notice.status.name)
+    if notice.warning is some(text) { response.header("x-brand-warning", text) } else { response }
   })
 }

@@ -1,0 +1,36 @@
+import server/scenarios
+import ./scenes { hire, put_file, put_retirement, start_rebranding, wait_for_search, with_server }
+import ./shelf
+
+test "a download is warned about until the file inside it is mended" with scenarios {
+  with_server(() => {
+    ada = start_rebranding()
+    sam = hire("sam", "staff")
+    page = sam.get("/assets/about.html/content")
+    expect page.body == "<include header.html>" and page.header("x-brand-status") == "affected"
+    expect page.header("x-brand-warning").contains("retired logo.png, which new.png replaces")
+
+    _ = put_file(ada, "header.html", "<header>new.png</header>")
+    wait_for_search(ada)
+    mended = sam.get("/assets/about.html/content")
+    expect mended.header("x-brand-status") == "clear" and not mended.contains("x-brand-warning")
+  })
+}
+
+test "a retired file's download names its successor, whatever that's called" with scenarios {
+  with_server(() => {
+    ada = start_rebranding()
+    _ = put_file(ada, "Neues Zeichen ü.png", "NEWER LOGO")
+    _ = put_retirement(ada, "logo.png", "Neues Zeichen ü.png")
+    logo = ada.get("/assets/logo.png/content")
+    expect logo.header("x-brand-status") == "retired"
+    expect logo.header("x-brand-warning").contains("Use Neues%20Zeichen%20%C3%BC.png instead")
+  })
+}
+
+test "a file that hasn't been searched yet has a warning too" {
+  var state = shelf.rebranding()
+  shelf.put(edit state, "late.html", "<OLD LOGO>")
+  notice = notice_for(state, "late.html")
+  expect notice.status == :checking and notice.warning is not none
+}
