@@ -1,0 +1,39 @@
+fn in_order(sizes: [Int], copies: [Link], references: [Link]) -> List<Int> {
+  ranked = ranks(sizes, copies, references)
+  List.filled_by(sizes.size, node => node).sorted_by(node => ranked[node].key())
+}
+
+test "an inner node comes first, even if it's larger" {
+  expect in_order([1, 2, 3], [(0, 1)], [(1, 2)]) == [2, 1, 0]
+}
+
+test "in a cycle, a copy counts for more than a reference or a size" {
+  expect in_order([1, 2], [(0, 1)], [(1, 0)]) == [1, 0]
+  expect in_order([2, 1], [(1, 0)], [(0, 1)]) == [0, 1]
+}
+
+test "in a cycle of copies, the smaller file comes first" {
+  expect in_order([2, 1], [(0, 1), (1, 0)], []) == [1, 0]
+  expect in_order([1, 2], [(0, 1), (1, 0)], []) == [0, 1]
+}
+
+type Node = Int where 0 <= it < 5
+
+test "two nodes share a group just if each leads to the other" (links: List<(Node, Node)>) {
+  var leads = List.filled_by(5, a => List.filled_by(5, b => a == b))
+  for (outer, inner) in links { leads[outer][inner] = true }
+  for via in 0..5 {
+    for a in 0..5 {
+      for b in 0..5 {
+        leads[a][b] = leads[a][b] or (leads[a][via] and leads[via][b])
+      }
+    }
+  }
+
+  ranked = ranks([0; 5], [], links.map(((outer, inner)) => (Int(outer), Int(inner))))
+  for a in 0..5 {
+    for b in 0..5 {
+      expect (ranked[a].group == ranked[b].group) == (leads[a][b] and leads[b][a])
+    }
+  }
+}
