@@ -13,6 +13,7 @@ import server/saved_state_disk
 import ./access { Role }
 import ./accounts
 import ./assets
+import ./overview
 import ./retirements
 import ./searcher
 import ./state { database }
@@ -21,6 +22,7 @@ fn add_routes(edit router: http.Router<Text>) {
   accounts.add_routes(edit router)
   assets.add_routes(edit router)
   retirements.add_routes(edit router)
+  overview.add_routes(edit router)
   searcher.add_worker(edit router)
   router.health("/healthz", () => true)
 }

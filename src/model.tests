@@ -3,6 +3,7 @@
 import codec
 import random
 import ./catalog
+import ./plan
 import ./shelf
 import ./state { State }
 import ./sweep { RoundSize }
@@ -105,6 +106,33 @@ fn World.check_statuses(self) {
   }
 }
 
+fn World.check_plan(self) {
+  tainted = @model.tainted()
+  steps = plan.make(@state).steps
+  expect steps.map(step => step.name).sorted()
+    == names.filter(name => tainted.has(name) and not @model.retired.has(name))
+
+  for at, step in steps {
+    expect not step.findings.is_empty()
+    text = @model.current(step.name)
+    for later in steps[at + 1..] {
+      later_text = @model.current(later.name)
+      expect later_text == text or not has_copy(text, later_text)
+
+      // Only in a cycle may a step reference a later one.
+      if text.contains(later.name) { expect step.in_cycle and later.in_cycle }
+    }
+  }
+}
+
+// Edits only the assets that the plan says need an edit.
+fn World.follow_plan(edit self) {
+  steps = plan.make(@state).steps
+  for step in steps {
+    if step.needs_edit { @upload(step.name, @new_text("mended")) }
+  }
+}
+
 test "every status agrees with the model, during the search and after it" (seed: u64) {
   set_time_limit(120s)
   var world = World.new(seed)
@@ -115,4 +143,17 @@ test "every status agrees with the model, during the search and after it" (seed:
 
   shelf.settle(edit world.state)
   world.check_statuses()
+}
+
+test "the plan has each affected asset, inner ones first, and following it clears all" (seed: u64) {
+  set_time_limit(120s)
+  var world = World.new(seed)
+  for _ in 0..30 { world.step() }
+  shelf.settle(edit world.state)
+  world.check_plan()
+
+  world.follow_plan()
+  shelf.settle(edit world.state)
+  expect world.model.tainted() == world.model.retired
+  expect plan.make(world.state).steps.is_empty()
 }

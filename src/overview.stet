@@ -1,0 +1,14 @@
+// The routes that show how the rebranding as a whole stands.
+import server/http { Request, SignedIn }
+import server/verbs { Verbs }
+import ./plan { Plan }
+import ./state { database }
+
+pub fn add_routes(edit router: http.Router<Text>) {
+  // These go through every asset.
+  router.with(http.Options { cpu: 20s }, group => { group.read("GET /plan", show_plan) })
+}
+
+fn show_plan(_: SignedIn<Text>, request: Request) -> Plan {
+  database.read(request, state => plan.make(state))
+}

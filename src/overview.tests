@@ -1,0 +1,15 @@
+import server/scenarios
+import ./scenes { hire, start_rebranding, with_server }
+
+with scenarios
+
+test "staff see the plan" {
+  with_server(() => {
+    _ = start_rebranding()
+    reply = hire("sam", "staff").get("/plan")
+    expect reply.json_at("is_complete") == "true" and reply.int_at("steps.size") == 3
+    expect reply.text_at("steps.0.name") == "badge.svg"
+    expect reply.text_at("steps.0.findings.0.replace_with") == "new.png"
+    expect reply.text_at("steps.2.name") == "about.html"
+  })
+}
