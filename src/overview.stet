@@ -2,13 +2,21 @@
 import server/http { Request, SignedIn }
 import server/verbs { Verbs }
 import ./plan { Plan }
+import ./progress { Progress }
 import ./state { database }
 
 pub fn add_routes(edit router: http.Router<Text>) {
   // These go through every asset.
-  router.with(http.Options { cpu: 20s }, group => { group.read("GET /plan", show_plan) })
+  router.with(http.Options { cpu: 20s }, group => {
+    group.read("GET /plan", show_plan)
+    group.read("GET /progress", show_progress)
+  })
 }
 
 fn show_plan(_: SignedIn<Text>, request: Request) -> Plan {
   database.read(request, state => plan.make(state))
+}
+
+fn show_progress(_: SignedIn<Text>, request: Request) -> Progress {
+  database.read(request, state => progress.measure(state))
 }
