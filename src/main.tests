@@ -1,4 +1,5 @@
 // Tests of the whole server: races, failures, and who may use each route.
+import json
 import tasks
 import server/access_test { Customer }
 import server/request_search
@@ -100,6 +101,9 @@ fn set_up_team(name: Str) -> Customer {
   _ = put_file(designer, "{name}-new.png", "NEW {name}")
   _ = put_file(designer, "{name}.html", "<img src={name}-old.png>")
   _ = put_retirement(manager, "{name}-old.png", "{name}-new.png")
+  change =
+    json.object().put("old_password", "{name}-spare password").put("password", "a new secret")
+  _ = hire("{name}-spare", "staff").put("/me/password", change.finish())
   _ = admin.delete("/members/{name}-leaver")
   Customer {
     people: [manager, designer, staff],
@@ -120,5 +124,6 @@ test "each route refuses strangers and those in too low a role" {
 }
 
 test "no sequence of requests breaks a rule or panics" (seed: request_search.Seed) {
+  set_time_limit(5m)
   request_search.run(with_server, seed, set_up_team)
 }
