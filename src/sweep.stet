@@ -13,15 +13,21 @@ pub fn is_watched(state: State, target: Target) -> Bool {
   state.targets.count_by(it => it.target, target.key()) > 0
 }
 
-// Has every file searched for this target.
+// Has every file searched for this target, and if it's a file, for the names that stand for it.
 pub fn watch(edit state: State, target: Target) {
-  if is_watched(state, target) { return }
-  state.targets.insert(state.targets.size(), target)
+  if not add_target(edit state, target) { return }
   if target is :file(digest) {
     for name in state.assets.all_with_key(it => it.digest, digest).keys() {
-      watch(edit state, :name(name))
+      _ = add_target(edit state, :name(name))
     }
   }
+}
+
+// Returns false if it was a target already.
+fn add_target(edit state: State, target: Target) -> Bool {
+  if is_watched(state, target) { return false }
+  state.targets.insert(state.targets.size(), target)
+  true
 }
 
 // Returns how many targets every file has been searched for.
