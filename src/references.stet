@@ -2,26 +2,46 @@
 //
 // A reference is a name in any ASCII case that isn't part of a longer name. So "img/Logo.png?v=2"
 // refers to logo.png, and "new-logo.png" and "logo.png.bak" don't.
-import ./exact
+
+// Whether the name is at this offset in any case, and isn't part of a longer name.
+pub spec fn is_reference_at(text: [u8], name: [u8], at: Int) -> Bool {
+  is_whole_at(text.lower_ascii(), name.lower_ascii(), at)
+}
+
+spec fn is_whole_at(text: [u8], name: [u8], at: Int) -> Bool {
+  end = at + name.size
+  appears_at(text, name, at)
+    and not extends_name(text.get(at - 1), text.get(at - 2))
+    and not extends_name(text.get(end), text.get(end + 1))
+}
 
 // Returns the offset of each name's first reference, or none if it has none.
 pub fn find_each(text: [u8], names: [List<u8>]) -> List<Int?> {
-  folded = text.lower_ascii()
-  needles = names.map(name => name.lower_ascii())
-  var offsets = List<Int?>()
-  for i, first_copy in exact.find_each(folded, needles) {
-    offsets.push(if first_copy is some(from) { find_whole(folded, needles[i], from) } else { none })
+  claim result.size == names.size
+  claim every i in 0..names.size {
+    match result[i] {
+      some(at) => is_reference_at(text, names[i], at)
+      none => every at: Int { not is_reference_at(text, names[i], at) }
+    }
   }
 
-  offsets
+  folded = text.lower_ascii()
+  names.map(name => find_whole(folded, name.lower_ascii()))
 }
 
-fn find_whole(text: [u8], name: [u8], from: Int) -> Int? {
-  var at = from
-  while at <= text.size {
-    at += try text[at..].find_bytes(name)
+fn find_whole(text: [u8], name: [u8]) -> Int? {
+  claim match result {
+    some(at) => is_whole_at(text, name, at)
+    none => every at: Int { not is_whole_at(text, name, at) }
+  }
+
+  var from = 0
+  while from <= text.size and text[from..].find_bytes(name) is some(ahead) {
+    invariant from >= 0 and every earlier in 0..from { not is_whole_at(text, name, earlier) }
+
+    at = from + ahead
     if stands_alone(text, at, at + name.size) { return at }
-    at += 1
+    from = at + 1
   }
 
   none
