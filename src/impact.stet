@@ -9,7 +9,27 @@ import ./sweep
 pub type Status = retired | affected | checking | clear
 
 // A name leads to its asset's current file, and a file to what it contains or references.
+spec fn leads_to(state: State, outer: Target, inner: Target) -> Bool {
+  match outer {
+    :name(name) => state.assets.row(name) is some(asset) and inner == :file(asset.digest)
+    :file(digest) =>
+      state.findings.row(digest) is some(found) and found.any(it => it.target == inner)
+  }
+}
+
+// A retired asset's name is retired, and so is each file that it has had.
+spec fn is_retired(state: State, target: Target) -> Bool {
+  match target {
+    :name(name) => state.retirements.row(name) is not none
+    :file(digest) => state.files.row(digest) is some(file) and file.size > 0 and any name: Text {
+      state.versions.row((name, digest)) is not none and state.retirements.row(name) is not none
+    }
+  }
+}
+
 pub fn inner_targets(state: State, target: Target) -> List<Target> {
+  claim every inner: Target { result.has(inner) == leads_to(state, target, inner) }
+
   match target {
     :name(name) => [:file(state.asset(name).digest)]
     :file(digest) => state.findings_in(digest).map(finding => finding.target)
@@ -19,6 +39,8 @@ pub fn inner_targets(state: State, target: Target) -> List<Target> {
 // Returns the retired asset that has this name, or has had this file. An empty file is nobody's
 // logo, even if a retired asset was once empty.
 pub fn retired_asset(state: State, target: Target) -> Text? {
+  claim (result is not none) == is_retired(state, target)
+
   match target {
     :name(name) => if state.retirements.has(name) { name } else { none }
     :file(digest) if state.file(digest).size == 0 => none
@@ -30,24 +52,113 @@ pub fn retired_asset(state: State, target: Target) -> Text? {
 // those of them that are retired or lead to something that is.
 pub type Impact { pub readonly reached: Set<Target>, pub readonly tainted: Set<Target> }
 
+spec fn Impact.is_untainted(self, target: Target) -> Bool {
+  @reached.has(target) and not @tainted.has(target)
+}
+
+// Whether what's untainted isn't retired, and leads only to what's untainted.
+spec fn Impact.is_safe(self, state: State) -> Bool {
+  (every target: Target {
+    if @is_untainted(target) { not is_retired(state, target) }
+  })
+    and every outer: Target, inner: Target {
+      if @is_untainted(outer) and leads_to(state, outer, inner) { @is_untainted(inner) }
+    }
+}
+
 pub fn assess(state: State, names: [Text]) -> Impact {
+  claim result.is_safe(state)
+  claim every name in names { result.reached.has(:name(name)) }
+
   starts = names.map(name => Target.name(name))
   reached = graph.reachable(starts, target => inner_targets(state, target))
-  var outers = Map<Target, List<Target>>(), retired = List<Target>()
-  for target in reached.keys() {
-    if retired_asset(state, target) is not none { retired.push(target) }
-    for inner in inner_targets(state, target) { outers.get_or_insert(inner, []).push(target) }
+  targets = reached.keys()
+  retired = targets.filter(target => retired_asset(state, target) is not none)
+  outers = reversed_links(state, targets)
+  tainted = graph.reachable(retired, target => outers.get(target) else [])
+
+  prove every target in targets {
+    if is_retired(state, target) { tainted.has(target) }
   }
 
-  Impact { reached, tainted: graph.reachable(retired, target => outers.get(target) else []) }
+  prove every outer in targets {
+    every inner: Target {
+      if leads_to(state, outer, inner) { reached.has(inner) }
+    }
+  }
+
+  prove every outer: Target, inner: Target {
+    if tainted.has(inner) and has_link(outers, outer, inner) { tainted.has(outer) }
+  }
+
+  Impact { reached, tainted }
+}
+
+spec fn has_link(outers: Map<Target, List<Target>>, outer: Target, inner: Target) -> Bool {
+  outers.get(inner) is some(listed) and listed.has(outer)
+}
+
+// Returns, for each target that one of these leads to, those of them that do.
+fn reversed_links(state: State, targets: [Target]) -> Map<Target, List<Target>> {
+  claim every outer in targets {
+    every inner: Target {
+      if leads_to(state, outer, inner) { has_link(result, outer, inner) }
+    }
+  }
+
+  var outers = Map<Target, List<Target>>()
+  for done, target in targets {
+    invariant every outer in targets[..done] {
+      every inner: Target {
+        if leads_to(state, outer, inner) { has_link(outers, outer, inner) }
+      }
+    }
+
+    add_links(edit outers, target, inner_targets(state, target))
+  }
+
+  outers
+}
+
+fn add_links(edit outers: Map<Target, List<Target>>, target: Target, inners: [Target]) {
+  claim every inner in inners { has_link(outers, target, inner) }
+  claim every outer: Target, inner: Target {
+    if has_link(old outers, outer, inner) { has_link(outers, outer, inner) }
+  }
+
+  for inner in inners { outers.get_or_insert(inner, []).push(target) }
 }
 
 pub fn Impact.status(self, state: State, name: Str) -> Status {
   require @reached.has(:name(name))
+  claim if result is :clear { @is_untainted(:name(name)) and sweep.is_finished(state) }
+  claim (result is :retired) == is_retired(state, :name(name))
+  claim if @is_untainted(:name(name)) and sweep.is_finished(state) { result is :clear | :retired }
 
   if state.retirements.has(name) { return :retired }
   if @tainted.has(:name(name)) { return :affected }
 
   // It isn't enough that this file's own search is over. A file inside it may yet be affected.
   if sweep.is_finished(state) { :clear } else { :checking }
+}
+
+// However long a chain of copies and references from a clear asset is, nothing on it is retired.
+// `assess` is the only way to get an Impact, and it claims `is_safe`.
+pub proof fn clear_is_safe(state: State, assessed: Impact, name: Text, chain: [Target]) {
+  require assessed.is_safe(state) and assessed.reached.has(:name(name))
+  require chain.size > 0 and chain[0] == :name(name)
+  require every i in 1..chain.size { leads_to(state, chain[i - 1], chain[i]) }
+  claim if assessed.status(state, name) is :clear {
+    every target in chain { not is_retired(state, target) }
+  }
+
+  if assessed.is_untainted(chain[0]) { stays_untainted(state, assessed, chain) }
+}
+
+proof fn stays_untainted(state: State, assessed: Impact, chain: [Target]) {
+  require assessed.is_safe(state) and chain.size > 0 and assessed.is_untainted(chain[0])
+  require every i in 1..chain.size { leads_to(state, chain[i - 1], chain[i]) }
+  claim every target in chain { assessed.is_untainted(target) }
+
+  if chain.size > 1 { stays_untainted(state, assessed, chain[..chain.size - 1]) }
 }

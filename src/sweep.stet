@@ -36,7 +36,15 @@ fn least_searched(state: State) -> Int {
   if slowest is [file] { file.searched } else { state.targets.size() }
 }
 
-pub fn is_finished(state: State) -> Bool { least_searched(state) == state.targets.size() }
+pub fn is_finished(state: State) -> Bool {
+  claim if result {
+    every digest: Digest {
+      if state.files.row(digest) is some(file) { file.searched >= state.targets.size() }
+    }
+  }
+
+  least_searched(state) == state.targets.size()
+}
 
 // These bound a round's memory and the size of the change that saves it. The files and the targets
 // may each go over `bytes` by one file.
