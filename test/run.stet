@@ -1,0 +1,93 @@
+// A check of the built server on real sockets and files, with the largest upload and a long chain.
+// It's run in an empty folder, with the program's path in PROGRAM and a free address in URL.
+import codec
+import exec
+import json
+import settings
+import tasks
+import unix
+import web
+
+const max_file_bytes = 32 << 20
+const chain_length = 200
+
+fn check(holds: Bool, what: Literal) {
+  if not holds { panic(what) }
+}
+
+// Starts the server, and waits until it says that it's ready.
+fn start() -> exec.Child {
+  program = settings.program("PROGRAM") else panic("PROGRAM isn't set")
+  options = exec.Start {
+    output: :pipe,
+    error: :inherit,
+    env: [
+      exec.Variable { name: "ADMIN_NAME", value: "ada" },
+      exec.Variable { name: "ADMIN_PASSWORD", value: "a long password" },
+    ],
+    overrides: exec.any_environment(),
+  }
+
+  :started(server) = exec.start(program, options) else panic("the server didn't start")
+  if Exec.stream(server, :output)?.next() is none { panic("the server didn't start") }
+  server
+}
+
+fn upload(api: web.Client, name: Str, bytes: [u8]) -> u16? {
+  request = web.Request { method: "PUT", body: :bytes("application/octet-stream", bytes) }
+  api.send("/assets/{name}?department=Web", request).status()
+}
+
+fn finished_plan(api: web.Client) -> json.Doc {
+  for _ in 0..600 {
+    plan = json.parse(api.get("/plan").body)
+    if plan.at("is_complete").bool() { return plan }
+    _ = tasks.sleep(200ms)
+  }
+
+  panic("the search didn't finish")
+}
+
+fn main() {
+  url = settings.url("URL") else panic("URL isn't set")
+  var api = web.Client { site: web.site(url) }, server = start()
+  login = json.object().put("name", "ada").put("password", "a long password").finish()
+  token = json.parse(api.post("/login", :json(login)).body).at("token").text()
+  api.auth = web.bearer_from_secret(copy token, url)
+
+  logo = Random.bytes(20_000)
+  check(upload(api, "logo.png", logo) == 201, "the logo is stored")
+  check(upload(api, "new.png", "the new logo") == 201, "its successor is stored")
+  for i in 0..chain_length {
+    inner = if i == 0 { "logo.png" } else { "page-{i - 1}.html" }
+    check(upload(api, "page-{i}.html", "<a href={inner}>") == 201, "a page is stored")
+  }
+
+  pairing = json.object().put("successor", "new.png").finish()
+  _ = api.request("/retirements/logo.png", web.Request { method: "PUT", body: :json(pairing) })
+  names = finished_plan(api).at("steps").items().map(step => step.at("name").text())
+  check(names == List.filled_by(chain_length, i => "page-{i}.html"), "the plan follows the chain")
+
+  // The largest file is all base64, and the logo is at its very end, one byte into a group.
+  padding = max_file_bytes / 4 * 3 - logo.size
+  largest = codec.base64(List.filled_by(padding, i => u8(i % 251)) + logo)
+  check(upload(api, "too-large.eml", largest + "x") == 413, "a larger file is refused")
+  check(upload(api, "largest.eml", largest) == 201, "the largest file is stored")
+
+  // Its search goes on after a crash.
+  _ = exec.stop(server, :kill, 0s)
+  server = start()
+  check(finished_plan(api).at("steps").items().count() == chain_length + 1, "it joins the plan")
+  report = json.parse(api.get("/assets/largest.eml").body)
+  finding = report.at("findings").item(0)
+  check(finding.at("offset").int() == padding / 3 * 4, "the offset is the logo's")
+  check(finding.at("skip").int() == 1, "the logo is one byte into its group")
+
+  download = api.request("/assets/largest.eml/content", web.Request { max_body: max_file_bytes })
+  check(download.body == largest.bytes, "the largest file comes back whole")
+  check(download.header("x-brand-status") == "affected", "its download is warned about")
+
+  // On Windows, :term is a kill.
+  stopped = exec.stop(server, :term, 10s)
+  check(stopped is :exited(0) or Process.system() is :windows, "the server stops cleanly")
+}
