@@ -1,5 +1,12 @@
 # Notes
 
+## Open questions
+- **Should compressed files be opened?** They aren't. A logo that's compressed inside a .docx, a .pptx or a PDF isn't found, nor is one that was resized or saved again, nor a name in UTF-16. Such a file is called clear.
+- **Is a chance mention a reference?** It's taken as one, which errs toward a warning. "Team Logo.png" mentions "Logo.png", and a name as short as "x" turns up by chance in binary files. Nobody can dismiss a finding.
+- **Should a retirement cover an asset's earlier versions?** It does, since old templates hold old copies.
+- **Should assets be deletable?** They aren't, and every version is kept, since another file may hold a copy of it. An unwanted file can be replaced by an empty one. Nobody has a quota.
+- **Is a header enough of a warning?** The download still succeeds, since designers need the file in order to mend it. A client has to show the header.
+
 ## Rules that must always hold
 1. When I'm told that a file is embedded at an offset, its bytes really are there.
 2. A copy of a retired file is found wherever it is, and a base64 copy at any alignment.
@@ -8,3 +15,17 @@
 5. I can't download an affected file without being warned.
 6. An upload or a retirement that was acknowledged is kept, and gets searched, even if the server crashes.
 7. Only designers change files, only brand managers retire them, and strangers see nothing.
+
+## Other rules
+- An asset's name has 1 to 255 bytes, with no slash, backslash or control character, and no space at either end. A path with any other name gets 404. Two names can't differ only in ASCII case.
+- Departments are free text, compared exactly. Any designer may replace any department's asset, or move it to another.
+- A reference is a name in any ASCII case that isn't part of a longer one, as it is in "new-logo.png" and "logo.png.bak". It means the asset's current version, while a copy stays the version that was copied.
+- A file has one finding for each inner file or name and each kind, even if there are more copies. The next shows once that one has been replaced.
+- Containment is followed through stored files, including earlier versions. Base64 inside base64 is only found if the file between them was uploaded.
+- Base64 may use the standard alphabet or the URL-safe one, with or without padding.
+- An asset with the same bytes as a retired one is affected. An empty file is never a copy of anything.
+- A retired asset can still be downloaded, but gets no new versions, and isn't a step in the plan.
+- A successor can't be retired already, have the bytes of any version of the retired asset, or have a name that reads as a reference to it. If it's retired later, `replace_with` follows on to its own successor.
+- If assets lead to each other, no order suits every link. A copy then counts for more than a reference, and a copy of a current version always comes before its container.
+- `percent_clear` leaves out retired assets, and is rounded down.
+- An admin can't remove another admin. A removed member's uploads and retirements stay.
