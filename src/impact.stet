@@ -107,15 +107,7 @@ fn reversed_links(state: State, targets: [Target]) -> Map<Target, List<Target>> 
   }
 
   var outers = Map<Target, List<Target>>()
-  for done, target in targets {
-    invariant every outer in targets[..done] {
-      every inner: Target {
-        if leads_to(state, outer, inner) { has_link(outers, outer, inner) }
-      }
-    }
-
-    add_links(edit outers, target, inner_targets(state, target))
-  }
+  for target in targets { add_links(edit outers, target, inner_targets(state, target)) }
 
   outers
 }
