@@ -8,11 +8,21 @@ pub spec fn is_reference_at(text: [u8], name: [u8], at: Int) -> Bool {
   is_whole_at(text.lower_ascii(), name.lower_ascii(), at)
 }
 
+// A dot only makes a name longer if more of a name lies beyond it, so that one can end a sentence.
 spec fn is_whole_at(text: [u8], name: [u8], at: Int) -> Bool {
   end = at + name.size
   appears_at(text, name, at)
-    and not extends_name(text.get(at - 1), text.get(at - 2))
-    and not extends_name(text.get(end), text.get(end + 1))
+    and not is_in_name(text, at - 1)
+    and not is_in_name(text, end)
+    and not (text.get(at - 1) == some('.') and is_in_name(text, at - 2))
+    and not (text.get(end) == some('.') and is_in_name(text, end + 1))
+}
+
+// The claims spell these out for themselves, so that they'd notice a slip in `extends_name`.
+const name_bytes = "ABCDEFGHIJKLMNOPQRSTUVWXYZabcdefghijklmnopqrstuvwxyz0123456789-_"
+
+spec fn is_in_name(text: [u8], at: Int) -> Bool {
+  text.get(at) is some(byte) and name_bytes.bytes.has(byte)
 }
 
 // Returns the offset of each name's first reference, or none if it has none.
@@ -52,9 +62,12 @@ fn stands_alone(text: [u8], start: Int, end: Int) -> Bool {
     and not extends_name(text.get(end), text.get(end + 1))
 }
 
-// A dot only counts if more of a name lies beyond it, so that a name can end a sentence.
 fn extends_name(neighbor: u8?, beyond: u8?) -> Bool {
   is_name_byte(neighbor) or (neighbor == some('.') and is_name_byte(beyond))
 }
 
-fn is_name_byte(byte: u8?) -> Bool { byte is some('a'..='z' | 'A'..='Z' | '0'..='9' | '-' | '_') }
+fn is_name_byte(byte: u8?) -> Bool {
+  claim result == (byte is some(it) and name_bytes.bytes.has(it))
+
+  byte is some('a'..='z' | 'A'..='Z' | '0'..='9' | '-' | '_')
+}

@@ -19,3 +19,16 @@ test "a reference is found after a longer name, even one that overlaps it" {
   expect find("new_logo.png logo.png") == 13
   expect find("xa a a", "a a") == 3
 }
+
+test "only a letter, a digit, a hyphen or an underscore makes a name longer" {
+  byte = u8(each(0..256))
+  is_joined = byte.is_letter() or byte.is_digit() or byte is '-' | '_'
+  text = each(
+    concat([[byte], "logo.png"]),
+    concat([[byte], ".logo.png"]),
+    concat(["logo.png", [byte]]),
+    concat(["logo.png.", [byte]]),
+  )
+
+  expect (find_each(text, [copy "logo.png".bytes])[0] is none) == is_joined
+}
