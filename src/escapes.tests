@@ -35,3 +35,13 @@ test "each offset leads back to where its piece is written" (pieces: List<Piece>
 test "any bytes can be read" (text: List<u8>) {
   if undo(text) is some(plain) { expect original_offset(text, plain.size) == text.size }
 }
+
+test "every character reads back from each way of escaping it" (character: Char) {
+  (text, code) = ("{character}", Int(character))
+  in_url = text.bytes.map(byte => "%{Int(byte).hex(2)}").join("")
+  for escaped in [in_url, "&#{code};", "&#x{code.hex(8)};"] {
+    expect undo(escaped) == some(copy text.bytes)
+  }
+
+  if code <= 0xffff { expect undo(`\u` + code.hex(4)) == some(copy text.bytes) }
+}
