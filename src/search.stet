@@ -22,9 +22,55 @@ pub type Form = exact | base64(skip: Int) | reference
 // there on are undone.
 pub data Finding { target: Target, form: Form, offset: Int, is_escaped: Bool = false }
 
+// Whether the bytes really have what the finding says, at its offset. `inner` is the bytes of its
+// target, if that's a file.
+pub spec fn Finding.is_true(self, bytes: [u8], inner: [u8]) -> Bool {
+  if not @is_escaped { return @is_at(bytes, inner, @offset) }
+
+  // A reader undoes the escapes from the offset on, which gives the end of the unescaped text.
+  (plain, rest) = (escapes.unescaped(bytes), escapes.unescaped_from(bytes, @offset))
+  at = plain.size - rest.size
+  0 <= at and plain[at..] == rest and @is_at(plain, inner, at)
+}
+
+spec fn Finding.is_at(self, text: [u8], inner: [u8], at: Int) -> Bool {
+  match (@target, @form) {
+    (:file(_), :exact) => inner.size < text.size and appears_at(text, inner, at)
+    (:file(_), :base64(skip)) => encoded.is_copy_at(text, inner, at, skip)
+    (:name(name), :reference) => references.is_reference_at(text, name.bytes, at)
+    else => false
+  }
+}
+
+// Whether the bytes have a copy of another file: exact, in base64, or in base64 behind escapes.
+pub spec fn has_copy(bytes: [u8], inner: [u8]) -> Bool {
+  inner.size > 0
+    and ((inner.size < bytes.size and bytes.contains(inner))
+      or not encoded.has_no_copy(bytes, inner)
+      or not encoded.has_no_copy(escapes.unescaped(bytes), inner))
+}
+
+// Whether the bytes refer to the name, as they're written or behind escapes.
+pub spec fn has_reference(bytes: [u8], name: Text) -> Bool {
+  mentions(bytes, name) or mentions(escapes.unescaped(bytes), name)
+}
+
+spec fn mentions(text: [u8], name: Text) -> Bool {
+  any at: Int { references.is_reference_at(text, name.bytes, at) }
+}
+
+pub spec fn has_target(findings: [Finding], target: Target) -> Bool {
+  any finding in findings { finding.target == target }
+}
+
 // The targets of a search, with the bytes to look for.
-pub type Wanted { digests: List<Digest> = [], files: List<List<u8>> = [], names: List<Text> = [] }
+pub type Wanted {
+  pub readonly digests: List<Digest> = [],
+  pub readonly files: List<List<u8>> = [],
+  pub readonly names: List<Text> = [],
+}
   claim @digests.size == @files.size
+  claim every name in @names { not name.is_empty() }
 
 pub fn Wanted.new() -> Wanted { Wanted {} }
 
@@ -35,19 +81,19 @@ pub fn Wanted.add_file(edit self, digest: Str, take bytes: List<u8>) {
   @files.push(bytes)
 }
 
-pub fn Wanted.add_name(edit self, name: Str) { @names.push(name) }
+pub fn Wanted.add_name(edit self, name: Str) {
+  require not name.is_empty()
 
-// Whether the bytes really have what the finding says, at its offset.
-spec fn Wanted.is_true(self, bytes: [u8], finding: Finding) -> Bool {
-  match (finding.target, finding.form) {
-    (:file(digest), :exact) => any i in 0..@files.size {
-      @digests[i] == digest and appears_at(bytes, @files[i], finding.offset)
+  @names.push(name)
+}
+
+// Whether this is a true finding of one of the targets.
+pub spec fn Wanted.is_true(self, bytes: [u8], finding: Finding) -> Bool {
+  match finding.target {
+    :file(digest) => any i in 0..@files.size {
+      @digests[i] == digest and finding.is_true(bytes, @files[i])
     }
-    (:file(digest), :base64(skip)) => any i in 0..@files.size {
-      @digests[i] == digest and encoded.is_copy_at(bytes, @files[i], finding.offset, skip)
-    }
-    (:name(name), :reference) => references.is_reference_at(bytes, name.bytes, finding.offset)
-    else => false
+    :name(name) => @names.has(name) and finding.is_true(bytes, [])
   }
 }
 
@@ -55,27 +101,21 @@ spec fn Wanted.is_true(self, bytes: [u8], finding: Finding) -> Bool {
 // to.
 spec fn Wanted.covers_text(self, text: [u8], findings: [Finding]) -> Bool {
   (every i in 0..@files.size {
-    encoded.has_no_copy(text, @files[i]) or has_file(findings, @digests[i])
+    encoded.has_no_copy(text, @files[i]) or has_target(findings, :file(@digests[i]))
   })
     and (every name in @names {
-      has_name(findings, name)
-        or every at: Int { not references.is_reference_at(text, name.bytes, at) }
+      has_target(findings, :name(name)) or not mentions(text, name)
     })
 }
 
-spec fn has_file(findings: [Finding], digest: Text) -> Bool {
-  any finding in findings { finding.target is :file(found) and found == digest }
-}
-
-spec fn has_name(findings: [Finding], name: Text) -> Bool {
-  any finding in findings { finding.target is :name(found) and found == name }
-}
-
 pub fn Wanted.find_in(self, bytes: [u8]) -> List<Finding> {
-  claim every finding in result { finding.is_escaped or @is_true(bytes, finding) }
-  claim @covers_text(bytes, result)
+  claim every finding in result { @is_true(bytes, finding) }
   claim every i in 0..@files.size {
-    if @files[i].size < bytes.size and bytes.contains(@files[i]) { has_file(result, @digests[i]) }
+    if has_copy(bytes, @files[i]) { has_target(result, :file(@digests[i])) }
+  }
+
+  claim every name in @names {
+    if has_reference(bytes, name) { has_target(result, :name(name)) }
   }
 
   as_written = @find_in_text(bytes)
@@ -85,7 +125,9 @@ pub fn Wanted.find_in(self, bytes: [u8]) -> List<Finding> {
 fn Wanted.find_exact(self, bytes: [u8]) -> List<Finding> {
   claim every finding in result { @is_true(bytes, finding) }
   claim every i in 0..@files.size {
-    if @files[i].size < bytes.size and bytes.contains(@files[i]) { has_file(result, @digests[i]) }
+    if @files[i].size < bytes.size and bytes.contains(@files[i]) {
+      has_target(result, :file(@digests[i]))
+    }
   }
 
   var findings = List<Finding>()
@@ -100,7 +142,10 @@ fn Wanted.find_exact(self, bytes: [u8]) -> List<Finding> {
 }
 
 fn Wanted.find_in_text(self, text: [u8]) -> List<Finding> {
-  claim every finding in result { @is_true(text, finding) }
+  claim every finding in result {
+    finding.form is not :exact and not finding.is_escaped and @is_true(text, finding)
+  }
+
   claim @covers_text(text, result)
 
   var findings = List<Finding>()
@@ -121,16 +166,27 @@ fn Wanted.find_in_text(self, text: [u8]) -> List<Finding> {
 
 // Returns what only shows once the escapes are undone.
 fn Wanted.find_escaped(self, bytes: [u8], as_written: [Finding]) -> List<Finding> {
-  claim every finding in result { finding.is_escaped }
+  claim every finding in result { @is_true(bytes, finding) }
+  claim if @covers_text(bytes, as_written) {
+    @covers_text(escapes.unescaped(bytes), as_written + result)
+  }
 
   plain = escapes.undo(bytes) else return []
   @find_in_text(plain)
     .filter(finding => not as_written.any(known => known.target == finding.target))
-    .map(finding => {
-      Finding {
-        ..finding,
-        offset: escapes.original_offset(bytes, finding.offset),
-        is_escaped: true,
-      }
-    })
+    .map(finding => behind_escapes(bytes, finding))
+}
+
+// Turns a finding in the unescaped text into one in the bytes as they're written.
+fn behind_escapes(bytes: [u8], finding: Finding) -> Finding {
+  claim result.target == finding.target
+  claim every inner: List<u8> {
+    if finding.form is not :exact
+        and finding.target != :name("")
+        and finding.is_at(escapes.unescaped(bytes), inner, finding.offset) {
+      result.is_true(bytes, inner)
+    }
+  }
+
+  Finding { ..finding, offset: escapes.original_offset(bytes, finding.offset), is_escaped: true }
 }

@@ -37,3 +37,11 @@ test "escapes don't hide a reference" {
   expect find("img%2FOld%20Logo.svg")
     == [Finding { target: :name("Old Logo.svg"), form: :reference, offset: 6, is_escaped: true }]
 }
+
+test "a name that starts with an escaped character is found at that escape" {
+  var wanted = Wanted.new()
+  wanted.add_name("école.png")
+  text = "&quot;" + each("%C3%A9", "&#233;", `\u00e9`) + "cole.png"
+  expect wanted.find_in(text)
+    == [Finding { target: :name("école.png"), form: :reference, offset: 6, is_escaped: true }]
+}
