@@ -73,7 +73,7 @@ fn download(_: SignedIn<Text>, request: Request, name: Name) -> Response {
     response = http.user_file_download(
       "application/octet-stream",
       name,
-      state.contents.get(asset.digest),
+      state.read_file(asset.digest),
     ).header("x-brand-status", notice.status.name)
     if notice.warning is some(text) { response.header("x-brand-warning", text) } else { response }
   })

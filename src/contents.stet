@@ -10,16 +10,49 @@ pub Contents is store.Tables
 
 pub fn Contents.new() -> Contents { Contents {} }
 
-// The digest mustn't have been added before.
-pub fn Contents.add(edit self, digest: Str, bytes: [u8]) {
-  for index, chunk in bytes.chunks(chunk_size) { @chunks.insert((digest, index), chunk) }
+// The bytes of the file that has this digest and size.
+pub spec fn Contents.bytes(self, digest: Text, size: Size) -> [u8] {
+  claim result.size == size
+
+  range_list(0, size).map(at => @chunks.row((digest, at / chunk_size))?.get(at % chunk_size) else 0)
 }
 
-pub fn Contents.get(self, digest: Str) -> List<u8> {
+// Whether this file is stored just as it was.
+pub spec fn Contents.keeps(self, earlier: Contents, digest: Text) -> Bool {
+  every index: Int {
+    @chunks.row((digest, index)) == earlier.chunks.row((digest, index))
+  }
+}
+
+// The digest mustn't have been added before.
+pub fn Contents.add(edit self, digest: Text, bytes: [u8]) {
+  claim @bytes(digest, bytes.size) == bytes
+  claim every other: Text { other == digest or @keeps(old self, other) }
+
+  for index in 0..chunk_count(bytes.size) {
+    start = index * chunk_size
+    @chunks.insert((digest, index), bytes[start..min(start + chunk_size, bytes.size)])
+  }
+}
+
+// A file that has lost some of its bytes is never served or searched as if it were whole.
+pub fn Contents.get(self, digest: Text, size: Size) -> List<u8> {
+  claim result == @bytes(digest, size)
+
   var bytes = List<u8>()
-  for row in @chunks.all().under(digest) { bytes.extend(row.value()) }
+  for index in 0..chunk_count(size) {
+    invariant bytes.size == min(index * chunk_size, size)
+    invariant bytes == @bytes(digest, size)[..bytes.size]
+
+    chunk = @chunks.get((digest, index)) else panic("a file has all of its chunks")
+    if chunk.size != min(chunk_size, size - bytes.size) { panic("a chunk has all of its bytes") }
+    bytes.extend(chunk)
+  }
+
   bytes
 }
+
+fn chunk_count(size: Size) -> Size { size.ceil_div(chunk_size) }
 
 test "a file reads back the same, wherever its last chunk ends" {
   size = each(0, 1, chunk_size - 1, chunk_size, chunk_size + 1, 12 * chunk_size)
@@ -27,5 +60,5 @@ test "a file reads back the same, wherever its last chunk ends" {
   var contents = Contents {}
   contents.add("a", bytes)
   contents.add("ab", "another file")
-  expect contents.get("a") == bytes
+  expect contents.get("a", size) == bytes
 }

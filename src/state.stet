@@ -67,6 +67,16 @@ pub fn State.file(self, digest: Str) -> File {
   @files.get(digest) else panic("a digest that's stored is a file's")
 }
 
+pub spec fn State.bytes(self, digest: Digest) -> [u8] {
+  @contents.bytes(digest, @files.row(digest)?.size else 0)
+}
+
+pub fn State.read_file(self, digest: Digest) -> List<u8> {
+  claim @files.row(digest) is not none and result == @bytes(digest)
+
+  @contents.get(digest, @file(digest).size)
+}
+
 // Returns the names of the assets that stand for this file, or once did.
 pub fn State.holders(self, digest: Str) -> List<Text> {
   @versions.all_with_key(it => it.digest, digest).keys().map(key => key.0)

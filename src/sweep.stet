@@ -57,7 +57,7 @@ pub fn next_round(state: State, limit: RoundSize = RoundSize {}) -> Round {
   from = least_searched(state)
   var files = List<(Digest, List<u8>)>(), file_bytes = 0, largest = 0
   for row in state.files.all_with_key(it => it.searched, from).limit(limit.files) {
-    files.push((row.key(), state.contents.get(row.key())))
+    files.push((row.key(), state.read_file(row.key())))
     file_bytes += row.value().size
     largest = max(largest, row.value().size)
     if file_bytes >= limit.bytes { break }
@@ -71,7 +71,7 @@ pub fn next_round(state: State, limit: RoundSize = RoundSize {}) -> Round {
       :file(digest) => {
         size = state.file(digest).size
         if size >= largest { continue }  // It's too large to be inside any of these files.
-        wanted.add_file(digest, state.contents.get(digest))
+        wanted.add_file(digest, state.read_file(digest))
         target_bytes += size
         if target_bytes >= limit.bytes { break }
       }
