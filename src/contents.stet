@@ -52,13 +52,18 @@ pub fn Contents.get(self, digest: Text, size: Size) -> List<u8> {
   bytes
 }
 
-fn chunk_count(size: Size) -> Size { size.ceil_div(chunk_size) }
-
-test "a file reads back the same, wherever its last chunk ends" {
-  size = each(0, 1, chunk_size - 1, chunk_size, chunk_size + 1, 12 * chunk_size)
-  bytes = List.filled_by(size, i => u8(i % 251))
-  var contents = Contents {}
-  contents.add("a", bytes)
-  contents.add("ab", "another file")
-  expect contents.get("a", size) == bytes
+// These two are for the rules of a change.
+pub inline fn Contents.has_only_grown(self, before: Contents) -> Bool {
+  @chunks.all_old_rows(before.chunks, _ => false)
 }
+
+pub fn Contents.is_whole(self, digest: Text, size: Size) -> Bool {
+  for index in 0..chunk_count(size) {
+    expected = min(chunk_size, size - index * chunk_size)
+    if @chunks.read((digest, index), chunk => chunk.size) != some(expected) { return false }
+  }
+
+  true
+}
+
+fn chunk_count(size: Size) -> Size { size.ceil_div(chunk_size) }

@@ -93,26 +93,68 @@ pub State is saved_state.Stored {
 
   fn rules(before: State, after: State, edit tx: Tx) {
     // A new table won't compile until it's listed here.
-    State { assets, files, contents: _, versions, retirements, targets, findings: _ } = after
+    State { assets, files, contents, versions, retirements, targets, findings } = after
 
     by_designer = assets.all_changes(before.assets, (_, _, _) => tx.role >= Role.designer.rank)
     tx.guard_rule("only a designer changes an asset", by_designer)
-
-    has_file = assets.all_new_values(before.assets, asset => asset.digest, id => files.has(id))
-      and files.all_changes(before.files, (_, _, file) => file is not none)
-    tx.guard_rule("an asset's file is kept", has_file)
-
-    // Other files may still hold a copy of an earlier version.
-    remembered = versions.all_changes(before.versions, (_, _, version) => version is not none)
-    tx.guard_rule("no version is forgotten", remembered)
-
-    // A file's `searched` counts on the targets' numbers.
-    tx.guard_rule("a target is never changed", targets.all_old_rows(before.targets, _ => false))
 
     by_manager = retirements.all_changes(before.retirements, (_, _, _) => {
       tx.role >= Role.brand_manager.rank
     })
 
     tx.guard_rule("only a brand manager changes a retirement", by_manager)
+
+    has_file = assets.all_changes(before.assets, (_, _, asset) => {
+      asset is some(kept) and files.has(kept.digest)
+    })
+      and files.all_changes(before.files, (_, was, file) => {
+        file is some(kept) and (was is none or was?.size == kept.size)
+      })
+
+    kept_has_file = tx.keeps_rule("an asset and its file are kept", has_file)
+    proved require kept_has_file
+
+    bytes_stay = contents.has_only_grown(before.contents)
+    kept_bytes_stay = tx.keeps_rule("stored bytes are never changed", bytes_stay)
+    proved require kept_bytes_stay
+
+    is_whole = files.all_changes(before.files, (digest, was, file) => {
+      if was is none and file is some(new) { contents.is_whole(digest, new.size) } else { true }
+    })
+
+    tx.guard_rule("a new file has all of its bytes", is_whole)
+
+    // Other files may still hold a copy of an earlier version.
+    remembered = versions.all_changes(before.versions, (_, _, version) => version is not none)
+    kept_remembered = tx.keeps_rule("no version is forgotten", remembered)
+    proved require kept_remembered
+
+    // A file's `searched` counts on the targets' numbers.
+    targets_stay = targets.all_old_rows(before.targets, _ => false)
+    kept_targets_stay = tx.keeps_rule("a target is never changed", targets_stay)
+    proved require kept_targets_stay
+
+    findings_stay = findings.all_changes(before.findings, (_, was, now) => {
+      now is some(found) and found.starts_with(was else [])
+    })
+
+    kept_findings_stay = tx.keeps_rule("no finding is dropped", findings_stay)
+    proved require kept_findings_stay
+
+    // A new file starts at 0. A round can only have looked for targets that were there before it.
+    moves_on = files.all_changes(before.files, (_, was, file) => match (was, file) {
+      (none, some(new)) => new.searched == 0
+      (some(earlier), some(later)) => earlier.searched <= later.searched <= before.targets.size()
+      (_, none) => true
+    })
+
+    tx.guard_rule("a file's search goes through the targets in order", moves_on)
+
+    // The search's job is made for no user.
+    by_search = tx.user_id == ""
+      or (files.all_old_rows(before.files, _ => false)
+        and findings.all_changes(before.findings, (_, _, _) => false))
+    kept_by_search = tx.keeps_rule("no request records a search", by_search)
+    proved require kept_by_search
   }
 }

@@ -1,29 +1,46 @@
 // These tests break each rule in `State.rules` on purpose. The routes never do, so nothing else
 // would notice if a rule were weakened or removed.
+import ./contents
 
-// Returns whether the rules let someone in `role` make this edit, where there's one asset.
-fn is_allowed(role: Role, make_edit: fn(edit State)) -> Bool {
+// Returns the rule that `user` would break by this edit. There's one asset, which has been searched
+// for the first of two targets, and has a finding.
+fn broken_by(user: Str, role: Role, make_edit: fn(edit State)) -> Text? {
   var before = State {}
   add_asset(edit before, "logo.png")
-  before.targets.insert(0, :name("logo.png"))
-  var after = copy before, tx = saved_state.fake_tx("ann", Moment.epoch(), role.rank)
+  before.contents.add("00", "abc")
+  before.files.put("00", File { size: 3, searched: 1 })
+  before.targets.insert(0, :name("a"))
+  before.targets.insert(1, :name("b"))
+  before.findings.put("00", [mention("a")])
+  var after = copy before, tx = saved_state.fake_tx(user, Moment.epoch(), role.rank)
   make_edit(edit after)
   saved_state.run_rules(before, after, edit tx)
-  tx.broken_rule is none
+  tx.broken_rule.map(rule => "{rule.text()}")
 }
+
+fn is_allowed(role: Role, make_edit: fn(edit State)) -> Bool {
+  broken_by("ann", role, make_edit) is none
+}
+
+fn broken_by_search(make_edit: fn(edit State)) -> Text? { broken_by("", :staff, make_edit) }
 
 fn add_asset(edit state: State, name: Str) {
   state.versions.put((name, "00"), Moment.epoch())
-  state.files.put("00", File { size: 0 })
   state.assets.put(name, Asset { department: "Brand", digest: "00", uploaded_at: Moment.epoch() })
 }
+
+fn mention(name: Str) -> Finding { Finding { target: :name(name), form: :reference, offset: 0 } }
 
 test "only a designer changes an asset" {
   expect is_allowed(:designer, state => add_asset(edit state, "page.html"))
   expect not is_allowed(:staff, state => add_asset(edit state, "page.html"))
 }
 
-test "an asset's file is kept" {
+test "an asset and its file are kept" {
+  expect not is_allowed(:admin, state => state.assets.remove("logo.png"))
+  expect broken_by_search(state => state.files.remove("00")) == "an asset and its file are kept"
+  expect broken_by_search(state => state.files.put("00", File { size: 2, searched: 1 }))
+    == "an asset and its file are kept"
   expect not is_allowed(:admin, state => state.files.remove("00"))
   expect not is_allowed(:admin, state => {
     _ = state.assets.update("logo.png", asset => { asset.digest = "01" })
@@ -41,7 +58,53 @@ test "only a brand manager changes a retirement" {
 }
 
 test "a target is never changed" {
-  expect is_allowed(:staff, state => state.targets.insert(1, :file("00")))
+  expect is_allowed(:staff, state => state.targets.insert(2, :file("00")))
   expect not is_allowed(:admin, state => state.targets.put(0, :file("00")))
   expect not is_allowed(:admin, state => state.targets.remove(0))
+}
+
+test "a new file has all of its bytes" {
+  stored = each(0, 1, 65_536, 69_999, 70_000)
+  broken = broken_by("ann", :designer, state => {
+    state.files.insert("01", File { size: 70_000 })
+    state.contents.add("01", List.filled(stored, u8(7)))
+  })
+
+  expect broken == if stored == 70_000 { none } else { some("a new file has all of its bytes") }
+}
+
+test "stored bytes are never changed" {
+  expect broken_by_search(
+    state => contents.overwrite(edit state.contents, "00", each(none, some("xyz")))
+  ) == "stored bytes are never changed"
+}
+
+test "no finding is dropped" {
+  expect broken_by_search(state => state.findings.put("00", [mention("a"), mention("b")])) is none
+  expect broken_by_search(state => match each(0..4) {
+    0 => state.findings.remove("00")
+    1 => state.findings.put("00", [])
+    2 => state.findings.put("00", [mention("b")])
+    else => state.findings.put("00", [Finding { ..mention("a"), offset: 1 }])
+  }) == "no finding is dropped"
+}
+
+test "a file's search goes through the targets in order" {
+  expect broken_by_search(state => state.files.put("00", File { size: 3, searched: 2 })) is none
+  expect broken_by_search(state => match each(0..4) {
+    0 => state.files.put("00", File { size: 3, searched: 0 })
+    1 => state.files.put("00", File { size: 3, searched: 3 })
+    2 => state.files.insert("01", File { size: 0, searched: 2 })
+    else => {
+      state.targets.insert(2, :name("c"))
+      state.files.put("00", File { size: 3, searched: 3 })
+    }
+  }) == "a file's search goes through the targets in order"
+}
+
+test "no request records a search" {
+  expect broken_by("ada", :admin, state => match each(0..2) {
+    0 => state.files.put("00", File { size: 3, searched: 2 })
+    else => state.findings.put("00", [mention("a"), mention("b")])
+  }) == "no request records a search"
 }
