@@ -17,8 +17,10 @@ const owner = "search"
 
 // Call this in each change that adds a file or a target.
 pub fn wake(state: State, edit tx: Tx) {
-  if Rounds {}.count_for(tx, owner) == 0 { add_job_if_needed(state, edit tx) }
+  if not has_job(tx) { add_job_if_needed(state, edit tx) }
 }
+
+pub fn has_job(tx: Tx) -> Bool { Rounds {}.count_for(tx, owner) > 0 }
 
 fn add_job_if_needed(state: State, edit tx: Tx) {
   if not sweep.is_finished(state) { Rounds {}.add(edit tx, owner, "") }

@@ -5,6 +5,8 @@ import ./access { Role }
 import ./contents { Contents }
 import ./search { Finding, Target }
 import ./labels { Department, Digest, Name }
+import ./searcher
+import ./sweep
 
 // A name that staff download by, and the file that it stands for today.
 pub data Asset { department: Department, digest: Digest, uploaded_at: Moment }
@@ -156,5 +158,9 @@ pub State is saved_state.Stored {
         and findings.all_changes(before.findings, (_, _, _) => false))
     kept_by_search = tx.keeps_rule("no request records a search", by_search)
     proved require kept_by_search
+
+    // A change that forgot this would leave every asset `checking`.
+    goes_on = sweep.is_finished(after) or searcher.has_job(tx)
+    tx.guard_rule("an unfinished search has a job", goes_on)
   }
 }

@@ -4,7 +4,7 @@ import ./contents
 
 // Returns the rule that `user` would break by this edit. There's one asset, which has been searched
 // for the first of two targets, and has a finding.
-fn broken_by(user: Str, role: Role, make_edit: fn(edit State)) -> Text? {
+fn broken_by(user: Str, role: Role, make_edit: fn(edit State), wakes: Bool = true) -> Text? {
   var before = State {}
   add_asset(edit before, "logo.png")
   before.contents.add("00", "abc")
@@ -14,6 +14,7 @@ fn broken_by(user: Str, role: Role, make_edit: fn(edit State)) -> Text? {
   before.findings.put("00", [mention("a")])
   var after = copy before, tx = saved_state.fake_tx(user, Moment.epoch(), role.rank)
   make_edit(edit after)
+  if wakes { searcher.wake(after, edit tx) }
   saved_state.run_rules(before, after, edit tx)
   tx.broken_rule.map(rule => "{rule.text()}")
 }
@@ -107,4 +108,10 @@ test "no request records a search" {
     0 => state.files.put("00", File { size: 3, searched: 2 })
     else => state.findings.put("00", [mention("a"), mention("b")])
   }) == "no request records a search"
+}
+
+test "an unfinished search has a job" {
+  searched = each(1, 2)
+  broken = broken_by("", :staff, state => state.files.put("00", File { size: 3, searched }), false)
+  expect broken == if searched == 2 { none } else { some("an unfinished search has a job") }
 }
