@@ -1,5 +1,6 @@
 // The changes that people make: uploading a file, and retiring an asset.
 import error
+import ./coverage
 import ./labels { Department, Digest }
 import ./references
 import ./state { Asset, File, Retirement, State }
@@ -10,6 +11,8 @@ pub data Upload { name: Str, department: Department?, digest: Digest, bytes: [u8
 
 // Adds an asset, or gives one a new version. With no department, it stays in the one that it has.
 pub fn upload(edit state: State, new: Upload, now: Moment) -> Asset {
+  claim if succeeds and coverage.watches_enough(old state) { coverage.watches_enough(state) }
+
   if state.retirements.has(new.name) {
     fail error.conflict("This asset is retired. Upload to its successor.", code: "retired")
   }
@@ -34,6 +37,8 @@ pub fn upload(edit state: State, new: Upload, now: Moment) -> Asset {
 
 // Retires an asset's name and every version that it has had, or gives it another successor.
 pub fn retire(edit state: State, name: Str, successor: Str, now: Moment) {
+  claim if succeeds and coverage.watches_enough(old state) { coverage.watches_enough(state) }
+
   _ = error.found(state.assets.get(name))
   new = error.check_field("successor", state.assets.get(successor), "must be an asset's name")
 
@@ -52,7 +57,15 @@ pub fn retire(edit state: State, name: Str, successor: Str, now: Moment) {
 
   state.retirements.put(name, Retirement { successor, retired_at: now })
   sweep.watch(edit state, :name(name))
-  for (_, digest) in state.versions.all().under(name).keys() {
+  versions = state.versions.all().under(name).keys()
+  spec before_files = state
+  for done, (_, digest) in versions {
+    invariant coverage.only_adds_targets(state, before_files)
+    invariant every i in 0..done { coverage.is_target(state, :file(versions[i].1)) }
+    invariant every other: Text {
+      if coverage.watches_name(before_files, other) { coverage.watches_name(state, other) }
+    }
+
     sweep.watch(edit state, :file(digest))
   }
 }

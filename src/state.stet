@@ -5,6 +5,7 @@ import ./access { Role }
 import ./contents { Contents }
 import ./search { Finding, Target }
 import ./labels { Department, Digest, Name }
+import ./coverage
 import ./searcher
 import ./sweep
 
@@ -162,5 +163,10 @@ pub State is saved_state.Stored {
     // A change that forgot this would leave every asset `checking`.
     goes_on = sweep.is_finished(after) or searcher.has_job(tx)
     tx.guard_rule("an unfinished search has a job", goes_on)
+
+    // This is about rows that the change didn't touch too, so it's proved and never runs.
+    if not tx.skips_proof {
+      proved require if coverage.watches_enough(before) { coverage.watches_enough(after) }
+    }
   }
 }

@@ -5,19 +5,40 @@
 // that stands for such a file. Targets are numbered and never removed, so a single count says how
 // far a file's search has come. Once every count is up to date, every chain that ends in a retired
 // asset is among the findings.
+import ./coverage
 import ./labels { Digest }
 import ./search { Finding, Target, Wanted }
 import ./state { State }
 
 pub fn is_watched(state: State, target: Target) -> Bool {
+  claim result == coverage.is_target(state, target)
+
   state.targets.count_by(it => it.target, target.key()) > 0
 }
 
 // Has every file searched for this target, and if it's a file, for the names that stand for it.
 pub fn watch(edit state: State, target: Target) {
+  claim coverage.is_target(state, target) and coverage.only_adds_targets(state, old state)
+  claim every name: Text {
+    if coverage.watches_name(old state, name) { coverage.watches_name(state, name) }
+  }
+
   if not add_target(edit state, target) { return }
   if target is :file(digest) {
-    for name in state.assets.all_with_key(it => it.digest, digest).keys() {
+    names = state.assets.all_with_key(it => it.digest, digest).keys()
+    prove every name: Text {
+      if state.assets.row(name) is some(asset) and asset.digest == digest { names.has(name) }
+    }
+
+    for done, name in names {
+      invariant coverage.only_adds_targets(state, old state)
+      invariant every other: Target {
+        coverage.is_target(state, other)
+          == (other == target
+            or coverage.is_target(old state, other)
+            or (other is :name(added) and names[..done].has(added)))
+      }
+
       _ = add_target(edit state, :name(name))
     }
   }
@@ -25,8 +46,19 @@ pub fn watch(edit state: State, target: Target) {
 
 // Returns false if it was a target already.
 fn add_target(edit state: State, target: Target) -> Bool {
+  claim result == not coverage.is_target(old state, target)
+  claim coverage.only_adds_targets(state, old state)
+  claim every other: Target {
+    coverage.is_target(state, other) == (other == target or coverage.is_target(old state, other))
+  }
+
   if is_watched(state, target) { return false }
-  state.targets.insert(state.targets.size(), target)
+  number = state.targets.size()
+  state.targets.insert(number, target)
+  prove (old state).targets.row(number) is none
+  prove state.targets.differs_only_at((old state).targets, number)
+  prove state.targets.count_in(:all) == number + 1
+  prove state.targets.contents().size() == number + 1
   true
 }
 
@@ -91,6 +123,8 @@ pub fn Round.search(self) -> Outcome {
 // Uploads and retirements may have come since the round began. They only add files and targets, so
 // what it found is still true.
 pub fn record(edit state: State, outcome: Outcome) {
+  claim if coverage.watches_enough(old state) { coverage.watches_enough(state) }
+
   for (digest, found) in outcome.findings {
     var file = state.file(digest)
     if file.searched != outcome.from { panic("only one round runs at a time") }
