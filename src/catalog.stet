@@ -11,7 +11,16 @@ pub data Upload { name: Str, department: Department?, digest: Digest, bytes: [u8
 
 // Adds an asset, or gives one a new version. With no department, it stays in the one that it has.
 pub fn upload(edit state: State, new: Upload, now: Moment) -> Asset {
+  // A download gives these bytes from now on, unless other bytes already had their digest.
+  claim if succeeds {
+    state.assets.row(new.name)?.digest == new.digest
+      and state.versions.row((new.name, new.digest)) is not none
+      and (coverage.is_stored(old state, new.digest) or state.bytes(new.digest) == new.bytes)
+  }
+
   claim if succeeds and coverage.watches_enough(old state) { coverage.watches_enough(state) }
+  claim if succeeds and coverage.is_well_formed(old state) { coverage.is_well_formed(state) }
+  claim if succeeds { coverage.grows_from(state, old state) }
 
   if state.retirements.has(new.name) {
     fail error.conflict("This asset is retired. Upload to its successor.", code: "retired")
@@ -38,6 +47,8 @@ pub fn upload(edit state: State, new: Upload, now: Moment) -> Asset {
 // Retires an asset's name and every version that it has had, or gives it another successor.
 pub fn retire(edit state: State, name: Str, successor: Str, now: Moment) {
   claim if succeeds and coverage.watches_enough(old state) { coverage.watches_enough(state) }
+  claim if succeeds and coverage.is_well_formed(old state) { coverage.is_well_formed(state) }
+  claim if succeeds { coverage.grows_from(state, old state) }
 
   _ = error.found(state.assets.get(name))
   new = error.check_field("successor", state.assets.get(successor), "must be an asset's name")
@@ -61,6 +72,7 @@ pub fn retire(edit state: State, name: Str, successor: Str, now: Moment) {
   spec before_files = state
   for done, (_, digest) in versions {
     invariant coverage.only_adds_targets(state, before_files)
+    invariant if coverage.is_well_formed(old state) { coverage.is_well_formed(state) }
     invariant every i in 0..done { coverage.is_target(state, :file(versions[i].1)) }
     invariant every other: Text {
       if coverage.watches_name(before_files, other) { coverage.watches_name(state, other) }

@@ -18,7 +18,7 @@ pub spec fn watches_enough(state: State) -> Bool {
 
 pub spec fn is_numbered(state: State) -> Bool {
   every number: Int {
-    if state.targets.row(number) is not none { 0 <= number < state.targets.contents().size() }
+    if state.targets.row(number) is not none { 0 <= number < target_count(state) }
   }
 }
 
@@ -47,6 +47,45 @@ pub spec fn watches_name(state: State, name: Text) -> Bool {
   }
 }
 
+// Whether each digest that the search relies on is a stored file's, and no file is recorded as
+// searched for a target that doesn't exist yet.
+pub spec fn is_well_formed(state: State) -> Bool {
+  is_numbered(state)
+    and (every digest: Digest {
+      if is_target(state, :file(digest)) { is_stored(state, digest) }
+    })
+    and (every name: Text, digest: Digest {
+      if state.versions.row((name, digest)) is not none { is_stored(state, digest) }
+    })
+    and every digest: Digest { searched(state, digest) <= target_count(state) }
+}
+
+pub spec fn is_stored(state: State, digest: Digest) -> Bool { state.files.row(digest) is not none }
+
+pub spec fn searched(state: State, digest: Digest) -> Int {
+  state.files.row(digest)?.searched else 0
+}
+
+pub spec fn target_count(state: State) -> Int { state.targets.contents().size() }
+
+// Whether this state still has each file and target of an earlier one, just as it was.
+pub spec fn grows_from(state: State, earlier: State) -> Bool {
+  keeps_targets(state, earlier) and every digest: Digest {
+    if earlier.files.row(digest) is some(file) {
+      state.files.row(digest)?.size == file.size and state.contents.keeps(earlier.contents, digest)
+    }
+  }
+}
+
+// New targets come after the earlier ones.
+spec fn keeps_targets(state: State, earlier: State) -> Bool {
+  target_count(state) >= target_count(earlier) and every number: Int {
+    if number < target_count(earlier) or earlier.targets.row(number) is not none {
+      state.targets.row(number) == earlier.targets.row(number)
+    }
+  }
+}
+
 // Whether the only change since `earlier` is that there are more targets.
 pub spec fn only_adds_targets(state: State, earlier: State) -> Bool {
   identical(state, State { ..earlier, targets: state.targets })
@@ -54,10 +93,11 @@ pub spec fn only_adds_targets(state: State, earlier: State) -> Bool {
     and if is_numbered(earlier) { is_numbered(state) }
 }
 
-pub spec fn keeps_targets(state: State, earlier: State) -> Bool {
-  every number: Int {
-    if earlier.targets.row(number) is some(target) { state.targets.row(number) == some(target) }
-  }
+pub proof fn a_new_server_starts_right() {
+  claim watches_enough(State {}) and is_well_formed(State {})
 }
 
-pub proof fn new_state_watches_enough() { claim watches_enough(State {}) }
+// What each change is proved to do, so does a run of them.
+pub proof fn growth_adds_up(first: State, second: State, third: State) {
+  claim if grows_from(second, first) and grows_from(third, second) { grows_from(third, first) }
+}

@@ -151,7 +151,8 @@ pub State is saved_state.Stored {
       (_, none) => true
     })
 
-    tx.guard_rule("a file's search goes through the targets in order", moves_on)
+    kept_moves_on = tx.keeps_rule("a file's search goes through the targets in order", moves_on)
+    proved require kept_moves_on
 
     // The search's job is made for no user.
     by_search = tx.user_id == ""
@@ -164,9 +165,11 @@ pub State is saved_state.Stored {
     goes_on = sweep.is_finished(after) or searcher.has_job(tx)
     tx.guard_rule("an unfinished search has a job", goes_on)
 
-    // This is about rows that the change didn't touch too, so it's proved and never runs.
+    // These are about rows that the change didn't touch too, so they're proved and never run.
     if not tx.skips_proof {
       proved require if coverage.watches_enough(before) { coverage.watches_enough(after) }
+      proved require if coverage.is_well_formed(before) { coverage.is_well_formed(after) }
+      proved require coverage.grows_from(after, before)
     }
   }
 }

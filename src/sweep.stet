@@ -19,6 +19,12 @@ pub fn is_watched(state: State, target: Target) -> Bool {
 // Has every file searched for this target, and if it's a file, for the names that stand for it.
 pub fn watch(edit state: State, target: Target) {
   claim coverage.is_target(state, target) and coverage.only_adds_targets(state, old state)
+  claim every digest: Digest {
+    if coverage.is_target(state, :file(digest)) {
+      target == :file(digest) or coverage.is_target(old state, :file(digest))
+    }
+  }
+
   claim every name: Text {
     if coverage.watches_name(old state, name) { coverage.watches_name(state, name) }
   }
@@ -124,8 +130,14 @@ pub fn Round.search(self) -> Outcome {
 // what it found is still true.
 pub fn record(edit state: State, outcome: Outcome) {
   claim if coverage.watches_enough(old state) { coverage.watches_enough(state) }
+  claim if coverage.is_well_formed(old state) { coverage.is_well_formed(state) }
+  claim coverage.grows_from(state, old state)
 
+  if not (outcome.from <= outcome.to <= state.targets.size()) { panic("no target is removed") }
   for (digest, found) in outcome.findings {
+    invariant coverage.grows_from(state, old state)
+    invariant if coverage.is_well_formed(old state) { coverage.is_well_formed(state) }
+
     var file = state.file(digest)
     if file.searched != outcome.from { panic("only one round runs at a time") }
     file.searched = outcome.to
