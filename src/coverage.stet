@@ -1,7 +1,7 @@
 // What's true of the search in every stored state, and why that's enough to call a file clear.
 // There's no code here. `State.rules` has each change proved to keep these.
 import ./labels { Digest }
-import ./search { Target }
+import ./search { Finding, Target }
 import ./state { State }
 
 pub spec fn is_target(state: State, target: Target) -> Bool {
@@ -68,6 +68,13 @@ pub spec fn searched(state: State, digest: Digest) -> Int {
 
 pub spec fn target_count(state: State) -> Int { state.targets.contents().size() }
 
+// Whether every stored file is recorded as searched for every target.
+pub spec fn is_over(state: State) -> Bool {
+  every digest: Digest {
+    if is_stored(state, digest) { searched(state, digest) >= target_count(state) }
+  }
+}
+
 // Whether this state still has each file and target of an earlier one, just as it was.
 pub spec fn grows_from(state: State, earlier: State) -> Bool {
   keeps_targets(state, earlier) and every digest: Digest {
@@ -100,4 +107,60 @@ pub proof fn a_new_server_starts_right() {
 // What each change is proved to do, so does a run of them.
 pub proof fn growth_adds_up(first: State, second: State, third: State) {
   claim if grows_from(second, first) and grows_from(third, second) { grows_from(third, first) }
+}
+
+// Whether the stored file's bytes really have a copy of the target, or a reference to it.
+pub spec fn is_inside(state: State, target: Target, digest: Digest) -> Bool {
+  match target {
+    :file(inner) => search.has_copy(state.bytes(digest), state.bytes(inner))
+    :name(name) => search.has_reference(state.bytes(digest), name)
+  }
+}
+
+// Whether the stored file's bytes really have what the finding says, at its offset.
+pub spec fn is_true(state: State, digest: Digest, finding: Finding) -> Bool {
+  is_stored(state, digest) and match finding.target {
+    :file(inner) =>
+      is_stored(state, inner) and finding.is_true(state.bytes(digest), state.bytes(inner))
+    :name(_) => finding.is_true(state.bytes(digest), [])
+  }
+}
+
+// Whether a search of a stored file, for the targets from `from` up to `to`, could have found this:
+// nothing that isn't there, and each of those targets that is.
+pub spec fn is_right(state: State, digest: Digest, found: [Finding], from: Int, to: Int) -> Bool {
+  is_stored(state, digest)
+    and (every finding in found { is_true(state, digest, finding) })
+    and every number in from..to {
+      if state.targets.row(number) is some(target) and is_inside(state, target, digest) {
+        search.has_target(found, target)
+      }
+    }
+}
+
+pub proof fn bytes_stay(state: State, earlier: State, digest: Digest) {
+  require grows_from(state, earlier) and is_stored(earlier, digest)
+  claim is_stored(state, digest) and state.bytes(digest) == earlier.bytes(digest)
+}
+
+// Uploads and retirements can't make a search wrong, whether it has been recorded or is under way.
+pub proof fn stays_right(
+  state: State,
+  earlier: State,
+  digest: Digest,
+  found: [Finding],
+  from: Int,
+  to: Int,
+) {
+  require is_well_formed(earlier) and grows_from(state, earlier) and to <= target_count(earlier)
+  require is_right(earlier, digest, found, from, to)
+  claim is_right(state, digest, found, from, to)
+
+  prove every stored: Digest {
+    if is_stored(earlier, stored) {
+      is_stored(state, stored) and state.bytes(stored) == earlier.bytes(stored)
+    }
+  } by {
+    bytes_stay(state, earlier, stored)
+  }
 }

@@ -50,6 +50,10 @@ pub spec fn has_copy(bytes: [u8], inner: [u8]) -> Bool {
       or not encoded.has_no_copy(escapes.unescaped(bytes), inner))
 }
 
+pub proof fn a_copy_is_smaller(bytes: [u8], inner: [u8]) {
+  claim if has_copy(bytes, inner) { inner.size < bytes.size }
+}
+
 // Whether the bytes refer to the name, as they're written or behind escapes.
 pub spec fn has_reference(bytes: [u8], name: Text) -> Bool {
   mentions(bytes, name) or mentions(escapes.unescaped(bytes), name)

@@ -70,60 +70,139 @@ fn add_target(edit state: State, target: Target) -> Bool {
 
 // Returns how many targets every file has been searched for.
 fn least_searched(state: State) -> Int {
+  claim every digest: Digest {
+    if coverage.is_stored(state, digest) { result <= coverage.searched(state, digest) }
+  }
+
+  claim result == coverage.target_count(state)
+    or any digest: Digest { state.files.row(digest)?.searched == result }
+
   slowest = state.files.all_by(it => it.searched).limit(1).values()
   if slowest is [file] { file.searched } else { state.targets.size() }
 }
 
 pub fn is_finished(state: State) -> Bool {
-  claim if result {
-    every digest: Digest {
-      if state.files.row(digest) is some(file) { file.searched >= state.targets.size() }
-    }
-  }
+  claim result == coverage.is_over(state)
 
-  least_searched(state) == state.targets.size()
+  least_searched(state) >= state.targets.size()
 }
 
 // These bound a round's memory and the size of the change that saves it. The files and the targets
 // may each go over `bytes` by one file.
 pub data RoundSize { files: Int = 100, targets: Int = 256, bytes: Int = 16 << 20 }
+  where files > 0 and targets > 0 and bytes > 0
 
-// Some files to search for the targets from `from` up to `to`.
-pub type Round { files: List<(Digest, List<u8>)>, wanted: Wanted, from: Int, to: Int }
+// Some files to search for the targets from `from` up to `to`, as they were in the state `source`.
+pub type Round {
+  files: List<(Digest, List<u8>)>,
+  wanted: Wanted,
+  from: Int,
+  to: Int,
+  pub readonly source: ProofOnly<State>,
+}
+  claim @to <= coverage.target_count(@source)
+  claim has_stored_bytes(@source, @files) and wants_stored_bytes(@source, @wanted)
+  claim every number in @from..@to { is_covered(@source, number, @files, @wanted) }
+
+spec fn has_stored_bytes(state: State, files: [(Digest, List<u8>)]) -> Bool {
+  every (digest, bytes) in files {
+    coverage.is_stored(state, digest) and bytes == state.bytes(digest)
+  }
+}
+
+spec fn wants_stored_bytes(state: State, wanted: Wanted) -> Bool {
+  every i in 0..wanted.files.size {
+    coverage.is_stored(state, wanted.digests[i])
+      and wanted.files[i] == state.bytes(wanted.digests[i])
+  }
+}
+
+// Whether this target is looked for, or else is empty or too large to be in any of the files.
+spec fn is_covered(state: State, number: Int, files: [(Digest, List<u8>)], wanted: Wanted) -> Bool {
+  match state.targets.row(number) {
+    some(:name(name)) => wanted.names.has(name)
+    some(:file(digest)) => {
+      size = state.bytes(digest).size
+      wanted.digests.has(digest) or size == 0 or every (_, bytes) in files { bytes.size <= size }
+    }
+    none => false
+  }
+}
 
 pub fn next_round(state: State, limit: RoundSize = RoundSize {}) -> Round {
+  claim identical(result.source, state)
+  claim coverage.is_over(state) or (result.from < result.to and not result.files.is_empty())
+
   from = least_searched(state)
+  if from > state.targets.size() { panic("a file is only searched for targets that exist") }
   var files = List<(Digest, List<u8>)>(), file_bytes = 0, largest = 0
-  for row in state.files.all_with_key(it => it.searched, from).limit(limit.files) {
-    files.push((row.key(), state.read_file(row.key())))
-    file_bytes += row.value().size
-    largest = max(largest, row.value().size)
+  digests = state.files.all_with_key(it => it.searched, from).limit(limit.files).keys()
+  for done, digest in digests {
+    invariant files.size == done
+    invariant has_stored_bytes(state, files)
+    invariant every (_, bytes) in files { bytes.size <= largest }
+
+    bytes = state.read_file(digest)
+    file_bytes += bytes.size
+    largest = max(largest, bytes.size)
+    files.push((digest, bytes))
     if file_bytes >= limit.bytes { break }
   }
 
+  end = min(state.targets.size(), from + limit.targets)
   var wanted = Wanted.new(), to = from, target_bytes = 0
-  for target in state.targets.all().from(from).limit(limit.targets).values() {
-    to += 1
-    match target {
+  while to < end and target_bytes < limit.bytes {
+    invariant to <= coverage.target_count(state) and wants_stored_bytes(state, wanted)
+    invariant from <= to and (target_bytes == 0 or from < to)
+    invariant every number in from..to { is_covered(state, number, files, wanted) }
+
+    match state.targets.get(to) else panic("the targets are numbered from 0") {
       :name(name) => wanted.add_name(name)
       :file(digest) => {
+        // A larger one can't be inside any of these files.
         size = state.file(digest).size
-        if size >= largest { continue }  // It's too large to be inside any of these files.
-        wanted.add_file(digest, state.read_file(digest))
-        target_bytes += size
-        if target_bytes >= limit.bytes { break }
+        if size < largest {
+          wanted.add_file(digest, state.read_file(digest))
+          target_bytes += size
+        }
       }
     }
+
+    to += 1
   }
 
-  Round { files, wanted, from, to }
+  Round { files, wanted, from, to, source: proof_only(state) }
 }
 
-pub type Outcome { findings: List<(Digest, List<Finding>)>, from: Int, to: Int }
+// Each file here really has been searched for each target from `from` up to `to`.
+pub type Outcome {
+  findings: List<(Digest, List<Finding>)>,
+  from: Int,
+  to: Int,
+  pub readonly source: ProofOnly<State>,
+}
+  claim @to <= coverage.target_count(@source)
+  claim every (digest, found) in @findings { coverage.is_right(@source, digest, found, @from, @to) }
 
 pub fn Round.search(self) -> Outcome {
-  findings = @files.map(((digest, bytes)) => (digest, @wanted.find_in(bytes)))
-  Outcome { findings, from: @from, to: @to }
+  claim identical(result.source, @source)
+
+  findings = List.filled_by(@files.size, i => (@files[i].0, @search_file(i)))
+  Outcome { findings, from: @from, to: @to, source: @source }
+}
+
+fn Round.search_file(self, index: Size) -> List<Finding> {
+  require index < @files.size
+  claim coverage.is_right(@source, @files[index].0, result, @from, @to)
+
+  bytes = @files[index].1
+  prove every digest: Digest {
+    if search.has_copy(bytes, @source.bytes(digest)) { @source.bytes(digest).size < bytes.size }
+  } by {
+    search.a_copy_is_smaller(bytes, @source.bytes(digest))
+  }
+
+  @wanted.find_in(bytes)
 }
 
 // Uploads and retirements may have come since the round began. They only add files and targets, so
