@@ -101,7 +101,7 @@ pub spec fn only_adds_targets(state: State, earlier: State) -> Bool {
 }
 
 pub proof fn a_new_server_starts_right() {
-  claim watches_enough(State {}) and is_well_formed(State {})
+  claim watches_enough(State {}) and is_well_formed(State {}) and is_truthful(State {})
 }
 
 // What each change is proved to do, so does a run of them.
@@ -138,7 +138,73 @@ pub spec fn is_right(state: State, digest: Digest, found: [Finding], from: Int, 
     }
 }
 
-pub proof fn bytes_stay(state: State, earlier: State, digest: Digest) {
+pub spec fn findings_of(state: State, digest: Digest) -> [Finding] {
+  state.findings.row(digest) else []
+}
+
+// Whether each file's findings are right for all the targets that it's recorded as searched for.
+pub spec fn is_truthful(state: State) -> Bool {
+  every digest: Digest { has_true_record(state, digest) }
+}
+
+pub spec fn has_true_record(state: State, digest: Digest) -> Bool {
+  if is_stored(state, digest) {
+    is_right(state, digest, findings_of(state, digest), 0, searched(state, digest))
+  } else {
+    state.findings.row(digest) is none
+  }
+}
+
+pub spec fn has_same_record(state: State, earlier: State, digest: Digest) -> Bool {
+  searched(state, digest) == searched(earlier, digest)
+    and state.findings.row(digest) == earlier.findings.row(digest)
+}
+
+pub proof fn record_stays_true(state: State, earlier: State, digest: Digest) {
+  require is_well_formed(earlier) and grows_from(state, earlier)
+  require has_true_record(earlier, digest) and has_same_record(state, earlier, digest)
+  claim has_true_record(state, digest)
+
+  if is_stored(earlier, digest) {
+    stays_right(state, earlier, digest, findings_of(state, digest), 0, searched(state, digest))
+  }
+}
+
+// This covers every change but the one that saves a round, which has `sweep.record`'s claim.
+pub proof fn stays_truthful(state: State, earlier: State) {
+  require is_well_formed(earlier) and is_truthful(earlier) and grows_from(state, earlier)
+  require every digest: Digest { has_same_record(state, earlier, digest) }
+  claim is_truthful(state)
+
+  prove every digest: Digest { has_true_record(state, digest) } by {
+    record_stays_true(state, earlier, digest)
+  }
+}
+
+pub proof fn recording_keeps_it_truthful(
+  state: State,
+  earlier: State,
+  digest: Digest,
+  found: [Finding],
+) {
+  require is_well_formed(earlier) and is_truthful(earlier) and grows_from(state, earlier)
+  require is_right(earlier, digest, found, searched(earlier, digest), searched(state, digest))
+  require searched(state, digest) <= target_count(earlier)
+  require findings_of(state, digest) == findings_of(earlier, digest) + found
+  require every other: Digest { other == digest or has_same_record(state, earlier, other) }
+  claim is_truthful(state)
+
+  prove is_right(earlier, digest, findings_of(state, digest), 0, searched(state, digest))
+
+  stays_right(state, earlier, digest, findings_of(state, digest), 0, searched(state, digest))
+  prove every other: Digest {
+    if other != digest { has_true_record(state, other) }
+  } by {
+    record_stays_true(state, earlier, other)
+  }
+}
+
+proof fn bytes_stay(state: State, earlier: State, digest: Digest) {
   require grows_from(state, earlier) and is_stored(earlier, digest)
   claim is_stored(state, digest) and state.bytes(digest) == earlier.bytes(digest)
 }

@@ -170,6 +170,8 @@ pub State is saved_state.Stored {
       proved require if coverage.watches_enough(before) { coverage.watches_enough(after) }
       proved require if coverage.is_well_formed(before) { coverage.is_well_formed(after) }
       proved require coverage.grows_from(after, before)
+      proved require tx.user_id == ""
+        or every digest: Digest { coverage.has_same_record(after, before, digest) }
     }
   }
 }

@@ -211,19 +211,36 @@ pub fn record(edit state: State, outcome: Outcome) {
   claim if coverage.watches_enough(old state) { coverage.watches_enough(state) }
   claim if coverage.is_well_formed(old state) { coverage.is_well_formed(state) }
   claim coverage.grows_from(state, old state)
+  claim if outcome.may_follow(old state) { coverage.is_truthful(state) }
 
   if not (outcome.from <= outcome.to <= state.targets.size()) { panic("no target is removed") }
   for (digest, found) in outcome.findings {
     invariant coverage.grows_from(state, old state)
     invariant if coverage.is_well_formed(old state) { coverage.is_well_formed(state) }
+    invariant if outcome.may_follow(old state) { outcome.may_follow(state) }
 
+    spec before = state
     var file = state.file(digest)
     if file.searched != outcome.from { panic("only one round runs at a time") }
     file.searched = outcome.to
     state.files.put(digest, file)
-    if found.is_empty() { continue }
+    if not found.is_empty() {
+      state.findings.put(digest, state.findings_in(digest) + found)
+      watch(edit state, :file(digest))
+    }
 
-    state.findings.put(digest, state.findings_in(digest) + found)
-    watch(edit state, :file(digest))
+    prove if outcome.may_follow(before) { outcome.may_follow(state) } by {
+      coverage.stays_right(before, outcome.source, digest, found, outcome.from, outcome.to)
+      coverage.recording_keeps_it_truthful(state, before, digest, found)
+      coverage.growth_adds_up(outcome.source, before, state)
+    }
   }
+}
+
+// Whether this is a truthful state that came after the one that the round read.
+spec fn Outcome.may_follow(self, state: State) -> Bool {
+  coverage.is_well_formed(@source)
+    and coverage.grows_from(state, @source)
+    and coverage.is_well_formed(state)
+    and coverage.is_truthful(state)
 }
