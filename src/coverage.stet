@@ -47,12 +47,17 @@ pub spec fn watches_name(state: State, name: Text) -> Bool {
   }
 }
 
-// Whether each digest that the search relies on is a stored file's, and no file is recorded as
-// searched for a target that doesn't exist yet.
+// Whether each asset's file is among its versions, each version and target is stored, and no file
+// is recorded as searched for a target that doesn't exist yet.
 pub spec fn is_well_formed(state: State) -> Bool {
   is_numbered(state)
     and (every digest: Digest {
       if is_target(state, :file(digest)) { is_stored(state, digest) }
+    })
+    and (every name: Text {
+      if state.assets.row(name) is some(asset) {
+        state.versions.row((name, asset.digest)) is not none
+      }
     })
     and (every name: Text, digest: Digest {
       if state.versions.row((name, digest)) is not none { is_stored(state, digest) }

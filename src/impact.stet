@@ -1,6 +1,7 @@
 // Works out which assets are affected, by following what has been found in each file. No status is
 // stored, so none can be left behind by an upload or a retirement.
 import graph
+import ./coverage
 import ./search { Target }
 import ./state { State }
 import ./sweep
@@ -9,7 +10,7 @@ import ./sweep
 pub type Status = retired | affected | checking | clear
 
 // A name leads to its asset's current file, and a file to what it contains or references.
-spec fn leads_to(state: State, outer: Target, inner: Target) -> Bool {
+pub spec fn leads_to(state: State, outer: Target, inner: Target) -> Bool {
   match outer {
     :name(name) => state.assets.row(name) is some(asset) and inner == :file(asset.digest)
     :file(digest) =>
@@ -18,13 +19,36 @@ spec fn leads_to(state: State, outer: Target, inner: Target) -> Bool {
 }
 
 // A retired asset's name is retired, and so is each file that it has had.
-spec fn is_retired(state: State, target: Target) -> Bool {
+pub spec fn is_retired(state: State, target: Target) -> Bool {
   match target {
     :name(name) => state.retirements.row(name) is not none
     :file(digest) => state.files.row(digest) is some(file) and file.size > 0 and any name: Text {
       state.versions.row((name, digest)) is not none and state.retirements.row(name) is not none
     }
   }
+}
+
+pub spec data Chain { targets: List<Target> }
+
+pub spec fn is_chain(state: State, chain: [Target]) -> Bool {
+  chain.size > 0 and every i in 1..chain.size { leads_to(state, chain[i - 1], chain[i]) }
+}
+
+// Whether it's retired, or some chain of findings leads from it to something that is.
+pub spec fn is_tainted(state: State, target: Target) -> Bool {
+  opaque
+  any chain: Chain {
+    is_chain(state, chain.targets)
+      and chain.targets[0] == target
+      and is_retired(state, chain.targets[chain.targets.size - 1])
+  }
+}
+
+// The status that everyone has to be told.
+pub spec fn status_of(state: State, name: Text) -> Status {
+  if is_retired(state, :name(name)) { return :retired }
+  if is_tainted(state, :name(name)) { return :affected }
+  if coverage.is_over(state) { :clear } else { :checking }
 }
 
 pub fn inner_targets(state: State, target: Target) -> List<Target> {
@@ -66,8 +90,18 @@ spec fn Impact.is_safe(self, state: State) -> Bool {
     }
 }
 
+// Whether `tainted` is right about all that was reached.
+pub spec fn Impact.is_exact(self, state: State) -> Bool {
+  (every target: Target {
+    @tainted.has(target) == (@reached.has(target) and is_tainted(state, target))
+  })
+    and every outer: Target, inner: Target {
+      if @reached.has(outer) and leads_to(state, outer, inner) { @reached.has(inner) }
+    }
+}
+
 pub fn assess(state: State, names: [Text]) -> Impact {
-  claim result.is_safe(state)
+  claim result.is_safe(state) and result.is_exact(state)
   claim every name in names { result.reached.has(:name(name)) }
 
   starts = names.map(name => Target.name(name))
@@ -91,7 +125,21 @@ pub fn assess(state: State, names: [Text]) -> Impact {
     if tainted.has(inner) and has_link(outers, outer, inner) { tainted.has(outer) }
   }
 
-  Impact { reached, tainted }
+  assessed = Impact { reached, tainted }
+  prove every target: Target {
+    if assessed.is_untainted(target) { not is_tainted(state, target) }
+  } by {
+    untainted_has_no_chain(state, assessed, target)
+  }
+
+  spec found = assessed.tainted.keys()
+  prove every at, target in found {
+    assessed.reached.has(target) and is_tainted(state, target)
+  } by {
+    has_a_cause(state, found, at)
+  }
+
+  assessed
 }
 
 spec fn has_link(outers: Map<Target, List<Target>>, outer: Target, inner: Target) -> Bool {
@@ -106,6 +154,10 @@ fn reversed_links(state: State, targets: [Target]) -> Map<Target, List<Target>> 
     }
   }
 
+  claim every outer: Target, inner: Target {
+    if has_link(result, outer, inner) { targets.has(outer) and leads_to(state, outer, inner) }
+  }
+
   var outers = Map<Target, List<Target>>()
   for target in targets { add_links(edit outers, target, inner_targets(state, target)) }
 
@@ -113,9 +165,9 @@ fn reversed_links(state: State, targets: [Target]) -> Map<Target, List<Target>> 
 }
 
 fn add_links(edit outers: Map<Target, List<Target>>, target: Target, inners: [Target]) {
-  claim every inner in inners { has_link(outers, target, inner) }
   claim every outer: Target, inner: Target {
-    if has_link(old outers, outer, inner) { has_link(outers, outer, inner) }
+    has_link(outers, outer, inner)
+      == (has_link(old outers, outer, inner) or (outer == target and inners.has(inner)))
   }
 
   for inner in inners { outers.get_or_insert(inner, []).push(target) }
@@ -123,6 +175,7 @@ fn add_links(edit outers: Map<Target, List<Target>>, target: Target, inners: [Ta
 
 pub fn Impact.status(self, state: State, name: Str) -> Status {
   require @reached.has(:name(name))
+  claim if @is_exact(state) { result == status_of(state, name) }
   claim if result is :clear { @is_untainted(:name(name)) and sweep.is_finished(state) }
   claim (result is :retired) == is_retired(state, :name(name))
   claim if @is_untainted(:name(name)) and sweep.is_finished(state) { result is :clear | :retired }
@@ -153,4 +206,64 @@ proof fn stays_untainted(state: State, assessed: Impact, chain: [Target]) {
   claim every target in chain { assessed.is_untainted(target) }
 
   if chain.size > 1 { stays_untainted(state, assessed, chain[..chain.size - 1]) }
+}
+
+proof fn untainted_has_no_chain(state: State, assessed: Impact, target: Target) {
+  require assessed.is_safe(state) and assessed.is_untainted(target)
+  claim not is_tainted(state, target)
+
+  prove every chain: Chain {
+    if is_chain(state, chain.targets) and chain.targets[0] == target {
+      assessed.is_untainted(chain.targets[chain.targets.size - 1])
+    }
+  } by {
+    stays_untainted(state, assessed, chain.targets)
+  }
+}
+
+// Each of `found` is retired, or leads to an earlier one.
+proof fn has_a_cause(state: State, found: [Target], at: Int) {
+  require 0 <= at < found.size
+  require every i, target in found {
+    is_retired(state, target) or any earlier in 0..i { leads_to(state, target, found[earlier]) }
+  }
+
+  decreases at
+  claim is_tainted(state, found[at])
+
+  if is_retired(state, found[at]) { retired_is_tainted(state, found[at]) }
+  prove every earlier in 0..at {
+    if leads_to(state, found[at], found[earlier]) { is_tainted(state, found[at]) }
+  } by {
+    has_a_cause(state, found, earlier)
+    taint_spreads(state, found[at], found[earlier])
+  }
+}
+
+pub proof fn retired_is_tainted(state: State, target: Target) {
+  require is_retired(state, target)
+  claim is_tainted(state, target)
+
+  chain_taints(state, Chain { targets: [target] })
+}
+
+pub proof fn taint_spreads(state: State, outer: Target, inner: Target) {
+  require leads_to(state, outer, inner) and is_tainted(state, inner)
+  claim is_tainted(state, outer)
+
+  prove every chain: Chain {
+    if is_chain(state, chain.targets)
+        and chain.targets[0] == inner
+        and is_retired(state, chain.targets[chain.targets.size - 1]) {
+      is_tainted(state, outer)
+    }
+  } by {
+    chain_taints(state, Chain { targets: [outer] + chain.targets })
+  }
+}
+
+proof fn chain_taints(state: State, chain: Chain) {
+  require is_chain(state, chain.targets)
+    and is_retired(state, chain.targets[chain.targets.size - 1])
+  claim is_tainted(state, chain.targets[0])
 }

@@ -7,6 +7,7 @@ import ./state { State }
 pub data Notice { status: Status, warning: Text? }
 
 pub fn notice_for(state: State, name: Text) -> Notice {
+  claim result.status == impact.status_of(state, name)
   claim (result.warning is none) == (result.status is :clear)
 
   assessed = impact.assess(state, [name])
