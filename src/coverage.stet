@@ -131,6 +131,11 @@ pub spec fn is_true(state: State, digest: Digest, finding: Finding) -> Bool {
   }
 }
 
+pub proof fn what_is_true_is_inside(state: State, digest: Digest, finding: Finding) {
+  require is_true(state, digest, finding)
+  claim is_inside(state, finding.target, digest)
+}
+
 // Whether a search of a stored file, for the targets from `from` up to `to`, could have found this:
 // nothing that isn't there, and each of those targets that is.
 pub spec fn is_right(state: State, digest: Digest, found: [Finding], from: Int, to: Int) -> Bool {

@@ -26,6 +26,7 @@ pub data Finding { target: Target, form: Form, offset: Int, is_escaped: Bool = f
 // target, if that's a file.
 pub spec fn Finding.is_true(self, bytes: [u8], inner: [u8]) -> Bool {
   if not @is_escaped { return @is_at(bytes, inner, @offset) }
+  if @form is :exact { return false }
 
   // A reader undoes the escapes from the offset on, which gives the end of the unescaped text.
   (plain, rest) = (escapes.unescaped(bytes), escapes.unescaped_from(bytes, @offset))
@@ -35,8 +36,8 @@ pub spec fn Finding.is_true(self, bytes: [u8], inner: [u8]) -> Bool {
 
 spec fn Finding.is_at(self, text: [u8], inner: [u8], at: Int) -> Bool {
   match (@target, @form) {
-    (:file(_), :exact) => inner.size < text.size and appears_at(text, inner, at)
-    (:file(_), :base64(skip)) => encoded.is_copy_at(text, inner, at, skip)
+    (:file(_), :exact) => 0 < inner.size < text.size and appears_at(text, inner, at)
+    (:file(_), :base64(skip)) => inner.size > 0 and encoded.is_copy_at(text, inner, at, skip)
     (:name(name), :reference) => references.is_reference_at(text, name.bytes, at)
     else => false
   }
@@ -74,6 +75,7 @@ pub type Wanted {
   pub readonly names: List<Text> = [],
 }
   claim @digests.size == @files.size
+  claim every file in @files { not file.is_empty() }
   claim every name in @names { not name.is_empty() }
 
 pub fn Wanted.new() -> Wanted { Wanted {} }
