@@ -1,6 +1,8 @@
 // Describes an asset and what has been found in it, as clients see them.
 import json { Json }
 import ./catalog
+import ./coverage
+import ./guarantees
 import ./impact { Impact, Status }
 import ./labels { Digest }
 import ./search { Finding, Target }
@@ -20,6 +22,47 @@ pub data Cause {
   replace_with: Text?,
 }
 
+// Whether the file with this digest really has what a client is told, where they're told it.
+spec fn Cause.is_true(self, state: State, digest: Digest) -> Bool {
+  (offset, is_escaped) = (@offset, @is_escaped)
+  match (@kind, @sha256, @skip) {
+    (:reference, none, none) => {
+      coverage.is_true(state, digest, Finding {
+        target: :name(@asset),
+        form: :reference,
+        offset,
+        is_escaped,
+      })
+    }
+    (:exact, some(inner), none) if inner == digest => offset == 0 and not is_escaped
+    (:exact, some(inner), none) => {
+      coverage.is_true(state, digest, Finding {
+        target: :file(inner),
+        form: :exact,
+        offset,
+        is_escaped,
+      })
+    }
+    (:base64, some(inner), some(skip)) => {
+      coverage.is_true(state, digest, Finding {
+        target: :file(inner),
+        form: :base64(skip),
+        offset,
+        is_escaped,
+      })
+    }
+    else => false
+  }
+}
+
+// Whether each cause is true of the asset's file, and each copy is of a version of the asset named.
+pub spec fn are_true(state: State, name: Text, causes: [Cause]) -> Bool {
+  state.assets.row(name) is some(asset) and every cause in causes {
+    cause.is_true(state, asset.digest)
+      and if cause.sha256 is some(inner) { state.versions.row((cause.asset, inner)) is not none }
+  }
+}
+
 pub data Report is Json {
   name: Text,
   department: Text,
@@ -33,6 +76,10 @@ pub data Report is Json {
 
 // The name has to be one of those that were assessed.
 pub fn describe(state: State, assessed: Impact, name: Str) -> Report {
+  claim result.name == name and state.assets.row(name)?.digest == result.sha256
+  claim if assessed.is_exact(state) { result.status == impact.status_of(state, name) }
+  claim if guarantees.is_valid(state) { are_true(state, name, result.findings) }
+
   asset = state.asset(name)
   status = assessed.status(state, name)
   Report {
@@ -48,6 +95,8 @@ pub fn describe(state: State, assessed: Impact, name: Str) -> Report {
 }
 
 fn causes(state: State, assessed: Impact, name: Str) -> List<Cause> {
+  claim if guarantees.is_valid(state) { are_true(state, name, result) }
+
   digest = state.asset(name).digest
   var findings = state.findings_in(digest).filter(finding => {
     assessed.tainted.has(finding.target) and finding.target != :name(name)
@@ -61,7 +110,21 @@ fn causes(state: State, assessed: Impact, name: Str) -> List<Cause> {
   findings.sorted_by(finding => finding.offset).map(finding => cause(state, finding))
 }
 
+spec fn is_whole_file(finding: Finding, digest: Digest) -> Bool {
+  finding == Finding { target: :file(digest), form: :exact, offset: 0 }
+}
+
 fn cause(state: State, finding: Finding) -> Cause {
+  claim every digest: Digest {
+    if coverage.is_true(state, digest, finding) or is_whole_file(finding, digest) {
+      result.is_true(state, digest)
+    }
+  }
+
+  claim if coverage.is_well_formed(state) and result.sha256 is some(inner) {
+    state.versions.row((result.asset, inner)) is not none
+  }
+
   asset = asset_of(state, finding.target)
   Cause {
     asset,
@@ -81,6 +144,13 @@ fn cause(state: State, finding: Finding) -> Cause {
 // Several assets may have had a file. This prefers one that's retired, and then one that has it
 // now.
 fn asset_of(state: State, target: Target) -> Text {
+  claim match target {
+    :name(name) => result == name
+    :file(digest) => if coverage.is_well_formed(state) {
+      state.versions.row((result, digest)) is not none
+    }
+  }
+
   match target {
     :name(name) => name
     :file(digest) => {
