@@ -262,6 +262,24 @@ pub proof fn taint_spreads(state: State, outer: Target, inner: Target) {
   }
 }
 
+// Unless it's retired itself, a target is only tainted through what it leads to.
+pub proof fn taint_comes_from_inside(state: State, target: Target) {
+  require is_tainted(state, target) and not is_retired(state, target)
+  claim any inner: Target { leads_to(state, target, inner) and is_tainted(state, inner) }
+
+  prove every chain: Chain {
+    if is_chain(state, chain.targets)
+        and chain.targets[0] == target
+        and is_retired(state, chain.targets[chain.targets.size - 1]) {
+      chain.targets.size > 1
+        and leads_to(state, target, chain.targets[1])
+        and is_tainted(state, chain.targets[1])
+    }
+  } by {
+    chain_taints(state, Chain { targets: chain.targets[1..] })
+  }
+}
+
 proof fn chain_taints(state: State, chain: Chain) {
   require is_chain(state, chain.targets)
     and is_retired(state, chain.targets[chain.targets.size - 1])

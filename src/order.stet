@@ -17,6 +17,8 @@ pub fn Rank.key(self) -> (Int, Int, Int) { (@group, @copy_group, @size) }
 pub fn ranks(sizes: [Int], copies: [Link], references: [Link]) -> List<Rank> {
   claim result.size == sizes.size
   claim every link in copies + references { result[link.1].group <= result[link.0].group }
+  claim every link in copies { result[link.1].copy_group <= result[link.0].copy_group }
+  claim every node, size in sizes { result[node].size == size }
   claim every link in copies {
     if sizes[link.1] < sizes[link.0] { result[link.1].key() < result[link.0].key() }
   }

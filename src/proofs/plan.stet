@@ -1,0 +1,133 @@
+// Why ranks that follow each link put the plan's steps in order, however long a chain is.
+part of plan
+
+spec fn is_ranking(state: State, assessed: Impact, ranks: Map<Target, Rank>) -> Bool {
+  assessed.is_exact(state)
+    and follows_links(state, ranks)
+    and every target: Target { ranks.has(target) == assessed.tainted.has(target) }
+}
+
+proof fn steps_are_ranked(state: State, assessed: Impact, ranks: Map<Target, Rank>) {
+  require is_ranking(state, assessed, ranks)
+  claim every outer: Text, inner: Text { is_ranked_right(state, ranks, outer, inner) } by {
+    prove every chain: Chain {
+      if is_dependency(state, chain.targets, outer, inner)
+          and ranks.get(:name(outer)) is some(later)
+          and ranks.get(:name(inner)) is some(earlier) {
+        earlier.group <= later.group
+      }
+    } by {
+      dependency_ranks_no_later(state, assessed, ranks, chain.targets, outer, inner)
+    }
+
+    prove every chain: Chain {
+      if guarantees.is_valid(state)
+          and is_step(state, inner)
+          and is_copy_chain(state, chain.targets, outer, inner)
+          and ranks.get(:name(outer)) is some(later)
+          and ranks.get(:name(inner)) is some(earlier) {
+        is_before(earlier, later)
+      }
+    } by {
+      copy_ranks_first(state, assessed, ranks, chain.targets, outer, inner)
+    }
+  }
+}
+
+spec fn is_ranked_right(state: State, ranks: Map<Target, Rank>, outer: Text, inner: Text) -> Bool {
+  if ranks.get(:name(outer)) is some(later) and ranks.get(:name(inner)) is some(earlier) {
+    (if depends_on(state, outer, inner) { earlier.group <= later.group })
+      and if guarantees.is_valid(state) and is_step(state, inner) and embeds(state, outer, inner) {
+        is_before(earlier, later)
+      }
+  }
+}
+
+spec fn is_before(earlier: Rank, later: Rank) -> Bool {
+  earlier.group <= later.group
+    and earlier.copy_group <= later.copy_group
+    and earlier.size < later.size
+}
+
+proof fn dependency_ranks_no_later(
+  state: State,
+  assessed: Impact,
+  ranks: Map<Target, Rank>,
+  chain: [Target],
+  outer: Text,
+  inner: Text,
+) {
+  require is_ranking(state, assessed, ranks) and is_dependency(state, chain, outer, inner)
+  require ranks.has(:name(outer)) and ranks.has(:name(inner))
+  claim ranks[:name(inner)].group <= ranks[:name(outer)].group
+
+  last = chain[chain.size - 1]
+  prove every digest: Text {
+    if impact.leads_to(state, last, :file(digest)) and impact.is_tainted(state, :file(digest)) {
+      impact.is_tainted(state, last)
+    }
+  } by {
+    impact.taint_spreads(state, last, :file(digest))
+  }
+
+  ranks_fall_along(state, assessed, ranks, chain)
+}
+
+proof fn copy_ranks_first(
+  state: State,
+  assessed: Impact,
+  ranks: Map<Target, Rank>,
+  chain: [Target],
+  outer: Text,
+  inner: Text,
+) {
+  require is_ranking(state, assessed, ranks) and guarantees.is_valid(state)
+  require is_step(state, inner) and is_copy_chain(state, chain, outer, inner)
+  require ranks.has(:name(outer)) and ranks.has(:name(inner))
+  claim is_before(ranks[:name(inner)], ranks[:name(outer)])
+
+  // The file that holds the copy has a link of its own to the inner asset's name.
+  (holder, copied) = (chain[chain.size - 2], chain[chain.size - 1])
+  impact.taint_comes_from_inside(state, :name(inner))
+  prove impact.is_tainted(state, copied)
+  impact.taint_spreads(state, holder, copied)
+  prove has_copy_of(state, holder, :name(inner))
+  ranks_fall_along(state, assessed, ranks, [Target.name(outer)] + chain[..chain.size - 1])
+  sizes_fall_along(state, chain)
+}
+
+proof fn ranks_fall_along(
+  state: State,
+  assessed: Impact,
+  ranks: Map<Target, Rank>,
+  chain: [Target],
+) {
+  require is_ranking(state, assessed, ranks) and impact.is_chain(state, chain)
+  require assessed.reached.has(chain[0]) and impact.is_tainted(state, chain[chain.size - 1])
+  decreases chain.size
+  claim ranks.get(chain[0]) is some(first)
+    and ranks.get(chain[chain.size - 1]) is some(last)
+    and last.group <= first.group
+    and if (every i in 1..chain.size { chain[i] is :file(_) }) {
+      last.copy_group <= first.copy_group
+    }
+
+  if chain.size > 1 {
+    ranks_fall_along(state, assessed, ranks, chain[1..])
+    impact.taint_spreads(state, chain[0], chain[1])
+  }
+}
+
+proof fn sizes_fall_along(state: State, chain: [Target]) {
+  require guarantees.is_valid(state) and impact.is_chain(state, chain)
+  require chain.size > 1 and every target in chain { target is :file(_) }
+  decreases chain.size
+  claim size_in(state, chain[chain.size - 1]) < size_in(state, chain[0])
+
+  guarantees.no_link_is_made_up(state, chain[0], chain[1])
+  if (chain[0], chain[1]) is (:file(outer), :file(inner)) {
+    search.a_copy_is_smaller(state.bytes(outer), state.bytes(inner))
+  }
+
+  if chain.size > 2 { sizes_fall_along(state, chain[1..]) }
+}
