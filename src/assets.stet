@@ -9,7 +9,7 @@ import ./labels { Department, Digest, Name }
 import ./impact
 import ./report { Report }
 import ./searcher
-import ./state { database }
+import ./state { State, database }
 import ./warnings
 
 const max_file_bytes = 32 << 20
@@ -67,14 +67,26 @@ fn show(_: SignedIn<Text>, request: Request, name: Name) -> Report {
 }
 
 fn download(_: SignedIn<Text>, request: Request, name: Name) -> Response {
-  database.read(request, state => {
-    asset = error.found(state.assets.get(name))
-    notice = warnings.notice_for(state, name)
-    response = http.user_file_download(
-      "application/octet-stream",
-      name,
-      state.read_file(asset.digest),
-    ).header("x-brand-status", notice.status.name)
-    if notice.warning is some(text) { response.header("x-brand-warning", text) } else { response }
-  })
+  database.read(request, state => download_of(state, name))
+}
+
+fn download_of(state: State, name: Text) -> Response {
+  claim before http.user_file_download(_, _, body) {
+    state.assets.row(name) is some(asset) and body == state.bytes(asset.digest)
+  }
+
+  claim if succeeds {
+    (any Response.header(_, header, _) returned _ {
+      identical(header, http.HeaderToSet.of("x-brand-warning"))
+    }) == (impact.status_of(state, name) is not :clear)
+  }
+
+  asset = error.found(state.assets.get(name))
+  notice = warnings.notice_for(state, name)
+  response = http.user_file_download(
+    "application/octet-stream",
+    name,
+    state.read_file(asset.digest),
+  ).header("x-brand-status", notice.status.name)
+  if notice.warning is some(text) { response.header("x-brand-warning", text) } else { response }
 }

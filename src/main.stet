@@ -19,6 +19,13 @@ import ./searcher
 import ./state { database }
 
 fn add_routes(edit router: http.Router<Text>) {
+  // A stranger can only log in, or ask whether the server is up.
+  claim before http.Router.adds(_, route, _) {
+    route.entry is :credential | :staff
+      or route.text == "POST /login"
+      or route.text == "GET /healthz"
+  }
+
   accounts.add_routes(edit router)
   assets.add_routes(edit router)
   retirements.add_routes(edit router)
