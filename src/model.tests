@@ -6,7 +6,8 @@ import ./catalog
 import ./plan
 import ./shelf
 import ./state { State }
-import ./sweep { RoundSize }
+import ./sweep { Outcome, RoundSize }
+import ./warnings
 
 // None of these is part of another, so a plain search for one finds just its references.
 const names: List<Text> = ["a.x", "b.x", "c.x", "d.x", "e.x", "f.x"]
@@ -18,31 +19,65 @@ fn Model.current(self, name: Str) -> Text {
   (@history.last_where(upload => upload.0 == name) else panic("every name is uploaded first")).1
 }
 
+// The escapes that the uploads below use.
+const escapes: [(Str, Str)] = [
+  ("%2E", "."),
+  ("&#46;", "."),
+  (`\u002e`, "."),
+  ("%61", "a"),
+  ("&#10;", "\n"),
+  (`\n`, "\n"),
+  ("%2B", "+"),
+  ("%2F", "/"),
+  ("%3D", "="),
+  ("&amp;", "&"),
+]
+
+fn unescape(text: Str) -> Text {
+  var plain = copy text
+  for (spelling, meaning) in escapes { plain = plain.replace(spelling, meaning) }
+  plain
+}
+
+fn decode(base64: Str) -> List<u8>? { codec.from_base64(base64.words().list().join("")) }
+
 // The uploads below put a "|" on each side of their base64.
 fn has_copy(outer: Str, inner: Str) -> Bool {
   outer.contains(inner)
-    or outer.split('|')
-      .any(part => codec.from_base64(part) is some(bytes) and bytes.contains(inner))
+    or unescape(outer).split('|').any(part => decode(part) is some(bytes) and bytes.contains(inner))
 }
 
-// Returns the names that are retired, or whose file has something retired in it at any depth.
-fn Model.tainted(self) -> Set<Text> {
+fn mentions(text: Str, name: Str) -> Bool { unescape(text).lower_ascii().contains(name) }
+
+// The names that are retired, or whose file has something retired in it at any depth, and the
+// versions that are or have.
+data Tainted { names: Set<Text>, texts: Set<Text> }
+
+fn Model.tainted(self) -> Tainted {
   var bad_names = copy @retired
   var bad_texts = Set.of(@history.filter(upload => @retired.has(upload.0)).map(upload => upload.1))
   loop {
     known = bad_names.size + bad_texts.size
     for (name, text) in @history {
-      if bad_names.any(bad => text.contains(bad)) or bad_texts.any(bad => has_copy(text, bad)) {
+      if bad_names.any(bad => mentions(text, bad)) or bad_texts.any(bad => has_copy(text, bad)) {
         bad_texts.add(text)
         if text == @current(name) { bad_names.add(name) }
       }
     }
 
-    if bad_names.size + bad_texts.size == known { return bad_names }
+    if bad_names.size + bad_texts.size == known {
+      return Tainted { names: bad_names, texts: bad_texts }
+    }
   }
 }
 
-type World { state: State = State {}, model: Model = Model {}, rng: random.Rng }
+// `round` has been searched and isn't recorded yet, so other changes can come in between.
+type World {
+  state: State = State {},
+  model: Model = Model {},
+  round: Outcome? = none,
+  rng: random.Rng,
+}
 
 fn World.new(seed: u64) -> World {
   var world = World { rng: random.new(seed) }
@@ -50,7 +85,10 @@ fn World.new(seed: u64) -> World {
   world
 }
 
-fn World.new_text(self, inside: Str) -> Text { "<version {@model.history.size}: {inside}>" }
+// The marks give its base64 the digits that differ between the two alphabets.
+fn World.new_text(self, inside: Str) -> Text {
+  "<version {@model.history.size}???>>> &amp; {inside}>"
+}
 
 fn World.any_name(edit self) -> Text { names[@rng.below(names.size)] }
 
@@ -64,10 +102,48 @@ fn World.any_part(edit self) -> Text {
   other = copy @model.history[@rng.below(@model.history.size)].1
   match @rng.below(5) {
     0 => ""
-    1 | 2 => @any_name()
+    1 | 2 => @any_reference()
     3 => other
-    else => "|{codec.base64("-".repeat(@rng.below(3)) + other + "-".repeat(@rng.below(3)))}|"
+    else => {
+      payload = "-".repeat(@rng.below(3)) + other + "-".repeat(@rng.below(3))
+      "|{@any_base64(payload)}|"
+    }
   }
+}
+
+fn World.any_reference(edit self) -> Text {
+  name = @any_name()
+  match @rng.below(7) {
+    0 => name.upper_ascii()
+    1 => name.replace(".", "%2E").replace("a", "%61")
+    2 => name.replace(".", "&#46;")
+    3 => name.replace(".", `\u002e`)
+    else => name
+  }
+}
+
+fn World.any_base64(edit self, payload: Str) -> Text {
+  width = 4 + 4 * @rng.below(19)
+  match @rng.below(7) {
+    0 => codec.base64_with(payload, codec.Base64Options { url: true, padded: false })
+    1 => codec.base64_wrapped(payload, width, "\r\n  ")
+    2 => codec.base64_wrapped(payload, width, "&#10;")
+    3 => codec.base64_wrapped(payload, width, `\n`)
+    4 => codec.base64(payload).percent_encode()
+    else => codec.base64(payload)
+  }
+}
+
+// Records the round that's under way, or else starts one, with limits that it can reach.
+fn World.search_a_little(edit self) {
+  if @round.take() is some(outcome) { return sweep.record(edit @state, outcome) }
+  bytes = if @rng.below(2) == 0 { 1 + @rng.below(100) } else { 16 << 20 }
+  limit = RoundSize { files: 1 + @rng.below(9), targets: 1 + @rng.below(5), bytes }
+  @round = sweep.next_round(@state, limit).search()
+}
+
+fn World.settle(edit self) {
+  while @round is not none or not sweep.is_finished(@state) { @search_a_little() }
 }
 
 fn World.step(edit self) {
@@ -79,12 +155,8 @@ fn World.step(edit self) {
       @model.retired.add(name)
     }
     1 => if @model.retired.swap_remove(name) { catalog.reinstate(edit @state, name) }
-    2 => shelf.settle(edit @state)
-    3 | 4 | 5 => {
-      limit = RoundSize { files: 1 + @rng.below(9), targets: 1 + @rng.below(3) }
-      outcome = sweep.next_round(@state, limit).search()
-      sweep.record(edit @state, outcome)
-    }
+    2 => @settle()
+    3 | 4 | 5 => for _ in 0..=@rng.below(3) { @search_a_little() }
     _ if @model.retired.has(name) => {}
     6 => @upload(name, @model.current(@any_name()))
     else => {
@@ -95,9 +167,11 @@ fn World.step(edit self) {
 }
 
 fn World.check_statuses(self) {
-  tainted = @model.tainted()
+  tainted = @model.tainted().names
   for name in names {
-    match shelf.status(@state, name) {
+    status = shelf.status(@state, name)
+    expect (warnings.notice_for(@state, name).warning is none) == (status is :clear)
+    match status {
       :retired => expect @model.retired.has(name)
       :affected => expect tainted.has(name) and not @model.retired.has(name)
       :checking => expect not sweep.is_finished(@state) and not @model.retired.has(name)
@@ -107,7 +181,7 @@ fn World.check_statuses(self) {
 }
 
 fn World.check_plan(self) {
-  tainted = @model.tainted()
+  tainted = @model.tainted().names
   steps = plan.make(@state).steps
   expect steps.map(step => step.name).sorted()
     == names.filter(name => tainted.has(name) and not @model.retired.has(name))
@@ -120,7 +194,7 @@ fn World.check_plan(self) {
       expect later_text == text or not has_copy(text, later_text)
 
       // Only in a cycle may a step reference a later one.
-      if text.contains(later.name) { expect step.in_cycle and later.in_cycle }
+      if mentions(text, later.name) { expect step.in_cycle and later.in_cycle }
     }
   }
 }
@@ -141,7 +215,7 @@ test "every status agrees with the model, during the search and after it" (seed:
     world.check_statuses()
   }
 
-  shelf.settle(edit world.state)
+  world.settle()
   world.check_statuses()
 }
 
@@ -149,11 +223,11 @@ test "the plan has each affected asset, inner ones first, and following it clear
   set_time_limit(120s)
   var world = World.new(seed)
   for _ in 0..30 { world.step() }
-  shelf.settle(edit world.state)
+  world.settle()
   world.check_plan()
 
   world.follow_plan()
-  shelf.settle(edit world.state)
-  expect world.model.tainted() == world.model.retired
+  world.settle()
+  expect world.model.tainted().names == world.model.retired
   expect plan.make(world.state).steps.is_empty()
 }
