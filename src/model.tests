@@ -1,9 +1,13 @@
 // Compares random histories with a slow, plain reading of the spec, which shares no search or graph
 // code with the server.
 import codec
+import json
 import random
+import sha256
 import ./catalog
+import ./impact
 import ./plan
+import ./report
 import ./shelf
 import ./state { State }
 import ./sweep { Outcome, RoundSize }
@@ -180,6 +184,95 @@ fn World.check_statuses(self) {
   }
 }
 
+fn digest(text: Str) -> Text { codec.hex(sha256.sha256(text)) }
+
+// Follows README.md's directions from a finding's JSON to the bytes, and returns what it's of: a
+// name, or the text of a version.
+fn Model.check_finding(self, text: Str, finding: json.Node) -> Text {
+  asset = finding.at("asset").text()
+  written = text[finding.at("offset").int()..]
+  rest = if finding.at("is_escaped").bool() { unescape(written) } else { copy written }
+  kind = finding.at("kind").text()
+  expect (finding.at("skip").opt_int() is not none) == (kind == "base64")
+  expect (finding.at("sha256").opt_text() is none) == (kind == "reference")
+  expect (finding.at("replace_with").opt_text() is not none) == @retired.has(asset)
+  if kind == "reference" {
+    expect rest.lower_ascii().starts_with(asset)
+    return asset
+  }
+
+  told = finding.at("sha256").text()
+  (_, inner) = @history.first_where(upload => upload.0 == asset and digest(upload.1) == told)
+    else panic("the digest is that of one of the asset's versions")
+  if kind == "exact" {
+    expect rest.starts_with(inner)
+  } else {
+    expect kind == "base64"
+    digits = rest.bytes.filter(c => c.is_letter() or c.is_digit() or c is '+' | '/' | '-' | '_')
+    standard = digits.replace("-", "+").replace("_", "/") + "AAA".bytes
+    expect codec.from_base64(standard[..standard.size / 4 * 4]) is some(bytes)
+      and bytes[finding.at("skip").int()..].starts_with(inner)
+  }
+
+  inner
+}
+
+// Each finding is true, and once the search is over they name all that has to be replaced.
+fn World.check_findings(self) {
+  tainted = @model.tainted()
+  assessed = impact.assess(@state, names)
+  for name in names {
+    text = @model.current(name)
+    reply = json.parse(json.encode(report.describe(@state, assessed, name)))
+    expect reply.at("sha256").text() == digest(text) and reply.at("size").int() == text.size
+    var told = Set<Text>()
+    for finding in reply.at("findings").items() { told.add(@model.check_finding(text, finding)) }
+
+    var expected = Set<Text>()
+    if not @model.retired.has(name) {
+      expected.extend(tainted.names.keys().filter(inner => inner != name and mentions(text, inner)))
+      expected.extend(tainted.texts.keys().filter(inner => inner != text and has_copy(text, inner)))
+      if @model.history.any(upload => upload.1 == text and @model.retired.has(upload.0)) {
+        expected.add(text)
+      }
+    }
+
+    expect expected.has_all(told)
+    if sweep.is_finished(@state) { expect told == expected }
+  }
+}
+
+// Returns the affected assets, other than itself, that this one leads to through what's tainted. A
+// copy of a version leads to each asset that has had it.
+fn Model.led_to(self, name: Str, tainted: Tainted) -> List<Text> {
+  var seen_names = Set.of([copy name]), seen_texts = Set<Text>()
+  loop {
+    known = seen_names.size + seen_texts.size
+    seen_texts.extend(seen_names.keys().map(seen => @current(seen)))
+    for text in seen_texts.keys() {
+      for (inner, version) in @history {
+        is_copied = version != text and tainted.texts.has(version) and has_copy(text, version)
+        if is_copied { seen_texts.add(version) }
+        if tainted.names.has(inner) and (is_copied or mentions(text, inner)) {
+          seen_names.add(inner)
+        }
+      }
+    }
+
+    if seen_names.size + seen_texts.size == known {
+      return seen_names.keys().filter(seen => seen != name and not @retired.has(seen))
+    }
+  }
+}
+
+fn World.check_cycles(self) {
+  tainted = @model.tainted()
+  inners = Map.of(names, name => (name, @model.led_to(name, tainted)))
+  for step in plan.make(@state).steps {
+    expect step.in_cycle == inners[step.name].any(inner => inners[inner].has(step.name))
+  }
+}
+
 fn World.check_plan(self) {
   tainted = @model.tainted().names
   steps = plan.make(@state).steps
@@ -219,12 +312,22 @@ test "every status agrees with the model, during the search and after it" (seed:
   world.check_statuses()
 }
 
+test "a client finds the bytes where each finding says, and is told of them all" (seed: u64) {
+  set_time_limit(120s)
+  var world = World.new(seed)
+  for _ in 0..30 { world.step() }
+  world.check_findings()
+  world.settle()
+  world.check_findings()
+}
+
 test "the plan has each affected asset, inner ones first, and following it clears all" (seed: u64) {
   set_time_limit(120s)
   var world = World.new(seed)
   for _ in 0..30 { world.step() }
   world.settle()
   world.check_plan()
+  world.check_cycles()
 
   world.follow_plan()
   world.settle()
