@@ -46,6 +46,7 @@ pub fn upload(edit state: State, new: Upload, now: Moment) -> Asset {
 
 // Retires an asset's name and every version that it has had, or gives it another successor.
 pub fn retire(edit state: State, name: Str, successor: Str, now: Moment) {
+  claim if succeeds { state.retirements.row(name)?.successor == successor }
   claim if succeeds and coverage.watches_enough(old state) { coverage.watches_enough(state) }
   claim if succeeds and coverage.is_well_formed(old state) { coverage.is_well_formed(state) }
   claim if succeeds { coverage.grows_from(state, old state) }

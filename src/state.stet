@@ -107,6 +107,15 @@ pub State is saved_state.Stored {
 
     tx.guard_rule("only a brand manager changes a retirement", by_manager)
 
+    // Otherwise successors could form a loop, and `catalog.replacement` would never end.
+    leads_on = retirements.all_new_values(
+      before.retirements,
+      it => it.successor,
+      successor => { not retirements.has(successor) },
+    )
+
+    tx.guard_rule("a new successor isn't retired", leads_on)
+
     has_file = assets.all_changes(before.assets, (_, _, asset) => {
       asset is some(kept) and files.has(kept.digest)
     })

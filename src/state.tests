@@ -115,3 +115,9 @@ test "an unfinished search has a job" {
   broken = broken_by("", :staff, state => state.files.put("00", File { size: 3, searched }), false)
   expect broken == if searched == 2 { none } else { some("an unfinished search has a job") }
 }
+
+test "a new successor isn't retired" {
+  retirement = Retirement { successor: "logo.png", retired_at: Moment.epoch() }
+  expect broken_by("max", :brand_manager, state => state.retirements.put("logo.png", retirement))
+    == "a new successor isn't retired"
+}
