@@ -214,11 +214,6 @@ pub proof fn recording_keeps_it_truthful(
   }
 }
 
-proof fn bytes_stay(state: State, earlier: State, digest: Digest) {
-  require grows_from(state, earlier) and is_stored(earlier, digest)
-  claim is_stored(state, digest) and state.bytes(digest) == earlier.bytes(digest)
-}
-
 // Uploads and retirements can't make a search wrong, whether it has been recorded or is under way.
 pub proof fn stays_right(
   state: State,
@@ -236,7 +231,5 @@ pub proof fn stays_right(
     if is_stored(earlier, stored) {
       is_stored(state, stored) and state.bytes(stored) == earlier.bytes(stored)
     }
-  } by {
-    bytes_stay(state, earlier, stored)
   }
 }

@@ -156,7 +156,6 @@ pub fn undo(text: [u8]) -> List<u8>? {
     done = at + escape.size
   }
 
-  proof plain_part_stays(text, done, text.size)
   if done == 0 { return none }
   plain.extend(text[done..])
   plain
@@ -175,7 +174,6 @@ pub fn original_offset(text: [u8], offset: Int) -> Int {
     invariant 0 <= offset - left <= unescaped(text).size
       and unescaped_from(text, done) == unescaped(text)[offset - left..]
 
-    proof plain_part_stays(text, done, at)
     left -= at - done
     if left < escape.meaning.size { return at }
     left -= escape.meaning.size

@@ -61,7 +61,6 @@ pub proof fn no_link_is_made_up(state: State, outer: Target, inner: Target) {
   claim really_leads_to(state, outer, inner)
 
   if outer is :file(digest) {
-    prove coverage.has_true_record(state, digest)
     prove every finding in coverage.findings_of(state, digest) {
       coverage.is_inside(state, finding.target, digest)
     } by {

@@ -216,8 +216,6 @@ proof fn untainted_has_no_chain(state: State, assessed: Impact, target: Target) 
     if is_chain(state, chain.targets) and chain.targets[0] == target {
       assessed.is_untainted(chain.targets[chain.targets.size - 1])
     }
-  } by {
-    stays_untainted(state, assessed, chain.targets)
   }
 }
 

@@ -196,6 +196,8 @@ fn Round.search_file(self, index: Size) -> List<Finding> {
   claim coverage.is_right(@source, @files[index].0, result, @from, @to)
 
   bytes = @files[index].1
+
+  // This is why `next_round` may skip a target that's as large as its largest file.
   prove every digest: Digest {
     if search.has_copy(bytes, @source.bytes(digest)) { @source.bytes(digest).size < bytes.size }
   } by {

@@ -89,7 +89,6 @@ proof fn copy_ranks_first(
   // The file that holds the copy has a link of its own to the inner asset's name.
   (holder, copied) = (chain[chain.size - 2], chain[chain.size - 1])
   impact.taint_comes_from_inside(state, :name(inner))
-  prove impact.is_tainted(state, copied)
   impact.taint_spreads(state, holder, copied)
   prove has_copy_of(state, holder, :name(inner))
   ranks_fall_along(state, assessed, ranks, [Target.name(outer)] + chain[..chain.size - 1])
@@ -125,9 +124,5 @@ proof fn sizes_fall_along(state: State, chain: [Target]) {
   claim size_in(state, chain[chain.size - 1]) < size_in(state, chain[0])
 
   guarantees.no_link_is_made_up(state, chain[0], chain[1])
-  if (chain[0], chain[1]) is (:file(outer), :file(inner)) {
-    search.a_copy_is_smaller(state.bytes(outer), state.bytes(inner))
-  }
-
   if chain.size > 2 { sizes_fall_along(state, chain[1..]) }
 }
