@@ -3,6 +3,8 @@
 ## Open questions
 - **Should compressed files be opened?** They aren't. A logo that's compressed inside a .docx, a .pptx or a PDF isn't found, nor is one that was resized or saved again, nor a name in UTF-16. Such a file is called clear.
 - **Is a chance mention a reference?** It's taken as one, which errs toward a warning. "Team Logo.png" mentions "Logo.png", and a name as short as "x" turns up by chance in binary files. Nobody can dismiss a finding.
+- **Should more escapes be undone?** Only `%XX`, `&#N;`, `&#xN;`, `&amp;`, `&apos;`, `&quot;`, `\uXXXX`, `\n`, `\r`, `\t` and `\\` are, and only once. So a name is missed if it's written with `+` or `%2520` for a space, with `&lt;` or `\"`, or with a pair of `\u` escapes for an emoji. Adding one means searching every stored file again.
+- **Should a cycle through a retired asset count?** It does. If a retired page links to a home page, which includes a menu that references the retired page, then the home page and the menu are marked `in_cycle`, and either may come first.
 - **Should a retirement cover an asset's earlier versions?** It does, since old templates hold old copies.
 - **Should assets be deletable?** They aren't, and every version is kept, since another file may hold a copy of it. An unwanted file can be replaced by an empty one. Nobody has a quota.
 - **Is a header enough of a warning?** The download still succeeds, since designers need the file in order to mend it. A client has to show the header.
@@ -17,6 +19,7 @@
 7. Only designers change files, only brand managers retire them, and strangers see nothing.
 
 ## Other rules
+- A file that has lost some of its stored bytes isn't downloaded or searched in part. Its download fails, and so does a round of the search that needs it.
 - An asset's name has 1 to 255 bytes, with no slash, backslash or control character, and no space at either end. A path with any other name gets 404. Two names can't differ only in ASCII case.
 - Departments are free text, compared exactly. Any designer may replace any department's asset, or move it to another.
 - A reference is a name in any ASCII case that isn't part of a longer one, as it is in "new-logo.png" and "logo.png.bak". It means the asset's current version, while a copy stays the version that was copied.

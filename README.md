@@ -56,19 +56,39 @@ If `is_escaped` is true, first undo the URL, XML and JSON escapes from the offse
 A step's `needs_edit` is false if the file only references affected ones, so that mending those clears it. `in_cycle` marks steps that lead to each other.
 
 ## What's proved, and what's only tested
-**Proved:**
-- In the search of one file, each finding that isn't escaped is really at its offset. Of the files and names that it's searched for, no exact copy, base64 copy at any alignment or reference is missed, unless it's escaped. What counts as part of a longer name is only tested.
-- From an asset that's called clear, no chain of stored findings leads to anything retired, and every stored file is recorded as searched for all of the search's targets.
-- The warning that's worked out for a download is missing just when its status is clear.
-- A group of assets is at 100% just when each of them is clear or retired.
+**Proved of the search:**
+- An asset is never called clear if its bytes lead to something retired, through however many stored files and names. That covers exact copies, base64 copies at any alignment, and references, with or without escapes in the last two. Once the search is over, such an asset is called affected, unless it's retired itself.
+- An asset is only called affected if such a chain is really in the bytes. One with no such chain is clear once the search is over, unless it's retired.
+- Each finding of an asset or a step is true as the client is told it: the bytes of that `sha256`, or that name, are at its `offset`, after its `skip`, and behind escapes if it says so. The `sha256` is that of a version of the `asset` that it names.
+- A round searches each of its files for every target that it then records, whatever it skips by size and wherever its limits stop it. While there's work left, a round takes at least one file and one target.
 
-**Checked each time a plan is made:** the ranks that it's sorted by put an inner file before a larger one that has a copy of it. They put a referenced file first too, or else in one cycle with the file that references it. Finding the cycles is only tested.
+**Proved of the replies:**
+- The plan has each affected asset once, and nothing else. It's complete just when the search is over.
+- A download is given the stored bytes of the asset's current file, and a warning header just when the asset isn't clear. A new file reads back as it was uploaded.
+- Progress has each department that has an asset, and counts that department's own assets by status. A group is at 100% just when each of its assets is clear or retired.
+- Every route but logging in and the health check needs a login.
 
-**Checked at every change:** only designers and above change assets, only brand managers and above change retirements, and no stored file or version is removed.
+**Proved of every route and job, and checked at each change too:**
+- No asset, version, file, stored byte, target or finding is removed, and none of the last three is changed.
+- A file's count of targets searched starts at 0, never goes back, and never passes the targets that exist.
+- No member's request changes that count, or a file's findings.
+
+**Where those proofs stop:**
+- What's proved of chains and findings, and the order of copies below, rests on facts about all the stored rows, which are in src/coverage.stet. Those are proved of an empty store, and to be kept by each change. Nothing checks them as the server runs, or in data that an earlier release saved.
+- For the change that saves a round, the proof that findings stay true and complete is about `sweep.record`. It supposes that the round was read from an earlier state of the same store. That the job does so is only tested, and another job that wrote findings itself wouldn't be covered.
+- They take the store's word for its tables, and take files with the same SHA-256 to be the same. That an upload's digest is worked out from its body is only tested.
+- They end at the values that are handed to the HTTP library, and say nothing of a call that panics.
+
+**Checked each time a plan is made:** a step comes after each step whose current file it has a copy of, at any depth. It comes after any other that it leads to as well, unless both are marked `in_cycle`. That's proved from a numbering of the cycles, which is tested on every call.
+
+**Only checked at each change:**
+- Only designers and above change assets, and only brand managers and above change retirements.
+- A new file has all of its bytes, a new successor isn't retired, and an unfinished search has a job.
 
 **Only tested:**
-- That the background search picks the right targets and stores what it finds, that nothing is called affected without cause, and that the plan has every affected asset in order. Random histories are compared with a plain model for these.
-- Findings behind escapes, and how findings, warnings and counts are put in replies.
+- That the search ends, that an asset's findings name all that has to be replaced in it, that steps are only marked `in_cycle` if they're in one, and that following `needs_edit` clears everything. Random histories are compared with a plain model for these. They have escapes, wrapped and URL-safe base64, small limits and changes during a round, and each finding's JSON is checked against the bytes.
+- That valid uploads and retirements are accepted, and invalid ones refused.
+- `replace_with`, the words of a warning, `x-brand-status`, paging, and percentages below 100.
 - Roles, simultaneous requests, crashes, power failures and a full disk.
 - The built server, with a 32 MiB file and a chain of 200 pages.
 
