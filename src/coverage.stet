@@ -227,9 +227,17 @@ pub proof fn stays_right(
   require is_right(earlier, digest, found, from, to)
   claim is_right(state, digest, found, from, to)
 
+  // Whether a search is right depends only on the bytes of stored files, and those haven't changed.
   prove every stored: Digest {
     if is_stored(earlier, stored) {
       is_stored(state, stored) and state.bytes(stored) == earlier.bytes(stored)
     }
+  } by {
+    bytes_stay(state, earlier, stored)
   }
+}
+
+proof fn bytes_stay(state: State, earlier: State, digest: Digest) {
+  require grows_from(state, earlier) and is_stored(earlier, digest)
+  claim is_stored(state, digest) and state.bytes(digest) == earlier.bytes(digest)
 }
