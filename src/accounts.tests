@@ -1,4 +1,5 @@
-import server/scenarios { anonymous }
+import json
+import server/scenarios { anonymous, as_user }
 import ./scenes { hire, put_file, with_server }
 
 with scenarios
@@ -25,6 +26,21 @@ test "only an admin adds and removes members, and a removed one is shut out" {
     expect scenes.log_in("ada").delete("/members/dee").status() == 204
     expect dee.get("/assets/a.txt/content").status() == 401
     expect max.get("/assets/a.txt/content").body == "abc"
+  })
+}
+
+test "a member can be removed by any name that they could be added under" {
+  with_server(() => {
+    name = each("Dee@example.com", "Dee Lee", "Zoë")
+    ada = scenes.log_in("ada")
+    login = json.object().put("name", name).put("password", "a long password")
+    member = json.object().put("name", name).put("password", "a long password").put("role", "staff")
+    expect ada.post("/members", member.finish()).status() == 201
+    dee = as_user("dee").with_login(anonymous().post("/login", login.finish()))
+    expect dee.get("/assets").status() == 200
+
+    expect ada.delete("/members/{name.percent_encode()}").status() == 204
+    expect dee.get("/assets").status() == 401
   })
 }
 
