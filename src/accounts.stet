@@ -46,7 +46,8 @@ fn add_member(admin: Staff<Text>, request: Request, new: NewMember) -> Response 
 // Their uploads and retirements belong to the company, and stay.
 fn remove_member(admin: Staff<Text>, request: Request, name: Str) -> Response {
   database.write(request, admin, (_, tx) => {
-    member = error.found(tx.members.by_name(name))
+    // Nobody confirms an email address here, so `by_name` would miss whoever is named by one.
+    member = error.found(tx.members.any_by_name(name))
     members.remove_account(edit tx, member.id, members.as_staff(admin), database)
     http.empty(204)
   })
