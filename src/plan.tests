@@ -1,5 +1,5 @@
 import codec
-import ./shelf { put, rebranding, settle }
+import ./shelf { put, rebranding, retire, settle }
 
 fn names_in(plan: Plan) -> List<Text> { plan.steps.map(step => step.name) }
 
@@ -26,6 +26,42 @@ test "an embedded file comes before its container, even if it references that" {
   settle(edit state)
   expect make(state).steps.filter(step => step.in_cycle).map(step => step.name)
     == ["z.html", "a.html"]
+}
+
+fn with_retired_logo() -> State {
+  var state = State {}
+  put(edit state, "logo.png", "OLD LOGO")
+  put(edit state, "new.png", "NEW LOGO")
+  retire(edit state, "logo.png", "new.png")
+  state
+}
+
+test "pages that began as copies of one template aren't inside each other" {
+  var state = with_retired_logo()
+  template = "<img src=logo.png>"
+  for name in ["template.html", "about.html", "contact.html"] { put(edit state, name, template) }
+  put(edit state, "about.html", "{template}<include contact.html>")
+  put(edit state, "contact.html", "{template}Write to us, or call us on any weekday.")
+
+  // That still holds once the plan's first step is done.
+  if each(false, true) { put(edit state, "template.html", "<img src=new.png>") }
+  settle(edit state)
+  plan = make(state)
+  expect names_in(plan).ends_with(["contact.html", "about.html"])
+  expect not plan.steps.any(step => step.in_cycle)
+}
+
+test "a retired page's own links don't put a container before what it includes" {
+  var state = State {}
+  put(edit state, "old.html", "<a href=home.html>")
+  put(edit state, "new.html", "Welcome")
+  put(edit state, "home.html", "<include menu.html> old.html")
+  put(edit state, "menu.html", "<a href=old.html>Go to the front page</a>")
+  retire(edit state, "old.html", "new.html")
+  settle(edit state)
+  plan = make(state)
+  expect names_in(plan) == ["menu.html", "home.html"]
+  expect not plan.steps.any(step => step.in_cycle)
 }
 
 test "an empty store has an empty plan" {
