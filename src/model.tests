@@ -242,18 +242,30 @@ fn World.check_findings(self) {
   }
 }
 
-// Returns the affected assets, other than itself, that this one leads to through what's tainted. A
-// copy of a version leads to each asset that has had it.
-fn Model.led_to(self, name: Str, tainted: Tainted) -> List<Text> {
+// Returns the assets that a copy of this version is a copy of: those that have it now. If none
+// does, it's the first that had it, unless the version is retired and so has a successor.
+fn Model.sources(self, version: Str) -> List<Text> {
+  holders = @history.filter(upload => upload.1 == version).map(upload => upload.0)
+  current = holders.filter(holder => @current(holder) == version)
+  is_retired = holders.any(holder => @retired.has(holder))
+  if current.is_empty() and not is_retired { [holders[0]] } else { current }
+}
+
+// Returns the affected assets, other than itself, that this one leads to through what's tainted. If
+// `is_loose`, that's also through a retired asset's name, and to any asset that ever had a version
+// that was copied.
+fn Model.led_to(self, name: Str, tainted: Tainted, is_loose: Bool) -> List<Text> {
   var seen_names = Set.of([copy name]), seen_texts = Set<Text>()
   loop {
     known = seen_names.size + seen_texts.size
-    seen_texts.extend(seen_names.keys().map(seen => @current(seen)))
+    followed = seen_names.keys().filter(seen => is_loose or not @retired.has(seen))
+    seen_texts.extend(followed.map(seen => @current(seen)))
     for text in seen_texts.keys() {
       for (inner, version) in @history {
         is_copied = version != text and tainted.texts.has(version) and has_copy(text, version)
         if is_copied { seen_texts.add(version) }
-        if tainted.names.has(inner) and (is_copied or mentions(text, inner)) {
+        has_inner = is_copied and (is_loose or @sources(version).has(inner))
+        if tainted.names.has(inner) and (has_inner or mentions(text, inner)) {
           seen_names.add(inner)
         }
       }
@@ -265,11 +277,21 @@ fn Model.led_to(self, name: Str, tainted: Tainted) -> List<Text> {
   }
 }
 
+// A step only comes before one that it leads to if that one leads back to it, and `in_cycle` marks
+// just those. A loose link is never a reason to put a container first.
 fn World.check_cycles(self) {
   tainted = @model.tainted()
-  inners = Map.of(names, name => (name, @model.led_to(name, tainted)))
-  for step in plan.make(@state).steps {
-    expect step.in_cycle == inners[step.name].any(inner => inners[inner].has(step.name))
+  steps = plan.make(@state).steps
+  for is_loose in [false, true] {
+    inners = Map.of(names, name => (name, @model.led_to(name, tainted, is_loose)))
+    for at, step in steps {
+      for later in steps[at + 1..] {
+        if inners[step.name].has(later.name) { expect inners[later.name].has(step.name) }
+      }
+
+      is_in_cycle = inners[step.name].any(inner => inners[inner].has(step.name))
+      if not is_loose { expect step.in_cycle == is_in_cycle }
+    }
   }
 }
 
@@ -286,8 +308,10 @@ fn World.check_plan(self) {
       later_text = @model.current(later.name)
       expect later_text == text or not has_copy(text, later_text)
 
-      // Only in a cycle may a step reference a later one.
-      if mentions(text, later.name) { expect step.in_cycle and later.in_cycle }
+      // Only in a cycle may a step reference a later one, or have a finding that names it.
+      if mentions(text, later.name) or step.findings.any(finding => finding.asset == later.name) {
+        expect step.in_cycle and later.in_cycle
+      }
     }
   }
 }

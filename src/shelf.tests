@@ -6,9 +6,10 @@ import ./labels
 import ./state { State }
 import ./sweep { RoundSize }
 
+// Each new version is uploaded later than the last.
 pub fn put(edit state: State, name: Str, bytes: [u8], department: Str = "Brand") {
   new = Upload { name, department, digest: labels.digest_of(bytes), bytes }
-  _ = catalog.upload(edit state, new, Moment.epoch())
+  _ = catalog.upload(edit state, new, Moment.from_ms(state.versions.size()))
 }
 
 pub fn retire(edit state: State, name: Str, successor: Str) {
