@@ -4,7 +4,6 @@
 - **Should compressed files be opened?** They aren't. A logo that's compressed inside a .docx, a .pptx or a PDF isn't found, nor is one that was resized or saved again, nor a name in UTF-16. Such a file is called clear.
 - **Is a chance mention a reference?** It's taken as one, which errs toward a warning. "Team Logo.png" mentions "Logo.png", and a name as short as "x" turns up by chance in binary files. Nobody can dismiss a finding.
 - **Should more escapes be undone?** Only `%XX`, `&#N;`, `&#xN;`, `&amp;`, `&apos;`, `&quot;`, `\uXXXX`, `\n`, `\r`, `\t` and `\\` are, and only once. So a name is missed if it's written with `+` or `%2520` for a space, with `&lt;` or `\"`, or with a pair of `\u` escapes for an emoji. Adding one means searching every stored file again.
-- **Should a cycle through a retired asset count?** It does. If a retired page links to a home page, which includes a menu that references the retired page, then the home page and the menu are marked `in_cycle`, and either may come first.
 - **Should a retirement cover an asset's earlier versions?** It does, since old templates hold old copies.
 - **Should assets be deletable?** They aren't, and every version is kept, since another file may hold a copy of it. An unwanted file can be replaced by an empty one. Nobody has a quota.
 - **Is a header enough of a warning?** The download still succeeds, since designers need the file in order to mend it. A client has to show the header.
@@ -29,6 +28,8 @@
 - An asset with the same bytes as a retired one is affected. An empty file is never a copy of anything.
 - A retired asset can still be downloaded, but gets no new versions, and isn't a step in the plan.
 - A successor can't be retired already, have the bytes of any version of the retired asset, or have a name that reads as a reference to it. If it's retired later, `replace_with` follows on to its own successor.
+- If several assets have had a copied file, its finding names one that's retired, or else one that has it now, or else the first that had it.
+- A step waits for what a retired asset leads to, and for any other asset that once had a file that it has a copy of, only where that makes no cycle.
 - If assets lead to each other, no order suits every link. A copy then counts for more than a reference, and a copy of a current version always comes before its container.
 - `percent_clear` leaves out retired assets, and is rounded down.
 - An admin can't remove another admin. A removed member's uploads and retirements stay.

@@ -53,7 +53,7 @@ A finding names a retired or affected `asset` that's directly in the file, and h
 
 If `is_escaped` is true, first undo the URL, XML and JSON escapes from the offset on, such as `%20`, `&#10;` and `\n`.
 
-A step's `needs_edit` is false if the file only references affected ones, so that mending those clears it. `in_cycle` marks steps that lead to each other.
+A step's `needs_edit` is false if the file only references affected ones, so that mending those clears it. `in_cycle` marks steps that lead to each other, other than through a reference to a retired asset.
 
 ## What's proved, and what's only tested
 **Proved of the search:**
@@ -79,14 +79,14 @@ A step's `needs_edit` is false if the file only references affected ones, so tha
 - They take the store's word for its tables, and take files with the same SHA-256 to be the same. That an upload's digest is worked out from its body is only tested.
 - They end at the values that are handed to the HTTP library, and say nothing of a call that panics.
 
-**Checked each time a plan is made:** a step comes after each step whose current file it has a copy of, at any depth. It comes after any other that it leads to as well, unless both are marked `in_cycle`. That's proved from a numbering of the cycles, which is tested on every call.
+**Checked each time a plan is made:** a step comes after each step whose current file it has a copy of, at any depth. It comes after any other that it leads to as well, unless both are marked `in_cycle`. That leaves out a chain that goes through a reference to a retired asset, and takes a copy to be of the asset that its finding names and of any that has those bytes now. That's proved from a numbering of the cycles, which is tested on every call.
 
 **Only checked at each change:**
 - Only designers and above change assets, and only brand managers and above change retirements.
 - A new file has all of its bytes, a new successor isn't retired, and an unfinished search has a job.
 
 **Only tested:**
-- That the search ends, that an asset's findings name all that has to be replaced in it, that steps are only marked `in_cycle` if they're in one, and that following `needs_edit` clears everything. Random histories are compared with a plain model for these. They have escapes, wrapped and URL-safe base64, small limits and changes during a round, and each finding's JSON is checked against the bytes.
+- That the search ends, that an asset's findings name all that has to be replaced in it, that steps are only marked `in_cycle` if they're in one, that the plan follows the chains left out above where they make no cycle, and that following `needs_edit` clears everything. Random histories are compared with a plain model for these. They have escapes, wrapped and URL-safe base64, small limits and changes during a round, and each finding's JSON is checked against the bytes.
 - That valid uploads and retirements are accepted, and invalid ones refused.
 - `replace_with`, the words of a warning, `x-brand-status`, paging, and percentages below 100.
 - Roles, simultaneous requests, crashes, power failures and a full disk.

@@ -39,7 +39,10 @@ pub fn upload(edit state: State, new: Upload, now: Moment) -> Asset {
   }
 
   state.assets.put(new.name, asset)
-  state.versions.put((new.name, new.digest), now)
+  if not state.versions.has((new.name, new.digest)) {
+    state.versions.insert((new.name, new.digest), now)
+  }
+
   if sweep.is_watched(state, :file(new.digest)) { sweep.watch(edit state, :name(new.name)) }
   asset
 }

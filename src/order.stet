@@ -8,13 +8,18 @@ import graph { Graph }
 // A link from an outer node to an inner one.
 pub type Link = (Int, Int)
 
-// Nodes are in order of their ranks. They have the same `group` if they're in a cycle together.
-pub data Rank { group: Int, copy_group: Int, size: Int }
+// Nodes have the same group if their copies and references make a cycle. Its first number counts
+// hints as links too, and its second orders the nodes of a cycle that only a hint closes.
+pub type Group = (Int, Int)
 
-pub fn Rank.key(self) -> (Int, Int, Int) { (@group, @copy_group, @size) }
+// Nodes are in order of their ranks.
+pub data Rank { group: Group, copy_group: Int, size: Int }
 
-// Returns a rank for each node, given each one's size.
-pub fn ranks(sizes: [Int], copies: [Link], references: [Link]) -> List<Rank> {
+pub fn Rank.key(self) -> (Group, Int, Int) { (@group, @copy_group, @size) }
+
+// Returns a rank for each node, given each one's size. A hint is a link that gives way in a cycle,
+// so it can't cost a copy or a reference its place.
+pub fn ranks(sizes: [Int], copies: [Link], references: [Link], hints: [Link] = []) -> List<Rank> {
   claim result.size == sizes.size
   claim every link in copies + references { result[link.1].group <= result[link.0].group }
   claim every link in copies { result[link.1].copy_group <= result[link.0].copy_group }
@@ -23,10 +28,15 @@ pub fn ranks(sizes: [Int], copies: [Link], references: [Link]) -> List<Rank> {
     if sizes[link.1] < sizes[link.0] { result[link.1].key() < result[link.0].key() }
   }
 
+  with_hints = cycle_numbers(sizes.size, copies + references + hints)
   groups = cycle_numbers(sizes.size, copies + references)
   copy_groups = cycle_numbers(sizes.size, copies)
   List.filled_by(sizes.size, node => {
-    Rank { group: groups[node], copy_group: copy_groups[node], size: sizes[node] }
+    Rank {
+      group: (with_hints[node], groups[node]),
+      copy_group: copy_groups[node],
+      size: sizes[node],
+    }
   })
 }
 

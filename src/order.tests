@@ -17,6 +17,23 @@ test "in a cycle of copies, the smaller file comes first" {
   expect in_order([1, 2], [(0, 1), (1, 0)], []) == [0, 1]
 }
 
+test "a hint is followed, unless it would make a cycle" {
+  (outer, inner) = each((0, 1), (1, 0))
+  ranked = match each(0..3) {
+    0 => ranks([0; 2], [], [], [(outer, inner)])
+    1 => ranks([0; 2], [], [(outer, inner)], [(inner, outer)])
+    else => ranks([0; 2], [(outer, inner)], [], [(inner, outer)])
+  }
+
+  expect ranked[inner].group < ranked[outer].group
+}
+
+test "a hint in a cycle still counts for a node outside that cycle" {
+  (outer, inner) = each((0, 1), (1, 0))
+  ranked = ranks([0; 4], [], [(outer, 2), (3, 2), (3, inner)], [(2, 3)])
+  expect ranked[inner].group < ranked[outer].group
+}
+
 type Node = Int where 0 <= it < 5
 
 test "two nodes share a group just if each leads to the other" (links: List<(Node, Node)>) {

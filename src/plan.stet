@@ -5,7 +5,7 @@ import json { Json }
 import ./coverage
 import ./guarantees
 import ./impact { Chain, Impact }
-import ./order { Link, Rank }
+import ./order { Group, Link, Rank }
 import ./report { Cause, Report }
 import ./search { Target }
 import ./state { State }
@@ -45,7 +45,7 @@ pub fn make(state: State) -> Plan {
     }
   }
 
-  // It comes after each one that it leads to in any way, unless both are marked as in a cycle.
+  // It comes after each one that it depends on, unless both are marked as in a cycle.
   claim every i, outer in result.steps {
     every j, inner in result.steps {
       if depends_on(state, outer.name, inner.name) { j <= i or (outer.in_cycle and inner.in_cycle) }
@@ -91,7 +91,7 @@ spec fn is_copy_chain(state: State, chain: [Target], outer: Text, inner: Text) -
 }
 
 // Whether a chain of copies and references leads from one asset to the other's name, or to a copy
-// of a version of it that has to be replaced.
+// of it that has to be replaced, without going through a retired name.
 spec fn depends_on(state: State, outer: Text, inner: Text) -> Bool {
   opaque
   any chain: Chain { is_dependency(state, chain.targets, outer, inner) }
@@ -99,6 +99,7 @@ spec fn depends_on(state: State, outer: Text, inner: Text) -> Bool {
 
 spec fn is_dependency(state: State, chain: [Target], outer: Text, inner: Text) -> Bool {
   impact.is_chain(state, chain)
+    and (every target in chain { not is_retired_name(state, target) })
     and chain[0] == :name(outer)
     and (chain[chain.size - 1] == :name(inner)
       or has_copy_of(state, chain[chain.size - 1], :name(inner)))
@@ -124,7 +125,7 @@ fn by_rank(names: [Text], ranks: Map<Target, Rank>) -> List<(Text, Rank)> {
 }
 
 // Returns whether each of these sorted groups is there more than once.
-fn shares_group(groups: [Int]) -> List<Bool> {
+fn shares_group(groups: [Group]) -> List<Bool> {
   claim result.size == groups.size
   claim if groups.is_sorted() {
     every i in 0..groups.size {
@@ -151,9 +152,12 @@ fn rank_tainted(state: State, assessed: Impact) -> Map<Target, Rank> {
   nodes = number_each(targets)
   copies = links(nodes, targets.map(target => copied_in(state, assessed, target)))
   references = links(nodes, targets.map(target => named_in(state, target)))
-  ranks = order.ranks(targets.map(target => size_of(state, target)), copies, references)
+  hints = links(nodes, targets.map(target => hints_for(state, assessed, target)))
+  ranks = order.ranks(targets.map(target => size_of(state, target)), copies, references, hints)
   prove every outer: Target, inner: Target {
-    if nodes.get(outer) is some(from) and nodes.get(inner) is some(to) {
+    if nodes.get(outer) is some(from)
+        and nodes.get(inner) is some(to)
+        and not is_retired_name(state, outer) {
       (if has_copy_of(state, outer, inner) { copies.has((from, to)) })
         and if impact.leads_to(state, outer, inner) {
           copies.has((from, to)) or references.has((from, to))
@@ -207,10 +211,12 @@ fn named_in(state: State, outer: Target) -> List<Target> {
   impact.inner_targets(state, outer).filter(inner => inner is :name(_))
 }
 
-// Returns the tainted files that it leads to, and the assets that they're versions of. A copy of
+// Returns the tainted files that it leads to, and the assets that those are copies of. A copy of
 // any version of an asset has to be replaced by the mended one, so that goes first.
 fn copied_in(state: State, assessed: Impact, outer: Target) -> List<Target> {
-  claim if assessed.is_exact(state) and assessed.reached.has(outer) {
+  claim if assessed.is_exact(state)
+      and assessed.reached.has(outer)
+      and not is_retired_name(state, outer) {
     every inner: Target {
       if has_copy_of(state, outer, inner) { result.has(inner) }
     }
@@ -218,35 +224,64 @@ fn copied_in(state: State, assessed: Impact, outer: Target) -> List<Target> {
 
   files = impact.inner_targets(state, outer)
     .filter(inner => inner is :file(_) and assessed.tainted.has(inner))
-  if outer is :name(_) { files } else { files + holders_of(state, files) }
+  match outer {
+    :name(name) => if state.retirements.has(name) { [] } else { files }
+    :file(_) => files + sources_of(state, files)
+  }
 }
 
-fn holders_of(state: State, files: [Target]) -> List<Target> {
+fn sources_of(state: State, files: [Target]) -> List<Target> {
   claim every file in files {
     every name: Text {
-      if file is :file(digest) and state.versions.row((name, digest)) is not none {
-        result.has(:name(name))
-      }
+      if file is :file(digest) and is_source(state, name, digest) { result.has(:name(name)) }
     }
   }
 
-  var holders = List<Target>()
+  var sources = List<Target>()
   for file in files {
     if file is :file(digest) {
-      holders.append(state.holders(digest).map(name => Target.name(name)))
+      current = state.assets.all_with_key(it => it.digest, digest).keys()
+      sources.append(current.map(name => Target.name(name)))
+      sources.push(:name(report.asset_of(state, file)))
     }
   }
 
-  holders
+  sources
 }
 
-// Whether no link leads to a later group, and no copy to a later copy group.
+// Whether the asset has this file now, or is the one that a finding of the file names.
+spec fn is_source(state: State, name: Text, digest: Text) -> Bool {
+  impact.leads_to(state, :name(name), :file(digest))
+    or name == report.asset_of(state, :file(digest))
+}
+
+// Returns what had better come first, though it needn't. A reference to a retired asset is replaced
+// whatever that asset holds, and an asset that once had a copied file may never have been copied.
+fn hints_for(state: State, assessed: Impact, outer: Target) -> List<Target> {
+  inners = impact.inner_targets(state, outer).filter(inner => assessed.tainted.has(inner))
+  match outer {
+    :name(name) => if state.retirements.has(name) { inners } else { [] }
+    :file(_) => inners.flat_map(inner => match inner {
+      :file(digest) => state.holders(digest).map(name => Target.name(name))
+      :name(_) => []
+    })
+  }
+}
+
+spec fn is_retired_name(state: State, target: Target) -> Bool {
+  target is :name(_) and impact.is_retired(state, target)
+}
+
+// Whether no link leads to a later group, and no copy to a later copy group, except from a retired
+// name.
 spec fn follows_links(state: State, ranks: Map<Target, Rank>) -> Bool {
   (every target: Target {
     if ranks.get(target) is some(rank) { rank.size == size_in(state, target) }
   })
     and every outer: Target, inner: Target {
-      if ranks.get(outer) is some(later) and ranks.get(inner) is some(earlier) {
+      if ranks.get(outer) is some(later)
+          and ranks.get(inner) is some(earlier)
+          and not is_retired_name(state, outer) {
         (if impact.leads_to(state, outer, inner) { earlier.group <= later.group })
           and if has_copy_of(state, outer, inner) {
             earlier.group <= later.group and earlier.copy_group <= later.copy_group
@@ -272,7 +307,7 @@ spec fn has_copy_of(state: State, outer: Target, inner: Target) -> Bool {
     :name(name) => outer is :file(_) and any digest: Text {
       impact.leads_to(state, outer, :file(digest))
         and impact.is_tainted(state, :file(digest))
-        and state.versions.row((name, digest)) is not none
+        and is_source(state, name, digest)
     }
   }
 }

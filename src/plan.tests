@@ -43,7 +43,8 @@ test "pages that began as copies of one template aren't inside each other" {
   put(edit state, "about.html", "{template}<include contact.html>")
   put(edit state, "contact.html", "{template}Write to us, or call us on any weekday.")
 
-  // That still holds once the plan's first step is done.
+  // That still holds once the plan's first step is done, even if the template was sent twice.
+  put(edit state, "template.html", template)
   if each(false, true) { put(edit state, "template.html", "<img src=new.png>") }
   settle(edit state)
   plan = make(state)

@@ -141,9 +141,9 @@ fn cause(state: State, finding: Finding) -> Cause {
   }
 }
 
-// Several assets may have had a file. This prefers one that's retired, and then one that has it
-// now.
-fn asset_of(state: State, target: Target) -> Text {
+// Several assets may have had a file. This prefers one that's retired, then one that has it now,
+// and then the first to have it, which the others were copies of.
+pub fn asset_of(state: State, target: Target) -> Text {
   claim match target {
     :name(name) => result == name
     :file(digest) => if coverage.is_well_formed(state) {
@@ -156,7 +156,7 @@ fn asset_of(state: State, target: Target) -> Text {
     :file(digest) => {
       impact.retired_asset(state, target)
         else state.assets.all_with_key(it => it.digest, digest).limit(1).keys().first()
-        else state.holders(digest)[0]
+        else state.first_holder(digest)
     }
   }
 }

@@ -51,7 +51,7 @@ pub type State {
   pub files: store.Table<Digest, File, store.InMemory, FileIndexes> = store.Table(),
   pub contents: Contents = Contents.new(),
 
-  // Every file that each asset has stood for, by name and digest, and when it was last uploaded.
+  // Every file that each asset has stood for, by name and digest, and when it was first uploaded.
   pub versions: store.Table<(Text, Digest), Moment, store.InMemory, VersionIndexes> = store.Table(),
   pub retirements: store.Table<Text, Retirement> = store.Table(),
 
@@ -83,6 +83,14 @@ pub fn State.read_file(self, digest: Digest) -> List<u8> {
 // Returns the names of the assets that stand for this file, or once did.
 pub fn State.holders(self, digest: Str) -> List<Text> {
   @versions.all_with_key(it => it.digest, digest).keys().map(key => key.0)
+}
+
+pub fn State.first_holder(self, digest: Str) -> Text {
+  claim @versions.row((result, digest)) is not none
+
+  versions = @versions.all_with_key(it => it.digest, digest).to_list()
+  ((name, _), _) = versions.min_by(it => it.1) else panic("a stored file is an asset's version")
+  name
 }
 
 // A file has no row until something is found in it.

@@ -22,6 +22,7 @@ proof fn steps_are_ranked(state: State, assessed: Impact, ranks: Map<Target, Ran
 
     prove every chain: Chain {
       if guarantees.is_valid(state)
+          and is_step(state, outer)
           and is_step(state, inner)
           and is_copy_chain(state, chain.targets, outer, inner)
           and ranks.get(:name(outer)) is some(later)
@@ -37,9 +38,12 @@ proof fn steps_are_ranked(state: State, assessed: Impact, ranks: Map<Target, Ran
 spec fn is_ranked_right(state: State, ranks: Map<Target, Rank>, outer: Text, inner: Text) -> Bool {
   if ranks.get(:name(outer)) is some(later) and ranks.get(:name(inner)) is some(earlier) {
     (if depends_on(state, outer, inner) { earlier.group <= later.group })
-      and if guarantees.is_valid(state) and is_step(state, inner) and embeds(state, outer, inner) {
-        is_before(earlier, later)
-      }
+      and if guarantees.is_valid(state)
+          and is_step(state, outer)
+          and is_step(state, inner)
+          and embeds(state, outer, inner) {
+            is_before(earlier, later)
+          }
   }
 }
 
@@ -82,7 +86,9 @@ proof fn copy_ranks_first(
   inner: Text,
 ) {
   require is_ranking(state, assessed, ranks) and guarantees.is_valid(state)
-  require is_step(state, inner) and is_copy_chain(state, chain, outer, inner)
+  require is_step(state, outer)
+    and is_step(state, inner)
+    and is_copy_chain(state, chain, outer, inner)
   require ranks.has(:name(outer)) and ranks.has(:name(inner))
   claim is_before(ranks[:name(inner)], ranks[:name(outer)])
 
@@ -102,6 +108,7 @@ proof fn ranks_fall_along(
   chain: [Target],
 ) {
   require is_ranking(state, assessed, ranks) and impact.is_chain(state, chain)
+  require every target in chain { not is_retired_name(state, target) }
   require assessed.reached.has(chain[0]) and impact.is_tainted(state, chain[chain.size - 1])
   decreases chain.size
   claim ranks.get(chain[0]) is some(first)
