@@ -51,6 +51,25 @@ test "a successor has to exist, and be possible to tell from what it replaces" {
   })
 }
 
+test "a successor has to suit the assets that it replaces through an earlier retirement too" {
+  with_server(() => {
+    ada = log_in("ada")
+    add_logos(ada)
+    (successor, bytes, refusal) = each(
+      ("New a.png", "new", "similar_name"),
+      ("New%20a.png", "new", "similar_name"),
+      ("d.png", "picture a", "same_bytes"),
+    )
+
+    _ = put_file(ada, successor, bytes)
+    expect put_retirement(ada, "a.png", "b.png").status() == 204
+    expect put_retirement(ada, "b.png", "c.png").status() == 204
+    refused = put_retirement(ada, each("c.png", "b.png", "a.png"), successor)
+    expect refused.status() == 409 and refused.text_at("error") == refusal
+    expect ada.get("/retirements").text_at("retirements.0.replace_with") == "c.png"
+  })
+}
+
 test "when two assets are paired with each other at once, only one is retired" {
   with_server(() => {
     ada = log_in("ada")
