@@ -27,7 +27,8 @@
 - Base64 may use the standard alphabet or the URL-safe one, with or without padding.
 - An asset with the same bytes as a retired one is affected. An empty file is never a copy of anything.
 - A retired asset can still be downloaded, but gets no new versions, and isn't a step in the plan.
-- A successor can't be retired already, have the bytes of any version of the retired asset, or have a name that reads as a reference to it. If it's retired later, `replace_with` follows on to its own successor.
+- If a successor is retired later, `replace_with` follows on to its own successor.
+- When it's chosen, a successor can't be retired already. Nor can it have the bytes of any version of an asset that it would replace, even through an earlier retirement, or a name that reads as a reference to one.
 - If several assets have had a copied file, its finding names one that's retired, or else one that has it now, or else the first that had it.
 - A step waits for what a retired asset leads to, and for any other asset that once had a file that it has a copy of, only where that makes no cycle.
 - If assets lead to each other, no order suits every link. A copy then counts for more than a reference, and a copy of a current version always comes before its container.

@@ -1,8 +1,9 @@
 // The changes that people make: uploading a file, and retiring an asset.
 import error
+import graph
 import ./coverage
 import ./labels { Department, Digest }
-import ./references
+import ./search { Wanted }
 import ./state { Asset, File, Retirement, State }
 import ./sweep
 
@@ -62,12 +63,19 @@ pub fn retire(edit state: State, name: Str, successor: Str, now: Moment) {
     fail error.conflict("The successor is retired itself.", code: "successor_retired")
   }
 
-  if state.versions.has((name, new.digest)) {
-    fail error.conflict("The successor has the retired asset's bytes.", code: "same_bytes")
+  replaced = replaced_with(state, name)
+  if replaced.any(retired => state.versions.has((retired, new.digest))) {
+    fail error.conflict(
+      "The successor has the bytes of an asset that it would replace.",
+      code: "same_bytes",
+    )
   }
 
-  if references.find_each(successor, [copy name.bytes])[0] is not none {
-    fail error.conflict("The successor's name reads as the retired one.", code: "similar_name")
+  if reads_as_any(successor, replaced) {
+    fail error.conflict(
+      "The successor's name reads as one that it would replace.",
+      code: "similar_name",
+    )
   }
 
   state.retirements.put(name, Retirement { successor, retired_at: now })
@@ -84,6 +92,22 @@ pub fn retire(edit state: State, name: Str, successor: Str, now: Moment) {
 
     sweep.watch(edit state, :file(digest))
   }
+}
+
+// Returns this name, and those of the retired assets whose successors lead to it.
+fn replaced_with(state: State, name: Text) -> List<Text> {
+  graph
+    .reachable([name], later => {
+      state.retirements.all_with_key(it => it.successor, later).keys()
+    })
+    .keys()
+}
+
+// Whether the search would take this text for a reference to one of the names.
+fn reads_as_any(text: Str, names: [Text]) -> Bool {
+  var wanted = Wanted.new()
+  for name in names { wanted.add_name(name) }
+  not wanted.find_in(text).is_empty()
 }
 
 pub fn reinstate(edit state: State, name: Str) {

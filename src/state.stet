@@ -46,6 +46,14 @@ pub TargetIndexes is store.Indexes<Int, Target> {
 
 pub data Retirement { successor: Text, retired_at: Moment }
 
+pub data RetirementIndexes { successor: store.Index<Text> }
+
+pub RetirementIndexes is store.Indexes<Text, Retirement> {
+  fn add_keys(edit self, _name: Text, retirement: Retirement) {
+    @successor.add(retirement.successor)
+  }
+}
+
 pub type State {
   pub assets: store.Table<Text, Asset, store.InMemory, AssetIndexes> = store.Table(),
   pub files: store.Table<Digest, File, store.InMemory, FileIndexes> = store.Table(),
@@ -53,7 +61,7 @@ pub type State {
 
   // Every file that each asset has stood for, by name and digest, and when it was first uploaded.
   pub versions: store.Table<(Text, Digest), Moment, store.InMemory, VersionIndexes> = store.Table(),
-  pub retirements: store.Table<Text, Retirement> = store.Table(),
+  pub retirements: store.Table<Text, Retirement, store.InMemory, RetirementIndexes> = store.Table(),
 
   // What to search for, numbered from 0, and what has been found in each file. See sweep.stet.
   pub targets: store.Table<Int, Target, store.InMemory, TargetIndexes> = store.Table(),
