@@ -1,5 +1,6 @@
-// A check of the built server on real sockets and files, with the largest upload and a long chain.
-// It's run in an empty folder, with the program's path in PROGRAM and a free address in URL.
+// A check of the built server on real sockets and files, with the largest upload, a long chain and
+// large plans. It's run in an empty folder, with the program's path in PROGRAM and a free address
+// in URL.
 import codec
 import exec
 import json
@@ -10,6 +11,7 @@ import web
 
 const max_file_bytes = 32 << 20
 const chain_length = 200
+const crowd_size = 2_000
 
 fn check(holds: Bool, what: Literal) {
   if not holds { panic(what) }
@@ -40,12 +42,29 @@ fn upload(api: web.Client, name: Str, bytes: [u8]) -> u16? {
 
 fn finished_plan(api: web.Client) -> json.Doc {
   for _ in 0..600 {
-    plan = json.parse(api.get("/plan").body)
-    if plan.at("is_complete").bool() { return plan }
+    if json.parse(api.get("/progress").body).at("is_complete").bool() {
+      return json.parse(api.request("/plan", web.Request { max_body: 1 << 30, timeout: 1m }).body)
+    }
+
     _ = tasks.sleep(200ms)
   }
 
   panic("the search didn't finish")
+}
+
+// One affected file has many names, and many others have a copy of it.
+fn check_shared_file(api: web.Client) {
+  earlier = finished_plan(api).at("steps").items().count()
+  footer = "<footer><img src=logo.png></footer>"
+  for i in 0..crowd_size {
+    check(upload(api, "footer-{i}.html", footer) == 201, "a footer is stored")
+    check(upload(api, "letter-{i}.html", "Letter {i} {footer}") == 201, "a letter is stored")
+  }
+
+  names = finished_plan(api).at("steps").items().map(step => step.at("name").text())
+  check(names.size == earlier + 2 * crowd_size, "the plan has each footer and letter")
+  last_footer = names.find_last_where(name => name.starts_with("footer-")) else panic("it has them")
+  check(not names[..last_footer].any(name => name.starts_with("letter-")), "footers come first")
 }
 
 fn main() {
@@ -86,6 +105,8 @@ fn main() {
   download = api.request("/assets/largest.eml/content", web.Request { max_body: max_file_bytes })
   check(download.body == largest.bytes, "the largest file comes back whole")
   check(download.header("x-brand-status") == "affected", "its download is warned about")
+
+  check_shared_file(api)
 
   // On Windows, :term is a kill.
   stopped = exec.stop(server, :term, 10s)
