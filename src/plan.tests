@@ -1,4 +1,5 @@
 import codec
+import tasks
 import ./shelf { put, rebranding, retire, settle }
 
 fn names_in(plan: Plan) -> List<Text> { plan.steps.map(step => step.name) }
@@ -63,6 +64,24 @@ test "a retired page's own links don't put a container before what it includes" 
   plan = make(state)
   expect names_in(plan) == ["menu.html", "home.html"]
   expect not plan.steps.any(step => step.in_cycle)
+}
+
+type Sharing = current | earlier | retired
+
+test "a plan takes memory in proportion to its steps, however many assets have had a file" {
+  sharing = each(Sharing.all)
+  shared = if sharing is :retired { "OLD LOGO" } else { "<img src=logo.png>" }
+  var state = with_retired_logo()
+  for i in 0..400 {
+    put(edit state, "footer-{i}.html", shared)
+    if sharing is :earlier { put(edit state, "footer-{i}.html", "(logo.png)") }
+    put(edit state, "letter-{i}.html", "Letter {i} {shared}")
+  }
+
+  settle(edit state)
+  plan = tasks.isolated(limits: tasks.Limits { memory: 800 * 4_000 }, () => make(state))
+  expect plan.steps.size == 800
+  expect plan.steps[..400].all(step => step.name.starts_with("footer-"))
 }
 
 test "an empty store has an empty plan" {
