@@ -5,6 +5,7 @@ import json { Json }
 import ./coverage
 import ./guarantees
 import ./impact { Chain, Impact }
+import ./labels { Digest }
 import ./order { Group, Link, Rank }
 import ./report { Cause, Report }
 import ./search { Target }
@@ -142,111 +143,145 @@ fn step_for(take asset: Report, in_cycle: Bool) -> Step {
   Step { name, department, needs_edit, in_cycle, findings }
 }
 
-// This ranks files as well as names, since a chain may go through a version that no asset has now.
+// What's ranked. That's files as well as names, since a chain may go through a version that no
+// asset has now. A file's containers reach its assets through one `copy_of`, since there may be
+// thousands of each, and so millions of pairs.
+type Node = itself(Target) | copy_of(Digest)
+
 fn rank_tainted(state: State, assessed: Impact) -> Map<Target, Rank> {
   proved require assessed.is_exact(state)
   claim every target: Target { result.has(target) == assessed.tainted.has(target) }
   claim follows_links(state, result)
 
   targets = assessed.tainted.keys()
-  nodes = number_each(targets)
-  copies = links(nodes, targets.map(target => copied_in(state, assessed, target)))
-  references = links(nodes, targets.map(target => named_in(state, target)))
-  hints = links(nodes, targets.map(target => hints_for(state, assessed, target)))
-  ranks = order.ranks(targets.map(target => size_of(state, target)), copies, references, hints)
-  prove every outer: Target, inner: Target {
-    if nodes.get(outer) is some(from)
-        and nodes.get(inner) is some(to)
-        and not is_retired_name(state, outer) {
-      (if has_copy_of(state, outer, inner) { copies.has((from, to)) })
-        and if impact.leads_to(state, outer, inner) {
-          copies.has((from, to)) or references.has((from, to))
-        }
-    }
-  }
-
-  var by_target = Map<Target, Rank>()
-  for target, node in nodes { by_target[target] = ranks[node] }
-  prove every target: Target {
-    by_target.get(target) == nodes.get(target).map(node => ranks[node])
-  }
-
-  by_target
+  prove every target: Target { targets.has(target) == assessed.tainted.has(target) }
+  by_node = rank_nodes(state, nodes_for(targets))
+  ranks = own_ranks(targets, by_node)
+  proof links_are_followed(state, assessed, by_node, ranks)
+  ranks
 }
 
-fn number_each(targets: [Target]) -> Map<Target, Int> {
+fn own_ranks(targets: [Target], by_node: Map<Node, Rank>) -> Map<Target, Rank> {
+  claim every target: Target { result.has(target) == targets.has(target) }
   claim every target: Target {
-    match result.get(target) {
-      some(node) => targets.get(node) == some(target)
-      none => not targets.has(target)
+    if result.get(target) is some(rank) { by_node.get(:itself(target)) == some(rank) }
+  }
+
+  var ranks = Map<Target, Rank>()
+  for target in targets { ranks[target] = by_node[:itself(target)] }
+  ranks
+}
+
+fn nodes_for(targets: [Target]) -> List<Node> {
+  claim every target: Target { result.has(:itself(target)) == targets.has(target) }
+  claim every digest: Digest { result.has(:copy_of(digest)) == targets.has(:file(digest)) }
+
+  targets.map(target => Node.itself(target)) + copies_of(targets)
+}
+
+fn copies_of(targets: [Target]) -> List<Node> {
+  claim every node: Node {
+    result.has(node) == (node is :copy_of(digest) and targets.has(:file(digest)))
+  }
+
+  targets.filter_map(target => if target is :file(digest) { Node.copy_of(digest) } else { none })
+}
+
+fn rank_nodes(state: State, nodes: [Node]) -> Map<Node, Rank> {
+  claim every node: Node { result.has(node) == nodes.has(node) }
+  claim follows_node_links(state, result)
+
+  numbers = number_each(nodes)
+  copies = links(numbers, nodes.map(node => copied_in(state, node)))
+  references = links(numbers, nodes.map(node => named_in(state, node)))
+  hints = links(numbers, nodes.map(node => hints_for(state, node)))
+  ranks = order.ranks(nodes.map(node => size_of(state, node)), copies, references, hints)
+  prove every outer: Node, inner: Node {
+    if numbers.get(outer) is some(from) and numbers.get(inner) is some(to) {
+      (if is_copy_link(state, outer, inner) { copies.has((from, to)) })
+        and if is_reference_link(state, outer, inner) { references.has((from, to)) }
     }
   }
 
-  var nodes = Map<Target, Int>()
-  for node, target in targets { nodes[target] = node }
-  nodes
+  var by_node = Map<Node, Rank>()
+  for node, number in numbers { by_node[node] = ranks[number] }
+  prove every node: Node {
+    by_node.get(node) == numbers.get(node).map(number => ranks[number])
+  }
+
+  by_node
 }
 
-// Links each node to those of its inner targets that are nodes too.
-fn links(nodes: Map<Target, Int>, inners: [List<Target>]) -> List<Link> {
-  claim every outer, targets in inners {
-    every inner in targets {
-      if nodes.get(inner) is some(node) { result.has((outer, node)) }
+spec fn follows_node_links(state: State, ranks: Map<Node, Rank>) -> Bool {
+  (every target: Target {
+    if ranks.get(:itself(target)) is some(rank) { rank.size == size_in(state, target) }
+  })
+    and every outer: Node, inner: Node {
+      if ranks.get(outer) is some(later) and ranks.get(inner) is some(earlier) {
+        (if is_reference_link(state, outer, inner) { earlier.group <= later.group })
+          and if is_copy_link(state, outer, inner) {
+            earlier.group <= later.group and earlier.copy_group <= later.copy_group
+          }
+      }
+    }
+}
+
+fn number_each(nodes: [Node]) -> Map<Node, Int> {
+  claim every node: Node {
+    match result.get(node) {
+      some(number) => nodes.get(number) == some(node)
+      none => not nodes.has(node)
+    }
+  }
+
+  var numbers = Map<Node, Int>()
+  for number, node in nodes { numbers[node] = number }
+  numbers
+}
+
+// Links each node to those of its inner ones that are numbered too.
+fn links(numbers: Map<Node, Int>, inners: [List<Node>]) -> List<Link> {
+  claim every outer, nodes in inners {
+    every inner in nodes {
+      if numbers.get(inner) is some(number) { result.has((outer, number)) }
     }
   }
 
   var found = List<Link>()
-  for outer, targets in inners {
-    found.append(targets.filter_map(inner => (outer, try nodes.get(inner))))
+  for outer, nodes in inners {
+    found.append(nodes.filter_map(inner => (outer, try numbers.get(inner))))
   }
 
   found
 }
 
-fn named_in(state: State, outer: Target) -> List<Target> {
-  claim every name: Text {
-    result.has(:name(name)) == impact.leads_to(state, outer, :name(name))
-  }
-
-  impact.inner_targets(state, outer).filter(inner => inner is :name(_))
+spec fn is_reference_link(state: State, outer: Node, inner: Node) -> Bool {
+  outer is :itself(file)
+    and inner is :itself(:name(name))
+    and impact.leads_to(state, file, :name(name))
 }
 
-// Returns the tainted files that it leads to, and the assets that those are copies of. A copy of
-// any version of an asset has to be replaced by the mended one, so that goes first.
-fn copied_in(state: State, assessed: Impact, outer: Target) -> List<Target> {
-  claim if assessed.is_exact(state)
-      and assessed.reached.has(outer)
-      and not is_retired_name(state, outer) {
-    every inner: Target {
-      if has_copy_of(state, outer, inner) { result.has(inner) }
-    }
+fn named_in(state: State, outer: Node) -> List<Node> {
+  claim every inner: Node {
+    if is_reference_link(state, outer, inner) { result.has(inner) }
   }
 
-  files = impact.inner_targets(state, outer)
-    .filter(inner => inner is :file(_) and assessed.tainted.has(inner))
-  match outer {
-    :name(name) => if state.retirements.has(name) { [] } else { files }
-    :file(_) => files + sources_of(state, files)
-  }
+  :itself(target) = outer else return []
+  impact.inner_targets(state, target)
+    .filter(inner => inner is :name(_))
+    .map(name => Node.itself(name))
 }
 
-fn sources_of(state: State, files: [Target]) -> List<Target> {
-  claim every file in files {
-    every name: Text {
-      if file is :file(digest) and is_source(state, name, digest) { result.has(:name(name)) }
-    }
+spec fn is_copy_link(state: State, outer: Node, inner: Node) -> Bool {
+  match (outer, inner) {
+    (:itself(:name(name)), :itself(file)) =>
+      impact.leads_to(state, :name(name), file) and not is_retired_name(state, :name(name))
+    (:itself(:file(container)), :copy_of(digest)) =>
+      impact.leads_to(state, :file(container), :file(digest))
+    (:copy_of(digest), :itself(:file(copied))) => copied == digest
+    (:copy_of(digest), :itself(:name(name))) => is_source(state, name, digest)
+    else => false
   }
-
-  var sources = List<Target>()
-  for file in files {
-    if file is :file(digest) {
-      current = state.assets.all_with_key(it => it.digest, digest).keys()
-      sources.append(current.map(name => Target.name(name)))
-      sources.push(:name(report.asset_of(state, file)))
-    }
-  }
-
-  sources
 }
 
 // Whether the asset has this file now, or is the one that a finding of the file names.
@@ -255,16 +290,35 @@ spec fn is_source(state: State, name: Text, digest: Text) -> Bool {
     or name == report.asset_of(state, :file(digest))
 }
 
+// A copy of any version of an asset has to be replaced by the mended one, so that goes first.
+fn copied_in(state: State, outer: Node) -> List<Node> {
+  claim every inner: Node {
+    if is_copy_link(state, outer, inner) { result.has(inner) }
+  }
+
+  match outer {
+    :itself(:name(name)) if state.retirements.has(name) => []
+    :itself(:name(name)) => [:itself(:file(state.asset(name).digest))]
+    :itself(file) => copies_of(impact.inner_targets(state, file))
+    :copy_of(digest) => {
+      var sources = state.assets.all_with_key(it => it.digest, digest).keys()
+      sources.push(report.asset_of(state, :file(digest)))
+      var inners = sources.map(name => Node.itself(:name(name)))
+      inners.push(:itself(:file(digest)))
+      inners
+    }
+  }
+}
+
 // Returns what had better come first, though it needn't. A reference to a retired asset is replaced
 // whatever that asset holds, and an asset that once had a copied file may never have been copied.
-fn hints_for(state: State, assessed: Impact, outer: Target) -> List<Target> {
-  inners = impact.inner_targets(state, outer).filter(inner => assessed.tainted.has(inner))
+fn hints_for(state: State, outer: Node) -> List<Node> {
   match outer {
-    :name(name) => if state.retirements.has(name) { inners } else { [] }
-    :file(_) => inners.flat_map(inner => match inner {
-      :file(digest) => state.holders(digest).map(name => Target.name(name))
-      :name(_) => []
-    })
+    :itself(:name(name)) if state.retirements.has(name) => [
+      :itself(:file(state.asset(name).digest)),
+    ]
+    :itself(_) => []
+    :copy_of(digest) => state.holders(digest).map(name => Node.itself(:name(name)))
   }
 }
 
@@ -312,11 +366,11 @@ spec fn has_copy_of(state: State, outer: Target, inner: Target) -> Bool {
   }
 }
 
-fn size_of(state: State, target: Target) -> Int {
-  claim result == size_in(state, target)
+fn size_of(state: State, node: Node) -> Int {
+  claim if node is :itself(target) { result == size_in(state, target) }
 
-  match target {
-    :name(name) => state.file(state.asset(name).digest).size
-    :file(digest) => state.file(digest).size
+  match node {
+    :itself(:name(name)) => state.file(state.asset(name).digest).size
+    :itself(:file(digest)) | :copy_of(digest) => state.file(digest).size
   }
 }

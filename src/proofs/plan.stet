@@ -133,3 +133,59 @@ proof fn sizes_fall_along(state: State, chain: [Target]) {
   guarantees.no_link_is_made_up(state, chain[0], chain[1])
   if chain.size > 2 { sizes_fall_along(state, chain[1..]) }
 }
+
+proof fn links_are_followed(
+  state: State,
+  assessed: Impact,
+  by_node: Map<Node, Rank>,
+  ranks: Map<Target, Rank>,
+) {
+  require assessed.is_exact(state) and follows_node_links(state, by_node)
+  require every digest: Digest {
+    by_node.has(:copy_of(digest)) == assessed.tainted.has(:file(digest))
+  }
+
+  require every target: Target {
+    if ranks.get(target) is some(rank) {
+      assessed.tainted.has(target) and by_node.get(:itself(target)) == some(rank)
+    }
+  }
+
+  claim follows_links(state, ranks)
+
+  prove every outer: Target, inner: Target {
+    if ranks.get(outer) is some(later)
+        and ranks.get(inner) is some(earlier)
+        and not is_retired_name(state, outer)
+        and has_copy_of(state, outer, inner) {
+      earlier.group <= later.group and earlier.copy_group <= later.copy_group
+    }
+  } by {
+    copy_is_linked(state, assessed, by_node, outer, inner)
+  }
+}
+
+// A file reaches what it has a copy of in two links, by way of the copied file's `copy_of`.
+proof fn copy_is_linked(
+  state: State,
+  assessed: Impact,
+  ranks: Map<Node, Rank>,
+  outer: Target,
+  inner: Target,
+) {
+  require assessed.is_exact(state) and follows_node_links(state, ranks)
+  require every digest: Digest {
+    ranks.has(:copy_of(digest)) == assessed.tainted.has(:file(digest))
+  }
+
+  require assessed.tainted.has(outer) and ranks.has(:itself(outer)) and ranks.has(:itself(inner))
+  require not is_retired_name(state, outer) and has_copy_of(state, outer, inner)
+  claim ranks[:itself(inner)].group <= ranks[:itself(outer)].group
+    and ranks[:itself(inner)].copy_group <= ranks[:itself(outer)].copy_group
+
+  prove is_copy_link(state, :itself(outer), :itself(inner)) or any digest: Digest {
+    ranks.has(:copy_of(digest))
+      and is_copy_link(state, :itself(outer), :copy_of(digest))
+      and is_copy_link(state, :copy_of(digest), :itself(inner))
+  }
+}
