@@ -12,6 +12,7 @@ import web
 const max_file_bytes = 32 << 20
 const chain_length = 200
 const crowd_size = 2_000
+const site_size = 1_200
 
 fn check(holds: Bool, what: Literal) {
   if not holds { panic(what) }
@@ -67,6 +68,21 @@ fn check_shared_file(api: web.Client) {
   check(not names[..last_footer].any(name => name.starts_with("letter-")), "footers come first")
 }
 
+// Each page links to every other, which makes over a million findings. The pages have the same
+// bytes, so that the search is quick.
+fn check_linked_site(api: web.Client) {
+  pages = List.filled_by(site_size, i => "product-{i}.html")
+  menu = "logo.png {pages.join(" ")}"
+  for page in pages {
+    check(upload(api, page, menu) == 201, "a page of the site is stored")
+  }
+
+  plan = finished_plan(api)
+  steps = plan.at("steps").items().filter(step => step.at("name").text().starts_with("product-"))
+  check(steps.size == site_size, "the plan has each page of the site")
+  check(steps.all(step => step.at("findings").items().count() == site_size), "it has each link")
+}
+
 fn main() {
   url = settings.url("URL") else panic("URL isn't set")
   var api = web.Client { site: web.site(url) }, server = start()
@@ -107,6 +123,7 @@ fn main() {
   check(download.header("x-brand-status") == "affected", "its download is warned about")
 
   check_shared_file(api)
+  check_linked_site(api)
 
   // On Windows, :term is a kill.
   stopped = exec.stop(server, :term, 10s)
