@@ -1,0 +1,60 @@
+// Steps that the scripts share. Each script is run in an empty folder, with the program's path in
+// PROGRAM and a free address in URL.
+import exec
+import json
+import settings
+import tasks
+import web
+
+pub fn check(holds: Bool, what: Literal) {
+  if not holds { panic(what) }
+}
+
+// Starts the server, and waits until it says that it's ready.
+pub fn start() -> exec.Child {
+  program = settings.program("PROGRAM") else panic("PROGRAM isn't set")
+  options = exec.Start {
+    output: :pipe,
+    error: :inherit,
+    env: [
+      exec.Variable { name: "ADMIN_NAME", value: "ada" },
+      exec.Variable { name: "ADMIN_PASSWORD", value: "a long password" },
+    ],
+    overrides: exec.any_environment(),
+  }
+
+  :started(server) = exec.start(program, options) else panic("the server didn't start")
+  if Exec.stream(server, :output)?.next() is none { panic("the server didn't start") }
+  server
+}
+
+pub fn upload(api: web.Client, name: Str, bytes: [u8]) -> u16? {
+  request = web.Request { method: "PUT", body: :bytes("application/octet-stream", bytes) }
+  api.send("/assets/{name}?department=Web", request).status()
+}
+
+pub fn finished_plan(api: web.Client) -> json.Doc {
+  for _ in 0..600 {
+    if json.parse(api.get("/progress").body).at("is_complete").bool() {
+      return json.parse(api.request("/plan", web.Request { max_body: 1 << 30, timeout: 1m }).body)
+    }
+
+    _ = tasks.sleep(200ms)
+  }
+
+  panic("the search didn't finish")
+}
+
+pub fn log_in() -> web.Client {
+  url = settings.url("URL") else panic("URL isn't set")
+  var api = web.Client { site: web.site(url) }
+  login = json.object().put("name", "ada").put("password", "a long password").finish()
+  token = json.parse(api.post("/login", :json(login)).body).at("token").text()
+  api.auth = web.bearer_from_secret(copy token, url)
+  api
+}
+
+pub fn retire_logo(api: web.Client) {
+  pairing = json.object().put("successor", "new.png").finish()
+  _ = api.request("/retirements/logo.png", web.Request { method: "PUT", body: :json(pairing) })
+}

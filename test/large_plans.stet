@@ -1,0 +1,47 @@
+// Checks that the built server can make plans with thousands of steps and a million findings.
+import exec
+import web
+import ./common/steps { check, finished_plan, log_in, retire_logo, start, upload }
+
+const crowd_size = 2_000
+const site_size = 1_200
+
+// One affected file has many names, and many others have a copy of it.
+fn check_shared_file(api: web.Client) {
+  footer = "<footer><img src=logo.png></footer>"
+  for i in 0..crowd_size {
+    check(upload(api, "footer-{i}.html", footer) == 201, "a footer is stored")
+    check(upload(api, "letter-{i}.html", "Letter {i} {footer}") == 201, "a letter is stored")
+  }
+
+  names = finished_plan(api).at("steps").items().map(step => step.at("name").text())
+  check(names.size == 2 * crowd_size, "the plan has each footer and letter")
+  last_footer = names.find_last_where(name => name.starts_with("footer-")) else panic("it has them")
+  check(not names[..last_footer].any(name => name.starts_with("letter-")), "footers come first")
+}
+
+// Each page links to every other, which makes over a million findings. The pages have the same
+// bytes, so that the search is quick.
+fn check_linked_site(api: web.Client) {
+  pages = List.filled_by(site_size, i => "product-{i}.html")
+  menu = "logo.png {pages.join(" ")}"
+  for page in pages {
+    check(upload(api, page, menu) == 201, "a page of the site is stored")
+  }
+
+  plan = finished_plan(api)
+  steps = plan.at("steps").items().filter(step => step.at("name").text().starts_with("product-"))
+  check(steps.size == site_size, "the plan has each page of the site")
+  check(steps.all(step => step.at("findings").items().count() == site_size), "it has each link")
+}
+
+fn main() {
+  server = start()
+  api = log_in()
+  check(upload(api, "logo.png", "the old logo") == 201, "the logo is stored")
+  check(upload(api, "new.png", "the new logo") == 201, "its successor is stored")
+  retire_logo(api)
+  check_shared_file(api)
+  check_linked_site(api)
+  _ = exec.stop(server, :term, 10s)
+}
