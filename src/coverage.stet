@@ -233,6 +233,7 @@ pub proof fn stays_right(
       is_stored(state, stored) and state.bytes(stored) == earlier.bytes(stored)
     }
   } by {
+    // The prover can do without this, but takes half a minute longer.
     bytes_stay(state, earlier, stored)
   }
 }

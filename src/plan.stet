@@ -154,7 +154,6 @@ fn rank_tainted(state: State, assessed: Impact) -> Map<Target, Rank> {
   claim follows_links(state, result)
 
   targets = assessed.tainted.keys()
-  prove every target: Target { targets.has(target) == assessed.tainted.has(target) }
   by_node = rank_nodes(state, nodes_for(targets))
   ranks = own_ranks(targets, by_node)
   proof links_are_followed(state, assessed, by_node, ranks)
