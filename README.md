@@ -57,7 +57,7 @@ A step's `needs_edit` is false if the file only references affected ones, so tha
 
 ## What's proved, and what's only tested
 **Proved of the search:**
-- An asset is never called clear if its bytes lead to something retired, through however many stored files and names. That covers exact copies, base64 copies at any alignment, and references, with or without escapes in the last two. Once the search is over, such an asset is called affected, unless it's retired itself.
+- An asset is never called clear if its bytes lead to something retired, through however many stored files and names. That covers exact copies, base64 copies at any alignment, and references, with or without escapes in the last two. Once the search is over, such an asset is called affected, unless it's retired itself. Other spellings and encodings, such as compression or a name inside base64, aren't searched for, and NOTES.md lists them.
 - An asset is only called affected if such a chain is really in the bytes. One with no such chain is clear once the search is over, unless it's retired.
 - Each finding of an asset or a step is true as the client is told it: the bytes of that `sha256`, or that name, are at its `offset`, after its `skip`, and behind escapes if it says so. The `sha256` is that of a version of the `asset` that it names.
 - A round searches each of its files for every target that it then records, whatever it skips by size and wherever its limits stop it. While there's work left, a round takes at least one file and one target.
@@ -88,9 +88,12 @@ A step's `needs_edit` is false if the file only references affected ones, so tha
 **Only tested:**
 - That the search ends, that an asset's findings name all that has to be replaced in it, that steps are only marked `in_cycle` if they're in one, that the plan follows the chains left out above where they make no cycle, and that following `needs_edit` clears everything. Random histories are compared with a plain model for these. They have escapes, wrapped and URL-safe base64, small limits and changes during a round, and each finding's JSON is checked against the bytes.
 - That valid uploads and retirements are accepted, and invalid ones refused.
-- `replace_with`, the words of a warning, `x-brand-status`, paging, and percentages below 100.
-- Roles, simultaneous requests, crashes, power failures and a full disk.
-- The built server, with a 32 MiB file and a chain of 200 pages.
+- That using `replace_with` rids a page of the retired asset, after any run of pairings.
+- Which asset a finding names if several have had its file, the words of a warning, `x-brand-status`, paging, and percentages below 100.
+- Roles, removing a member, simultaneous requests, crashes, power failures and a full disk.
+- The built server, with a 32 MiB file, a chain of 200 pages, a file that has 2,000 names and 2,000 containers, and a plan with over a million findings.
 
 ## Speed
 On four cores, 10,000 files of about 50 KB, of which 1,000 were affected, took a minute to search after a retirement. The plan then took 0.06 s. A clean upload is searched by itself, but an affected one has every file searched for it, which took 4 s there. So does each further level of nesting.
+
+Large files cost more, since each is searched for every affected file. Twelve affected files of 20 MB took 23 s, and twice as many took four times as long. One file of 32 MiB took over two minutes to search for 2,000 small affected ones and their names.

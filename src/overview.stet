@@ -6,7 +6,7 @@ import ./progress { Progress }
 import ./state { database }
 
 pub fn add_routes(edit router: http.Router<Text>) {
-  // These go through every asset, and a plan takes about 500 bytes for each finding.
+  // These go through every asset, and a plan takes about 250 bytes for each finding.
   router.with(http.Options { cpu: 20s, memory: 2 << 30 }, group => {
     group.read("GET /plan", show_plan)
     group.read("GET /progress", show_progress)
