@@ -1,5 +1,6 @@
-import server/scenarios { anonymous, power_loss, start }
-import ./scenes { log_in, put_file, start_rebranding, status_of, wait_for_search, with_server }
+import server/scenarios { Reply, anonymous, power_loss, start }
+import ./scenes { log_in, put_file, put_retirement, start_rebranding, status_of }
+import ./scenes { wait_for_search, with_server }
 
 with scenarios
 
@@ -62,6 +63,51 @@ test "an asset shows what was found in it, where, and what to use instead" {
       == `[{"asset":"header.html","kind":"reference","offset":9,"is_escaped":false}]`
     expect ada.get("/assets/nothing.png").status() == 404
   })
+}
+
+// Retires "Old Logo.svg", and returns what's said of a file with this text once it's searched.
+fn report_on(text: Str) -> Reply {
+  ada = log_in("ada")
+  _ = put_file(ada, "Old Logo.svg", `<svg id="old"/>`)
+  _ = put_file(ada, "new.svg", `<svg id="new"/>`)
+  _ = put_retirement(ada, "Old Logo.svg", "new.svg")
+  _ = put_file(ada, "page", text)
+  wait_for_search(ada, "new.svg")
+  ada.get("/assets/page")
+}
+
+fn expect_old_logo(reply: Reply, kind: Str, offset: Int, is_escaped: Bool) {
+  expect reply.text_at("status") == "affected" and reply.int_at("findings.size") == 1
+  expect reply.text_at("findings.0.asset") == "Old Logo.svg"
+  expect reply.text_at("findings.0.replace_with") == "new.svg"
+  expect reply.text_at("findings.0.kind") == kind and reply.int_at("findings.0.offset") == offset
+  expect reply.json_at("findings.0.is_escaped") == "{is_escaped}"
+}
+
+test "a logo that's escaped in a stylesheet, JSON or XML is an exact copy" {
+  (text, offset) = each(
+    ("url(data:image/svg+xml,%3Csvg%20id%3D%22old%22%2F%3E)", 23),
+    (`{"i":"<svg id=\"old\"\/>"}`, 6),
+    (`<v>&lt;svg id="old"/&gt;</v>`, 3),
+  )
+
+  with_server(() => expect_old_logo(report_on(text), "exact", offset, is_escaped: true))
+}
+
+test "a link with a plus for a space is a reference" {
+  with_server(() => {
+    expect_old_logo(report_on(`<img src="Old+Logo.svg">`), "reference", 10, is_escaped: false)
+  })
+}
+
+test "a name that a mail wraps over two lines is a reference" {
+  with_server(() => {
+    expect_old_logo(report_on("src=3D\"Old Lo=\r\ngo.svg\""), "reference", 7, is_escaped: true)
+  })
+}
+
+test "a second layer of escapes isn't undone" {
+  with_server(() => expect report_on(`<img src="Old%2520Logo.svg">`).text_at("status") == "clear")
 }
 
 test "a later upload is searched too, and a reinstated logo affects nothing" {

@@ -34,8 +34,8 @@ pub fn status_of(client: TestClient, name: Str) -> Text {
 }
 
 // The successor is clear only once the whole search is over.
-pub fn wait_for_search(client: TestClient) {
-  expect becomes_true(5m, () => status_of(client, "new.png") == "clear")
+pub fn wait_for_search(client: TestClient, successor: Str = "new.png") {
+  expect becomes_true(5m, () => status_of(client, successor) == "clear")
 }
 
 // A logo is in a badge, which is in a header, which a page references. Nothing is retired yet.
