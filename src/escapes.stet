@@ -33,16 +33,36 @@ pub spec fn unescaped_from(text: [u8], at: Int) -> [u8] {
   }
 }
 
+// Says of each unescaped byte whether it's a later one of an escape that stands for several, as
+// "\u00e9" does. No offset in the text leads to such a byte.
+pub spec fn mid_escape(text: [u8]) -> [Bool] { mid_escape_from(text, 0) }
+
+spec fn mid_escape_from(text: [u8], at: Int) -> [Bool] {
+  decreases text.size - at
+  claim result.size == unescaped_from(text, at).size
+  claim every i in 0..result.size {
+    if result[i] { is_mid_character(unescaped_from(text, at)[i]) }
+  }
+
+  if not (0 <= at < text.size) { return [] }
+  match leading_escape(text[at..]) {
+    some(escape) =>
+      range_list(0, escape.meaning.size).map(i => i > 0) + mid_escape_from(text, at + escape.size)
+    none => [false] + mid_escape_from(text, at + 1)
+  }
+}
+
 // Whether this byte of UTF-8 is in the middle of a character.
-pub spec fn is_mid_character(byte: u8) -> Bool { 0x80 <= byte < 0xc0 }
+spec fn is_mid_character(byte: u8) -> Bool { 0x80 <= byte < 0xc0 }
 
 // The claims spell the escapes out for themselves, so that they'd notice a slip in the code.
 spec fn leading_escape(text: [u8]) -> Escape? {
   opaque
 
   claim if result is some(Escape { size, meaning }) {
-    1 <= meaning.size <= size <= text.size
-      and (text[0] is '%' | '&' | '\\')
+    1 <= size <= text.size
+      and meaning.size <= size
+      and (text[0] is '%' | '&' | '\\' | '=')
       and every i in 1..meaning.size { is_mid_character(meaning[i]) }
   }
 
@@ -64,6 +84,12 @@ spec fn leading_escape(text: [u8]) -> Escape? {
     ['\\', 'r', ..] => Escape { size: 2, meaning: [13] }
     ['\\', 't', ..] => Escape { size: 2, meaning: [9] }
     ['\\', '\\', ..] => Escape { size: 2, meaning: ['\\'] }
+    ['\\', '"', ..] => Escape { size: 2, meaning: ['"'] }
+    ['\\', '/', ..] => Escape { size: 2, meaning: ['/'] }
+    ['=', 10, ..] => Escape { size: 2, meaning: [] }
+    ['=', 13, 10, ..] => Escape { size: 3, meaning: [] }
+    ['&', 'l', 't', ';', ..] => Escape { size: 4, meaning: ['<'] }
+    ['&', 'g', 't', ';', ..] => Escape { size: 4, meaning: ['>'] }
     ['&', 'a', 'm', 'p', ';', ..] => Escape { size: 5, meaning: ['&'] }
     ['&', 'a', 'p', 'o', 's', ';', ..] => Escape { size: 6, meaning: ['\''] }
     ['&', 'q', 'u', 'o', 't', ';', ..] => Escape { size: 6, meaning: ['"'] }
@@ -164,7 +190,7 @@ pub fn undo(text: [u8]) -> List<u8>? {
 // Returns the offset in `text` of what's at `offset` in `undo(text)`.
 pub fn original_offset(text: [u8], offset: Int) -> Int {
   // Undoing the escapes from there on gives the same bytes.
-  claim if 0 <= offset < unescaped(text).size and not is_mid_character(unescaped(text)[offset]) {
+  claim if 0 <= offset < unescaped(text).size and not mid_escape(text)[offset] {
     unescaped_from(text, result) == unescaped(text)[offset..]
   }
 

@@ -14,7 +14,7 @@ import ./sweep { Outcome, RoundSize }
 import ./warnings
 
 // None of these is part of another, so a plain search for one finds just its references.
-const names: List<Text> = ["a.x", "b.x", "c.x", "d.x", "e.x", "f.x"]
+const names: List<Text> = ["a.x", "b.x", "c.x", "d.x", "e.x", "f g.x"]
 
 // `history` has every upload as a name and a text, oldest first.
 type Model { history: List<(Text, Text)> = [], retired: Set<Text> = Set() }
@@ -25,6 +25,19 @@ fn Model.current(self, name: Str) -> Text {
 
 // The escapes that the uploads below use.
 const escapes: [(Str, Str)] = [
+  ("%20", " "),
+  ("%25", "%"),
+  ("%26", "&"),
+  ("%3C", "<"),
+  ("%3E", ">"),
+  ("%5C", `\`),
+  ("&lt;", "<"),
+  ("&gt;", ">"),
+  (`\"`, `"`),
+  (`\/`, "/"),
+  (`\\`, `\`),
+  ("=\n", ""),
+  ("=\r\n", ""),
   ("%2E", "."),
   ("&#46;", "."),
   (`\u002e`, "."),
@@ -37,21 +50,36 @@ const escapes: [(Str, Str)] = [
   ("&amp;", "&"),
 ]
 
+const escape_starts = ascii_set(`%&\=`)
+
 fn unescape(text: Str) -> Text {
-  var plain = copy text
-  for (spelling, meaning) in escapes { plain = plain.replace(spelling, meaning) }
-  plain
+  var plain = "", rest = text
+  while rest.find_in(escape_starts) is some(at) {
+    plain.add(rest[..at])
+    (spelling, meaning) = escapes.first_where(escape => rest[at..].starts_with(escape.0))
+      else (rest[at..at + 1], rest[at..at + 1])
+    plain.add(meaning)
+    rest = rest[at + spelling.size..]
+  }
+
+  plain + rest
 }
 
-fn decode(base64: Str) -> List<u8>? { codec.from_base64(base64.words().list().join("")) }
+fn decode(base64: Str) -> List<u8>? {
+  codec.from_base64(base64.words().list().join("").replace("=", ""))
+}
 
 // The uploads below put a "|" on each side of their base64.
 fn has_copy(outer: Str, inner: Str) -> Bool {
+  plain = unescape(outer)
   outer.contains(inner)
-    or unescape(outer).split('|').any(part => decode(part) is some(bytes) and bytes.contains(inner))
+    or plain.contains(inner)
+    or plain.split('|').any(part => decode(part) is some(bytes) and bytes.contains(inner))
 }
 
-fn mentions(text: Str, name: Str) -> Bool { unescape(text).lower_ascii().contains(name) }
+fn as_name(text: Str) -> Text { text.lower_ascii().replace("+", " ") }
+
+fn mentions(text: Str, name: Str) -> Bool { as_name(unescape(text)).contains(name) }
 
 // The names that are retired, or whose file has something retired in it at any depth, and the
 // versions that are or have.
@@ -91,7 +119,7 @@ fn World.new(seed: u64) -> World {
 
 // The marks give its base64 the digits that differ between the two alphabets.
 fn World.new_text(self, inside: Str) -> Text {
-  "<version {@model.history.size}???>>> &amp; {inside}>"
+  "<version {@model.history.size}???>>> &amp; \"/ {inside}>"
 }
 
 fn World.any_name(edit self) -> Text { names[@rng.below(names.size)] }
@@ -107,7 +135,7 @@ fn World.any_part(edit self) -> Text {
   match @rng.below(5) {
     0 => ""
     1 | 2 => @any_reference()
-    3 => other
+    3 => if other.has('|') { other } else { @any_spelling(other) }
     else => {
       payload = "-".repeat(@rng.below(3)) + other + "-".repeat(@rng.below(3))
       "|{@any_base64(payload)}|"
@@ -115,13 +143,31 @@ fn World.any_part(edit self) -> Text {
   }
 }
 
+// The text has no base64, since `has_copy` can't read what a second layer of escapes makes of that.
+fn World.any_spelling(edit self, text: Str) -> Text {
+  match @rng.below(6) {
+    0 => escaped(text, ["%25", "%26", "%5C", "%3D", "%3C", "%3E"])
+    1 => escaped(text, ["&amp;", "%25", `\\`, "%3D", "&lt;", "&gt;"])
+    2 => escaped(text, [`\\`, "%25", "%26", "%3D", `\"`, `\/`])
+    else => text
+  }
+}
+
+fn escaped(text: Str, spellings: [Str]) -> Text {
+  written = Map.of(spellings, spelling => (unescape(spelling), copy spelling))
+  text.char_list().map(c => written.get("{c}") else "{c}").join("")
+}
+
 fn World.any_reference(edit self) -> Text {
   name = @any_name()
-  match @rng.below(7) {
+  match @rng.below(11) {
     0 => name.upper_ascii()
     1 => name.replace(".", "%2E").replace("a", "%61")
     2 => name.replace(".", "&#46;")
     3 => name.replace(".", `\u002e`)
+    4 => name.replace(" ", "+")
+    5 => name.replace(" ", ["%20", "%2B", "%2520"][@rng.below(3)])
+    6 => name.replace(".", "=\r\n.=\n")
     else => name
   }
 }
@@ -197,7 +243,7 @@ fn Model.check_finding(self, text: Str, finding: json.Node) -> Text {
   expect (finding.at("sha256").opt_text() is none) == (kind == "reference")
   expect (finding.at("replace_with").opt_text() is not none) == @retired.has(asset)
   if kind == "reference" {
-    expect rest.lower_ascii().starts_with(asset)
+    expect as_name(rest).starts_with(asset)
     return asset
   }
 
@@ -206,6 +252,7 @@ fn Model.check_finding(self, text: Str, finding: json.Node) -> Text {
     else panic("the digest is that of one of the asset's versions")
   if kind == "exact" {
     expect rest.starts_with(inner)
+    expect finding.at("is_escaped").bool() == not text.contains(inner)
   } else {
     expect kind == "base64"
     digits = rest.bytes.filter(c => c.is_letter() or c.is_digit() or c is '+' | '/' | '-' | '_')

@@ -3,9 +3,14 @@
 // A reference is a name in any ASCII case that isn't part of a longer name. So "img/Logo.png?v=2"
 // refers to logo.png, and "new-logo.png" and "logo.png.bak" don't.
 
-// Whether the name is at this offset in any case, and isn't part of a longer name.
+// Whether the name is at this offset, in any case and with pluses and spaces alike, and isn't part
+// of a longer name.
 pub spec fn is_reference_at(text: [u8], name: [u8], at: Int) -> Bool {
-  is_whole_at(text.lower_ascii(), name.lower_ascii(), at)
+  is_whole_at(as_compared(text), as_compared(name), at)
+}
+
+spec fn as_compared(text: [u8]) -> [u8] {
+  text.lower_ascii().map(byte => if byte == '+' { ' ' } else { byte })
 }
 
 // A dot only makes a name longer if more of a name lies beyond it, so that one can end a sentence.

@@ -25,30 +25,38 @@ pub data Finding { target: Target, form: Form, offset: Int, is_escaped: Bool = f
 // Whether the bytes really have what the finding says, at its offset. `inner` is the bytes of its
 // target, if that's a file.
 pub spec fn Finding.is_true(self, bytes: [u8], inner: [u8]) -> Bool {
+  if @form is :exact and inner.size >= bytes.size { return false }
   if not @is_escaped { return @is_at(bytes, inner, @offset) }
-  if @form is :exact { return false }
 
   // A reader undoes the escapes from the offset on, which gives the end of the unescaped text.
   (plain, rest) = (escapes.unescaped(bytes), escapes.unescaped_from(bytes, @offset))
   at = plain.size - rest.size
-  0 <= at and plain[at..] == rest and @is_at(plain, inner, at)
+  0 <= at < plain.size
+    and plain[at..] == rest
+    and not escapes.mid_escape(bytes)[at]
+    and @is_at(plain, inner, at)
 }
 
 spec fn Finding.is_at(self, text: [u8], inner: [u8], at: Int) -> Bool {
   match (@target, @form) {
-    (:file(_), :exact) => 0 < inner.size < text.size and appears_at(text, inner, at)
+    (:file(_), :exact) => inner.size > 0 and appears_at(text, inner, at)
     (:file(_), :base64(skip)) => inner.size > 0 and encoded.is_copy_at(text, inner, at, skip)
     (:name(name), :reference) => references.is_reference_at(text, name.bytes, at)
     else => false
   }
 }
 
-// Whether the bytes have a copy of another file: exact, in base64, or in base64 behind escapes.
+// Whether the bytes have a copy of another file: exact or in base64, and behind escapes or not.
 pub spec fn has_copy(bytes: [u8], inner: [u8]) -> Bool {
   inner.size > 0
-    and ((inner.size < bytes.size and bytes.contains(inner))
+    and ((inner.size < bytes.size and (bytes.contains(inner) or has_escaped_copy(bytes, inner)))
       or not encoded.has_no_copy(bytes, inner)
       or not encoded.has_no_copy(escapes.unescaped(bytes), inner))
+}
+
+spec fn has_escaped_copy(bytes: [u8], inner: [u8]) -> Bool {
+  plain = escapes.unescaped(bytes)
+  any at in 0..plain.size { appears_at(plain, inner, at) and not escapes.mid_escape(bytes)[at] }
 }
 
 pub proof fn a_copy_is_smaller(bytes: [u8], inner: [u8]) {
