@@ -1,16 +1,23 @@
-// Undoes the escapes of URLs, XML and JSON, which would otherwise hide a reference such as
-// "Old%20Logo.png", or base64 whose lines end in "&#10;" or "\n".
+// Undoes the escapes of URLs, XML and JSON, and a mail's soft line breaks. They would otherwise
+// hide a reference such as "Old%20Logo.png", an SVG in a string, or base64 whose lines end in
+// "&#10;".
 
-const escape_starts = ascii_set("%&\\")
+const escape_starts = ascii_set("%&\\=")
 
-const fixed_escapes: [(Str, u8)] = [
-  ("\\n", '\n'),
-  ("\\r", '\r'),
-  ("\\t", '\t'),
-  ("\\\\", '\\'),
-  ("&amp;", '&'),
-  ("&apos;", '\''),
-  ("&quot;", '"'),
+const fixed_escapes: [(Str, Str)] = [
+  (`\n`, "\n"),
+  (`\r`, "\r"),
+  (`\t`, "\t"),
+  (`\\`, `\`),
+  (`\"`, `"`),
+  (`\/`, "/"),
+  ("&amp;", "&"),
+  ("&apos;", "'"),
+  ("&quot;", `"`),
+  ("&lt;", "<"),
+  ("&gt;", ">"),
+  ("=\n", ""),
+  ("=\r\n", ""),
 ]
 
 // The longest that's read is a character's number with leading zeros, as in "&#x0001F600;".
@@ -123,8 +130,8 @@ fn escape_at_start(text: [u8]) -> Escape? {
     is_hex = text[2] is 'x' | 'X'
     if is_hex { numbered(end + 1, text[3..end], 16) } else { numbered(end + 1, text[2..end], 10) }
   } else {
-    (spelling, byte) = try fixed_escapes.first_where(escape => text.starts_with(escape.0))
-    Escape { size: spelling.size, meaning: [byte] }
+    (spelling, meaning) = try fixed_escapes.first_where(escape => text.starts_with(escape.0))
+    Escape { size: spelling.size, meaning: meaning.bytes }
   }
 }
 
@@ -161,6 +168,7 @@ proof fn plain_part_stays(text: [u8], from: Int, to: Int) {
   require is_plain(text, from, to)
   decreases to - from
   claim unescaped_from(text, from) == text[from..to] + unescaped_from(text, to)
+  claim mid_escape_from(text, from) == range_list(from, to).map(_ => false) + mid_escape_from(text, to)
 
   if from < to { plain_part_stays(text, from + 1, to) }
 }
@@ -199,7 +207,9 @@ pub fn original_offset(text: [u8], offset: Int) -> Int {
     invariant 0 <= done <= text.size and (offset < 0 or left >= 0)
     invariant 0 <= offset - left <= unescaped(text).size
       and unescaped_from(text, done) == unescaped(text)[offset - left..]
+    invariant mid_escape_from(text, done) == mid_escape(text)[offset - left..]
 
+    proof plain_part_stays(text, done, at)
     left -= at - done
     if left < escape.meaning.size { return at }
     left -= escape.meaning.size

@@ -2,6 +2,17 @@ test "the escapes of URLs, XML and JSON are undone" {
   expect undo("Old%20Logo%2f%C3%a9") == some(copy "Old Logo/é".bytes)
   expect undo("R&amp;D&#10;&#xA;&#233;") == some(copy "R&D\n\né".bytes)
   expect undo(`a\r\nb\u002B\\n`) == some(copy "a\r\nb+\\n".bytes)
+  expect undo(`&lt;a b=\"c\"\/&gt;`) == some(copy `<a b="c"/>`.bytes)
+}
+
+test "a mail's soft line break is dropped" {
+  expect undo("a=\nb=\r\nc==\n\n") == some(copy "abc=\n".bytes)
+  expect undo(each("=", "=3D", "=\r", "= \n", "=\r\r\n")) is none
+}
+
+test "escapes are undone once, all kinds together" {
+  expect undo(`%2520&amp;lt;%26gt;\\"%3D\n`) == some(copy "%20&lt;&gt;\\\"=\n".bytes)
+  expect undo("%2=\n0&l=\nt;") == some(copy "%20&lt;".bytes)
 }
 
 test "what only looks like an escape is left alone" {
@@ -10,7 +21,7 @@ test "what only looks like an escape is left alone" {
   expect undo(text) is none
 }
 
-type Piece = letter | percent | entity | wide | stray
+type Piece = letter | percent | entity | wide | stray | wrap
 
 table spell(piece: Piece) -> (Str, Str) {
   :letter  => ("z", "z")
@@ -18,13 +29,14 @@ table spell(piece: Piece) -> (Str, Str) {
   :entity  => ("&#10;", "\n")
   :wide    => (`\u00e9`, "é")
   :stray   => ("%", "%")
+  :wrap    => ("=\r\n", "")
 }
 
 test "each offset leads back to where its piece is written" (pieces: List<Piece>) {
   text = pieces.map(piece => spell(piece).0).join("")
   var written = 0, plain = ""
   for piece in pieces {
-    expect original_offset(text, plain.size) == written
+    if piece is not :wrap { expect original_offset(text, plain.size) == written }
     written += spell(piece).0.size
     plain.add(spell(piece).1)
   }
