@@ -168,7 +168,8 @@ proof fn plain_part_stays(text: [u8], from: Int, to: Int) {
   require is_plain(text, from, to)
   decreases to - from
   claim unescaped_from(text, from) == text[from..to] + unescaped_from(text, to)
-  claim mid_escape_from(text, from) == range_list(from, to).map(_ => false) + mid_escape_from(text, to)
+  claim mid_escape_from(text, from)
+    == range_list(from, to).map(_ => false) + mid_escape_from(text, to)
 
   if from < to { plain_part_stays(text, from + 1, to) }
 }

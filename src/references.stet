@@ -1,7 +1,8 @@
 // Finds references to many names in one file.
 //
 // A reference is a name in any ASCII case that isn't part of a longer name. So "img/Logo.png?v=2"
-// refers to logo.png, and "new-logo.png" and "logo.png.bak" don't.
+// refers to logo.png, and "new-logo.png" and "logo.png.bak" don't. A link may have "+" for a space,
+// so those two count as the same.
 
 // Whether the name is at this offset, in any case and with pluses and spaces alike, and isn't part
 // of a longer name.
@@ -40,8 +41,14 @@ pub fn find_each(text: [u8], names: [List<u8>]) -> List<Int?> {
     }
   }
 
-  folded = text.lower_ascii()
-  names.map(name => find_whole(folded, name.lower_ascii()))
+  folded = fold(text)
+  names.map(name => find_whole(folded, fold(name)))
+}
+
+fn fold(text: [u8]) -> List<u8> {
+  claim result == as_compared(text)
+
+  text.map(byte => if byte == '+' { ' ' } else { byte.lower_ascii() })
 }
 
 fn find_whole(text: [u8], name: [u8]) -> Int? {

@@ -9,6 +9,11 @@ test "a name is found in a path, a sentence or by itself, in any case" {
   expect find("see old logo (1).png", "Old Logo (1).png") == 4
 }
 
+test "a plus and a space count as the same" {
+  expect find("+{each("a b c", "a+b+c", "a+b c")}+", each("a b c", "a b+c")) == 1
+  expect find(each("ab", "a++b", "a_b"), "a b") is none
+}
+
 test "part of a longer name isn't a reference" {
   longer =
     each("new-logo.png", "mylogo.png", "new.logo.png", "logo.png.bak", "logo.png2", "logo.pn")

@@ -82,3 +82,12 @@ test "when two assets are paired with each other at once, only one is retired" {
     expect statuses.has(204) and statuses.has(409)
   })
 }
+
+test "a successor's name can't differ only by a plus for a space" {
+  with_server(() => {
+    ada = log_in("ada")
+    _ = put_file(ada, "a b.png", "old")
+    expect put_file(ada, "a+b.png", "new").status() == 201
+    expect put_retirement(ada, "a b.png", "a+b.png").text_at("error") == "similar_name"
+  })
+}

@@ -56,7 +56,9 @@ pub spec fn has_copy(bytes: [u8], inner: [u8]) -> Bool {
 
 spec fn has_escaped_copy(bytes: [u8], inner: [u8]) -> Bool {
   plain = escapes.unescaped(bytes)
-  any at in 0..plain.size { appears_at(plain, inner, at) and not escapes.mid_escape(bytes)[at] }
+  any at in 0..plain.size {
+    appears_at(plain, inner, at) and not escapes.mid_escape(bytes)[at]
+  }
 }
 
 pub proof fn a_copy_is_smaller(bytes: [u8], inner: [u8]) {
