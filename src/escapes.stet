@@ -196,6 +196,24 @@ pub fn undo(text: [u8]) -> List<u8>? {
   plain
 }
 
+pub fn mark_mid_escapes(text: [u8]) -> List<Bool> {
+  claim result == mid_escape(text)
+
+  var marks = List<Bool>(), done = 0
+  while next_escape(text, done) is some((at, escape)) {
+    invariant 0 <= done <= text.size and marks + mid_escape_from(text, done) == mid_escape(text)
+
+    proof plain_part_stays(text, done, at)
+    marks.grow_by(at - done, false)
+    for i in 0..escape.meaning.size { marks.push(i > 0) }
+    done = at + escape.size
+  }
+
+  proof plain_part_stays(text, done, text.size)
+  marks.grow_by(text.size - done, false)
+  marks
+}
+
 // Returns the offset in `text` of what's at `offset` in `undo(text)`.
 pub fn original_offset(text: [u8], offset: Int) -> Int {
   // Undoing the escapes from there on gives the same bytes.

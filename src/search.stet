@@ -134,8 +134,9 @@ pub fn Wanted.find_in(self, bytes: [u8]) -> List<Finding> {
     if has_reference(bytes, name) { has_target(result, :name(name)) }
   }
 
-  as_written = @find_in_text(bytes)
-  @find_exact(bytes) + as_written + @find_escaped(bytes, as_written)
+  (copies, others) = (@find_exact(bytes), @find_in_text(bytes))
+  plain = escapes.undo(bytes) else return copies + others
+  copies + others + @find_escaped_exact(bytes, plain, copies) + @find_escaped(bytes, plain, others)
 }
 
 fn Wanted.find_exact(self, bytes: [u8]) -> List<Finding> {
@@ -180,14 +181,40 @@ fn Wanted.find_in_text(self, text: [u8]) -> List<Finding> {
   findings
 }
 
-// Returns what only shows once the escapes are undone.
-fn Wanted.find_escaped(self, bytes: [u8], as_written: [Finding]) -> List<Finding> {
+// Returns the exact copies that only show in `plain`. One of those may fill it.
+fn Wanted.find_escaped_exact(
+  self,
+  bytes: [u8],
+  plain: [u8],
+  as_written: [Finding],
+) -> List<Finding> {
+  proved require plain == escapes.unescaped(bytes)
   claim every finding in result { @is_true(bytes, finding) }
-  claim if @covers_text(bytes, as_written) {
-    @covers_text(escapes.unescaped(bytes), as_written + result)
+  claim every i in 0..@files.size {
+    if @files[i].size < bytes.size and has_escaped_copy(bytes, @files[i]) {
+      has_target(as_written, :file(@digests[i])) or has_target(result, :file(@digests[i]))
+    }
   }
 
-  plain = escapes.undo(bytes) else return []
+  var findings = List<Finding>()
+  for i, found in exact.find_each(plain, @files, barred: escapes.mark_mid_escapes(bytes)) {
+    target = Target.file(@digests[i])
+    if found is some(offset)
+        and @files[i].size < bytes.size
+        and not as_written.any(known => known.target == target) {
+      findings.push(behind_escapes(bytes, Finding { target, form: :exact, offset }))
+    }
+  }
+
+  findings
+}
+
+// Returns the base64 copies and references that only show in `plain`.
+fn Wanted.find_escaped(self, bytes: [u8], plain: [u8], as_written: [Finding]) -> List<Finding> {
+  proved require plain == escapes.unescaped(bytes)
+  claim every finding in result { @is_true(bytes, finding) }
+  claim @covers_text(plain, as_written + result)
+
   @find_in_text(plain)
     .filter(finding => not as_written.any(known => known.target == finding.target))
     .map(finding => behind_escapes(bytes, finding))
@@ -197,9 +224,10 @@ fn Wanted.find_escaped(self, bytes: [u8], as_written: [Finding]) -> List<Finding
 fn behind_escapes(bytes: [u8], finding: Finding) -> Finding {
   claim result.target == finding.target
   claim every inner: List<u8> {
-    if finding.form is not :exact
-        and finding.target != :name("")
-        and finding.is_at(escapes.unescaped(bytes), inner, finding.offset) {
+    if finding.target != :name("")
+        and finding.is_at(escapes.unescaped(bytes), inner, finding.offset)
+        and (finding.form is not :exact
+          or (inner.size < bytes.size and not escapes.mid_escape(bytes)[finding.offset])) {
       result.is_true(bytes, inner)
     }
   }
