@@ -109,6 +109,15 @@ pub proof fn a_new_server_starts_right() {
   claim watches_enough(State {}) and is_well_formed(State {}) and is_truthful(State {})
 }
 
+// An upgrade leaves this, so nothing rests on what an earlier release's search found or missed.
+pub proof fn an_unsearched_store_is_truthful(state: State) {
+  require every digest: Digest {
+    searched(state, digest) == 0 and state.findings.row(digest) is none
+  }
+
+  claim is_truthful(state)
+}
+
 // What each change is proved to do, so does a run of them.
 pub proof fn growth_adds_up(first: State, second: State, third: State) {
   claim if grows_from(second, first) and grows_from(third, second) { grows_from(third, first) }

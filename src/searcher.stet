@@ -5,6 +5,7 @@ import error
 import tasks
 import server/http
 import server/jobs
+import server/rules
 import server/saved_state { Tx }
 import server/store
 import ./state { State, database }
@@ -18,6 +19,14 @@ const owner = "search"
 // Call this in each change that adds a file or a target.
 pub fn wake(state: State, edit tx: Tx) {
   if not has_job(tx) { add_job_if_needed(state, edit tx) }
+}
+
+// Call this before any other change, since an upgrade may have left files to search and no job.
+pub fn resume() {
+  database.change(rules.no_caller(), (state, tx) => {
+    tx.allow_when_full()
+    wake(state, edit tx)
+  })
 }
 
 pub fn has_job(tx: Tx) -> Bool { Rounds {}.count_for(tx, owner) > 0 }

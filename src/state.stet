@@ -26,6 +26,19 @@ pub AssetIndexes is store.Indexes<Text, Asset> {
 // have been searched for the first `searched` targets.
 pub data File { size: Size, searched: Size = 0 }
 
+// An earlier release's search saw through less, so its count and its findings are dropped as the
+// store opens. Whenever the search changes, raise this version and rename the table of findings.
+pub File is store.Row {
+  version = 2
+  fn upgrade(take old: FileV1) -> File {
+    _ = old.searched
+    File { size: old.size, searched: 0 }
+  }
+}
+
+data FileV1 { size: Size, searched: Size = 0 }
+pub FileV1 is store.Row
+
 pub data FileIndexes { searched: store.Index<Int> }
 
 pub FileIndexes is store.Indexes<Digest, File> {
@@ -68,7 +81,10 @@ pub type State {
   pub findings: store.Table<Digest, List<Finding>> = store.Table(),
 }
 
-pub State is store.Tables
+pub State is store.Tables {
+  findings as "findings_2"
+  removed = ["findings"]
+}
 
 pub fn State.asset(self, name: Str) -> Asset {
   @assets.get(name) else panic("a name that's stored is an asset's")

@@ -143,16 +143,17 @@ fn expect_searched_again(client: TestClient) {
 
 test "after an upgrade, what was missed is never clear, and gets found unasked" {
   with_old_release(ada => {
+    scenarios.set_disk_fault(:slow(200ms))  // So the first answers come during the search.
     start(["BUILD=new"])
-    scenarios.set_disk_fault(:slow(1s))  // So the search is still going on.
+    expect status_of(ada, "new.svg") == "checking"
     expect_warnings(ada)
     scenarios.set_disk_fault(:ok)
     expect_searched_again(ada)
 
-    // That's only done once.
+    // That's only done once, so the next start has no search to save, even on a full disk.
     kill()
+    scenarios.set_disk_fault(:full)
     start([])
-    scenarios.set_disk_fault(:slow(1s))
     expect status_of(ada, "new.svg") == "clear"
   })
 }
