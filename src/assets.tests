@@ -1,6 +1,6 @@
-import server/scenarios { Reply, anonymous, power_loss, start }
+import server/scenarios { Reply, TestClient, anonymous, power_loss, start }
 import ./scenes { log_in, put_file, put_retirement, start_rebranding, status_of }
-import ./scenes { wait_for_search, with_server }
+import ./scenes { hire, wait_for_search, with_server }
 
 with scenarios
 
@@ -132,5 +132,37 @@ test "assets are listed by name, in pages" {
     expect first.text_at("assets.0.status") == "affected"
     rest = ada.get("/assets?limit=4&from={first.text_at("next")}")
     expect rest.int_at("assets.size") == 2 and rest.json_at("next") == "null"
+  })
+}
+
+// Returns a designer, once new.svg is stored.
+fn designer_of_new_logo() -> TestClient {
+  dee = hire("dee", "designer")
+  expect put_file(dee, "new.svg", `<svg id="new"/>`).status() == 201
+  dee
+}
+
+test "an upload that's a fragment, packed or wrapped in a form is refused" {
+  (header, value, status) = each(
+    ("content-range", "bytes 5-7/15", 400),
+    ("content-encoding", "GZIP", 415),
+    ("content-type", "multipart/form-data; boundary=x", 415),
+  )
+
+  with_server(() => {
+    dee = designer_of_new_logo()
+    refused = put_file(dee.with_header(header, value), "new.svg", "NEW")
+    expect refused.status() == status and refused.contains("the file's own bytes, whole")
+    expect dee.get("/assets/new.svg/content").body == `<svg id="new"/>`
+
+    // Login and role are checked first.
+    expect put_file(anonymous().with_header(header, value), "new.svg", "NEW").status() == 401
+    expect put_file(hire("sam", "staff").with_header(header, value), "new.svg", "NEW").status()
+      == 403
+
+    plain = dee
+      .with_header("content-encoding", "identity")
+      .with_header("content-type", "application/x-www-form-urlencoded")
+    expect put_file(plain, "new.svg", "NEW").status() == 200
   })
 }
