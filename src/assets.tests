@@ -166,3 +166,51 @@ test "an upload that's a fragment, packed or wrapped in a form is refused" {
     expect put_file(plain, "new.svg", "NEW").status() == 200
   })
 }
+
+// Ways to write each header, and whether the body is then still the file's own bytes.
+const ranges: [(Str, Bool)] = [
+  ("", true),
+  ("Content-Range: bytes 0-2/3\r\n", false),
+  ("content-range:\r\n", false),
+]
+
+const encodings: [(Str, Bool)] = [
+  ("", true),
+  ("Content-Encoding: IDENTITY\r\n", true),
+  ("content-encoding: identity , identity\r\n", true),
+  ("CONTENT-ENCODING: br\r\n", false),
+  ("content-encoding: identity, gzip\r\n", false),
+  ("content-encoding: identity\r\ncontent-encoding: gzip\r\n", false),
+]
+
+const types: [(Str, Bool)] = [
+  ("", true),
+  ("content-type: multipart/related; boundary=x\r\n", true),
+  ("content-type: text/plain; name=\"multipart/form-data\"\r\n", true),
+  ("content-type: not a type\r\n", true),
+  ("Content-Type: Multipart/Form-Data\r\n", false),
+  ("content-type: multipart/form-data ;boundary=\"x\"\r\n", false),
+]
+
+test "an upload is stored just if all of its headers say that the body is the file" {
+  with_server(() => {
+    login = anonymous().post("/login", "name=ada&password=ada+password", :form)
+    ada = scenarios.as_user("ada").with_login(login)
+    (range, is_whole) = ranges[each(0..ranges.size)]
+    for e, (encoding, is_unpacked) in encodings {
+      for t, (type_line, is_unwrapped) in types {
+        path = "/assets/{e}-{t}"
+        head = "PUT {path}?department=Web HTTP/1.1\r\nhost: 127.0.0.1\r\ncontent-length: 3\r\n"
+          + "authorization: Bearer {login.text_at("token")}\r\n"
+        reply = scenarios.write(path, "{head}{range}{encoding}{type_line}\r\nNEW", 1s)[0]
+        download = ada.get("{path}/content")
+        if is_whole and is_unpacked and is_unwrapped {
+          expect reply.status() == 201 and download.body == "NEW"
+        } else {
+          expect reply.status() == if is_whole { 415 } else { 400 }
+          expect reply.contains("the file's own bytes, whole") and download.status() == 404
+        }
+      }
+    }
+  })
+}
