@@ -34,6 +34,7 @@ fn upload(
   placement: Placement,
   body: http.Body,
 ) -> Response {
+  check_body_is_file(request)
   digest = request.compute(() => labels.digest_of(body.bytes))
   database.write(request, designer.caller, (state, tx) => {
     status: u16 = if state.assets.has(name) { 200 } else { 201 }
@@ -42,6 +43,28 @@ fn upload(
     searcher.wake(state, edit tx)
     http.json_of(status, Uploaded { name, department: asset.department, sha256: digest })
   })
+}
+
+// The body is stored as it comes, so a fragment, packing or a form's wrapping would spoil the
+// asset.
+fn check_body_is_file(request: Request) {
+  if request.header_bytes("content-range") is not none {
+    fail error.bad_request("Send the file's own bytes, whole, with no content-range.")
+  }
+
+  codings = request.header_bytes("content-encoding") else []
+  if codings.split(',').any(coding => not is_unpacked(coding.trim())) {
+    fail error.new(415, "Send the file's own bytes, whole, with no content-encoding.")
+  }
+
+  (media_type, _) = (request.header_bytes("content-type") else []).cut(';')
+  if media_type.trim().equals_no_case_ascii("multipart/form-data") {
+    fail error.new(415, "Send the file's own bytes, whole, and not in a form.")
+  }
+}
+
+fn is_unpacked(coding: [u8]) -> Bool {
+  coding.is_empty() or coding.equals_no_case_ascii("identity")
 }
 
 type PageSize = Int where 1 <= it <= 500
