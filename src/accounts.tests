@@ -52,3 +52,22 @@ test "a member replaces the password that the admin gave them" {
     expect anonymous().post("/login", `{"name":"sam","password":"only sam knows"}`).status() == 200
   })
 }
+
+test "an admin removes another, whose sessions end at once, but not themselves" {
+  with_server(() => {
+    (bo, ada) = (hire("bo", "admin"), scenes.log_in("ada"))
+    bo_at_home = scenes.log_in("bo")
+    for name in ["ada", "ADA"] {
+      refused = ada.delete("/members/{name}")
+      expect refused.status() == 403 and refused.text_at("error") == "outranked"
+    }
+
+    expect ada.delete("/members/bo").status() == 204
+    expect bo.get("/assets").status() == 401 and bo_at_home.get("/assets").status() == 401
+    expect not can_log_in("bo") and can_log_in("ada")
+  })
+}
+
+fn can_log_in(name: Str) -> Bool {
+  anonymous().post("/login", "name={name}&password={name}+password", :form).status() == 200
+}
