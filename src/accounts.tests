@@ -1,4 +1,5 @@
 import json
+import tasks
 import server/scenarios { anonymous, as_user }
 import ./scenes { hire, put_file, with_server }
 
@@ -70,4 +71,57 @@ test "an admin removes another, whose sessions end at once, but not themselves" 
 
 fn can_log_in(name: Str) -> Bool {
   anonymous().post("/login", "name={name}&password={name}+password", :form).status() == 200
+}
+
+test "of two admins who remove each other at the same moment, exactly one stays" {
+  set_time_limit(5m)
+  with_server(() => {
+    (bo, ada) = (hire("bo", "admin"), scenes.log_in("ada"))
+    replies = simulate(only: [], () => tasks.map_index(2, i => {
+      if i == 0 { ada.delete("/members/bo") } else { bo.delete("/members/ada") }
+    }))
+
+    has_won = replies.map(reply => reply.status() == 204)
+    expect has_won[0] != has_won[1] and [can_log_in("ada"), can_log_in("bo")] == has_won
+  })
+}
+
+test "a removal that's under way fails once its admin has been removed" {
+  with_server(() => {
+    (bo, ada) = (hire("bo", "admin"), scenes.log_in("ada"))
+    (late, first) = tasks.all(
+      () => bo.with_slow_body(2s).call("DELETE", "/members/ada", "        ", :text),
+      () => {
+        scenarios.wait(1s)
+        ada.delete("/members/bo")
+      },
+    )
+
+    expect first.status() == 204 and late.status() == 401 and can_log_in("ada")
+  })
+}
+
+test "a member of any role is removed just if another who's an admin asks" {
+  with_server(() => {
+    (asker, leaver) = (each(Role.all), each(Role.all))
+    ann = hire("ann", asker.name)
+    bo = hire("bo", leaver.name)
+    expect ann.delete("/members/ann").status() == 403
+    expect ann.delete("/members/bo").status() == if asker is :admin { 204 } else { 403 }
+    expect bo.get("/assets").status() == if asker is :admin { 401 } else { 200 }
+  })
+}
+
+// README.md gives these steps.
+test "whoever runs the server gets back in after a thief has removed the other admins" {
+  with_server(() => {
+    thief = hire("bo", "admin")
+    expect thief.delete("/members/ada").status() == 204
+    scenarios.start([])
+    expect not can_log_in("ada")
+
+    scenarios.start(["ADMIN_NAME=eve", "ADMIN_PASSWORD=eve password"])
+    expect scenes.log_in("eve").delete("/members/bo").status() == 204
+    expect thief.get("/assets").status() == 401
+  })
 }

@@ -139,6 +139,10 @@ pub State is saved_state.Stored {
 
     tx.guard_rule("only a brand manager changes a retirement", by_manager)
 
+    // Only admins remove members, so this leaves the store with one.
+    stays_admin = tx.role < Role.admin.rank or tx.members.get(tx.user_id)?.role == Role.admin.rank
+    tx.guard_rule("an admin's change leaves them an admin", stays_admin)
+
     // Otherwise successors could form a loop, and `catalog.replacement` would never end.
     leads_on = retirements.all_new_values(
       before.retirements,

@@ -1,6 +1,18 @@
 // These tests break each rule in `State.rules` on purpose. The routes never do, so nothing else
 // would notice if a rule were weakened or removed.
+import server/members
 import ./contents
+
+// Begins a change by the member of this name, or by no one if it's empty.
+fn change_by(name: Str, role: Role) -> Tx {
+  var hiring = saved_state.fake_tx("", Moment.epoch())
+  if name.is_empty() { return hiring }
+  id = members.add_account(edit hiring, name, members.no_password(), database).id
+  members.set_role(edit hiring, id, role.rank, members.allowed_by_app(), database)
+  var tx = saved_state.fake_tx(id, Moment.epoch(), role.rank)
+  tx.members = hiring.members
+  tx
+}
 
 // Returns the rule that `user` would break by this edit. There's one asset, which has been searched
 // for the first of two targets, and has a finding.
@@ -12,7 +24,7 @@ fn broken_by(user: Str, role: Role, make_edit: fn(edit State), wakes: Bool = tru
   before.targets.insert(0, :name("a"))
   before.targets.insert(1, :name("b"))
   before.findings.put("00", [mention("a")])
-  var after = copy before, tx = saved_state.fake_tx(user, Moment.epoch(), role.rank)
+  var after = copy before, tx = change_by(user, role)
   make_edit(edit after)
   if wakes { searcher.wake(after, edit tx) }
   saved_state.run_rules(before, after, edit tx)
@@ -120,4 +132,19 @@ test "a new successor isn't retired" {
   retirement = Retirement { successor: "logo.png", retired_at: Moment.epoch() }
   expect broken_by("max", :brand_manager, state => state.retirements.put("logo.png", retirement))
     == "a new successor isn't retired"
+}
+
+test "an admin's change leaves them an admin" {
+  expect is_allowed(:admin, state => add_asset(edit state, "page.html"))
+
+  var tx = change_by("ada", :admin)
+  (id, permission) = (copy tx.user_id, members.allowed_by_app())
+  if each(false, true) {
+    members.remove_account(edit tx, id, permission, database)
+  } else {
+    members.set_role(edit tx, id, Role.brand_manager.rank, permission, database)
+  }
+
+  saved_state.run_rules(State {}, State {}, edit tx)
+  expect tx.broken_rule.map(rule => "{rule.text()}") == "an admin's change leaves them an admin"
 }
