@@ -48,7 +48,13 @@ fn remove_member(admin: Staff<Text>, request: Request, name: Str) -> Response {
   database.write(request, admin, (_, tx) => {
     // Nobody confirms an email address here, so `by_name` would miss whoever is named by one.
     member = error.found(tx.members.any_by_name(name))
-    members.remove_account(edit tx, member.id, members.as_staff(admin), database)
+    if member.id == tx.user_id {
+      fail error.new(403, "Only another admin can remove you.", code: "outranked")
+    }
+
+    // `as_staff` wouldn't cover another admin. The store refuses this change if its own admin has
+    // been removed meanwhile, so two can't remove each other.
+    members.remove_account(edit tx, member.id, members.allowed_by_app(), database)
     http.empty(204)
   })
 }
