@@ -3,6 +3,8 @@
 // Pages often reference each other, and then no order suits every link. In such a cycle, copies
 // still decide. Even copies form a cycle if two assets hold earlier versions of each other, and
 // then the smaller file goes first, since a file is smaller than one that has a copy of it.
+part proofs/order
+
 import graph { Graph }
 
 // A link from an outer node to an inner one.
@@ -28,6 +30,9 @@ pub fn ranks(sizes: [Int], copies: [Link], references: [Link], hints: [Link] = [
     if sizes[link.1] < sizes[link.0] { result[link.1].key() < result[link.0].key() }
   }
 
+  claim numbers_cycles(result.map(rank => rank.group.0), copies + references + hints)
+  claim numbers_cycles(result.map(rank => rank.group.1), copies + references)
+
   with_hints = cycle_numbers(sizes.size, copies + references + hints)
   groups = cycle_numbers(sizes.size, copies + references)
   copy_groups = cycle_numbers(sizes.size, copies)
@@ -40,20 +45,107 @@ pub fn ranks(sizes: [Int], copies: [Link], references: [Link], hints: [Link] = [
   })
 }
 
-// Numbers the nodes so that a link leads to a lower number, or to the same one within a cycle.
-fn cycle_numbers(node_count: Size, links: [Link]) -> List<u32> {
-  claim result.size == node_count
-  claim every link in links {
-    0 <= link.0 < node_count and 0 <= link.1 < node_count and result[link.1] <= result[link.0]
+// Some of the nodes: `has` says of each whether it's among them.
+pub spec data Part { has: List<Bool> }
+
+// Whether no link leads out of the part.
+pub spec fn Part.is_closed(self, links: [Link]) -> Bool {
+  every link in links {
+    if @has.get(link.0) == some(true) { @has.get(link.1) == some(true) }
   }
+}
 
-  linked = Graph.from_edges(node_count, links) else panic("every link joins two of the nodes")
-  numbers = copy linked.strongly_connected_components().labels
+// Whether each link leads to a lower number, or to the same one within a cycle. Nodes that share a
+// number lead to each other, so a closed part has all of them or none.
+pub spec fn numbers_cycles(numbers: [Int], links: [Link]) -> Bool {
+  (every link in links {
+    0 <= link.0 < numbers.size and 0 <= link.1 < numbers.size and numbers[link.1] <= numbers[link.0]
+  })
+    and every part: Part {
+      if part.has.size == numbers.size and part.is_closed(links) { splits_no_number(numbers, part) }
+    }
+}
 
-  // The library doesn't prove this of its components.
+pub spec fn splits_no_number(numbers: [Int], part: Part) -> Bool {
+  every a in 0..numbers.size {
+    every b in 0..numbers.size {
+      if numbers[a] == numbers[b] { part.has.get(a) == part.has.get(b) }
+    }
+  }
+}
+
+fn cycle_numbers(node_count: Size, links: [Link]) -> List<Int> {
+  claim result.size == node_count and numbers_cycles(result, links)
+
+  numbers = graph_of(node_count, links).strongly_connected_components().labels.map(it => Int(it))
+
+  // The library proves neither of these of its components.
   if not links.all(((outer, inner)) => numbers[inner] <= numbers[outer]) {
     panic("a link never leads to a later component")
   }
 
+  if not are_cycles(numbers, links) { panic("a component's nodes lead to each other") }
   numbers
+}
+
+fn graph_of(node_count: Size, links: [Link]) -> Graph {
+  Graph.from_edges(node_count, links) else panic("every link joins two of the nodes")
+}
+
+// Whether one node of each number leads to all the others, and they all lead back to it.
+fn are_cycles(numbers: [Int], links: [Link]) -> Bool {
+  claim every part: Part {
+    if result and part.has.size == numbers.size and part.is_closed(links) {
+      splits_no_number(numbers, part)
+    }
+  }
+
+  var roots = List.filled(numbers.size, 0)
+  for node, number in numbers { roots[number] = node }
+  root_of = numbers.map(number => roots[number])
+  within = links.filter(((outer, inner)) => root_of[outer] == root_of[inner])
+  back = within.map(((outer, inner)) => (inner, outer))
+  prove every part: Part {
+    if part.has.size == numbers.size and part.is_closed(links) {
+      keeps_marks(within, part, true) and keeps_marks(back, part, false)
+    }
+  }
+
+  roots_reach_all(root_of, within) and roots_reach_all(root_of, back)
+}
+
+fn roots_reach_all(root_of: [Int], links: [Link]) -> Bool {
+  proved require every link in links { root_of.get(link.0) == root_of.get(link.1) }
+  claim every part: Part, mark: Bool {
+    if result and keeps_marks(links, part, mark) {
+      every node, root in root_of {
+        if part.has.get(root) == some(mark) { part.has.get(node) == some(mark) }
+      }
+    }
+  }
+
+  if not root_of.all(root => root_of[root] == root) { return false }
+  reached = graph_of(root_of.size, links).reachable(root_of).map(node => Int(node))
+  prove is_search(root_of, links, reached)
+  prove every part: Part, mark: Bool, at: Int {
+    if 0 <= at < reached.size
+        and keeps_marks(links, part, mark)
+        and part.has.get(root_of[reached[at]]) == some(mark) {
+      part.has.get(reached[at]) == some(mark)
+    }
+  } by {
+    mark_spreads(root_of, links, reached, part, mark, at)
+  }
+
+  var is_reached = List.filled(root_of.size, false)
+  for node in reached {
+    invariant is_reached.size == root_of.size
+    invariant every other, is_so in is_reached {
+      if is_so { reached.has(other) }
+    }
+
+    is_reached[node] = true
+  }
+
+  is_reached.all(it => it)
 }

@@ -54,3 +54,9 @@ test "two nodes share a group just if each leads to the other" (links: List<(Nod
     }
   }
 }
+
+test "nodes that don't lead to each other aren't taken for a cycle" {
+  expect are_cycles([0, 0, 1], [(0, 1), (1, 0), (2, 0)])
+  expect not are_cycles([0, 0], [each((0, 1), (1, 0), (0, 0))])
+  expect not are_cycles([0, 0, 1], [(0, 1), (1, 2), (2, 0)])
+}
