@@ -1,5 +1,5 @@
 // The order in which to replace the affected assets.
-part proofs/plan
+part proofs/plan, proofs/waits
 
 import json { Json }
 import ./coverage
@@ -53,6 +53,24 @@ pub fn make(state: State) -> Plan {
     }
   }
 
+  // It comes after each one that it waits for, unless that waits for it as strongly.
+  claim every strength: Strength {
+    every i, outer in result.steps {
+      every j, inner in result.steps {
+        if waits_for(state, strength, outer.name, inner.name) {
+          j < i or waits_for(state, strength, inner.name, outer.name)
+        }
+      }
+    }
+  }
+
+  // Only firm waits put it in a cycle.
+  claim every i, step in result.steps {
+    if step.in_cycle {
+      any j, other in result.steps { j != i and wait_for_each_other(state, step.name, other.name) }
+    }
+  }
+
   claim if guarantees.is_valid(state) {
     every step in result.steps { report.are_true(state, step.name, step.findings) }
   }
@@ -70,6 +88,13 @@ pub fn make(state: State) -> Plan {
   )
   prove every i, step in steps { step.name == ranked[i].0 and step.in_cycle == in_cycle[i] }
   proof steps_are_ranked(state, assessed, ranks)
+  proof a_shared_group_is_a_cycle(state, ranks, ranked)
+  prove every i, step in steps {
+    if step.in_cycle {
+      any j in 0..steps.size { j != i and ranked[j].1.group == ranked[i].1.group }
+    }
+  }
+
   Plan { is_complete: sweep.is_finished(state), steps }
 }
 
@@ -104,6 +129,53 @@ spec fn is_dependency(state: State, chain: [Target], outer: Text, inner: Text) -
     and chain[0] == :name(outer)
     and (chain[chain.size - 1] == :name(inner)
       or has_copy_of(state, chain[chain.size - 1], :name(inner)))
+}
+
+// Copies and references are firm. A weaker wait gives way in a cycle.
+type Strength = firm | hint
+
+spec data Route { nodes: List<Node> }
+
+// Whether a chain of waits leads from one asset to the other, with none weaker than `strength`.
+spec fn waits_for(state: State, strength: Strength, outer: Text, inner: Text) -> Bool {
+  is_led_to(state, strength, :itself(:name(outer)), :itself(:name(inner)))
+}
+
+spec fn wait_for_each_other(state: State, one: Text, other: Text) -> Bool {
+  waits_for(state, :firm, one, other) and waits_for(state, :firm, other, one)
+}
+
+spec fn is_led_to(state: State, strength: Strength, outer: Node, inner: Node) -> Bool {
+  opaque
+  any route: Route { is_route(state, strength, route.nodes, outer, inner) }
+}
+
+spec fn is_route(
+  state: State,
+  strength: Strength,
+  route: [Node],
+  outer: Node,
+  inner: Node,
+) -> Bool {
+  route.size > 0
+    and route[0] == outer
+    and route[route.size - 1] == inner
+    and every i in 1..route.size {
+      is_link(state, strength, route[i - 1], route[i]) and is_tainted_node(state, route[i])
+    }
+}
+
+spec fn is_link(state: State, strength: Strength, outer: Node, inner: Node) -> Bool {
+  is_copy_link(state, outer, inner)
+    or is_reference_link(state, outer, inner)
+    or (strength is not :firm and is_hint(state, outer, inner))
+}
+
+spec fn is_tainted_node(state: State, node: Node) -> Bool {
+  match node {
+    :itself(target) => impact.is_tainted(state, target)
+    :copy_of(digest) => impact.is_tainted(state, :file(digest))
+  }
 }
 
 fn by_rank(names: [Text], ranks: Map<Target, Rank>) -> List<(Text, Rank)> {
@@ -149,14 +221,15 @@ fn step_for(take asset: Report, in_cycle: Bool) -> Step {
 type Node = itself(Target) | copy_of(Digest)
 
 fn rank_tainted(state: State, assessed: Impact) -> Map<Target, Rank> {
-  proved require assessed.is_exact(state)
+  proved require assessed.is_exact(state) and reaches_each_asset(state, assessed)
   claim every target: Target { result.has(target) == assessed.tainted.has(target) }
-  claim follows_links(state, result)
+  claim follows_links(state, result) and follows_waits(state, result)
 
   targets = assessed.tainted.keys()
   by_node = rank_nodes(state, nodes_for(targets))
   ranks = own_ranks(targets, by_node)
   proof links_are_followed(state, assessed, by_node, ranks)
+  proof waits_are_followed(state, assessed, by_node, ranks)
   ranks
 }
 
@@ -187,8 +260,10 @@ fn copies_of(targets: [Target]) -> List<Node> {
 }
 
 fn rank_nodes(state: State, nodes: [Node]) -> Map<Node, Rank> {
+  proved require every node in nodes { is_tainted_node(state, node) }
   claim every node: Node { result.has(node) == nodes.has(node) }
   claim follows_node_links(state, result)
+  claim every strength: Strength { has_true_levels(state, strength, result) }
 
   numbers = number_each(nodes)
   copies = links(numbers, nodes.map(node => copied_in(state, node)))
@@ -202,12 +277,17 @@ fn rank_nodes(state: State, nodes: [Node]) -> Map<Node, Rank> {
     }
   }
 
+  prove are_links(state, :firm, nodes, numbers, copies + references)
+  prove are_links(state, :hint, nodes, numbers, copies + references + hints)
+
   var by_node = Map<Node, Rank>()
   for node, number in numbers { by_node[node] = ranks[number] }
   prove every node: Node {
     by_node.get(node) == numbers.get(node).map(number => ranks[number])
   }
 
+  proof levels_are_true(state, :firm, nodes, numbers, copies + references, ranks, by_node)
+  proof levels_are_true(state, :hint, nodes, numbers, copies + references + hints, ranks, by_node)
   by_node
 }
 
@@ -246,6 +326,10 @@ fn links(numbers: Map<Node, Int>, inners: [List<Node>]) -> List<Link> {
     }
   }
 
+  claim every link in result {
+    inners.get(link.0) is some(nodes) and any inner in nodes { numbers.get(inner) == some(link.1) }
+  }
+
   var found = List<Link>()
   for outer, nodes in inners {
     found.append(nodes.filter_map(inner => (outer, try numbers.get(inner))))
@@ -261,9 +345,7 @@ spec fn is_reference_link(state: State, outer: Node, inner: Node) -> Bool {
 }
 
 fn named_in(state: State, outer: Node) -> List<Node> {
-  claim every inner: Node {
-    if is_reference_link(state, outer, inner) { result.has(inner) }
-  }
+  claim every inner: Node { result.has(inner) == is_reference_link(state, outer, inner) }
 
   :itself(target) = outer else return []
   impact.inner_targets(state, target)
@@ -291,9 +373,7 @@ spec fn is_source(state: State, name: Text, digest: Text) -> Bool {
 
 // A copy of any version of an asset has to be replaced by the mended one, so that goes first.
 fn copied_in(state: State, outer: Node) -> List<Node> {
-  claim every inner: Node {
-    if is_copy_link(state, outer, inner) { result.has(inner) }
-  }
+  claim every inner: Node { result.has(inner) == is_copy_link(state, outer, inner) }
 
   match outer {
     :itself(:name(name)) if state.retirements.has(name) => []
@@ -309,9 +389,21 @@ fn copied_in(state: State, outer: Node) -> List<Node> {
   }
 }
 
+// A retired name leads to its file, and a copy to each asset that has ever had that file.
+spec fn is_hint(state: State, outer: Node, inner: Node) -> Bool {
+  match (outer, inner) {
+    (:itself(name), :itself(file)) =>
+      is_retired_name(state, name) and impact.leads_to(state, name, file)
+    (:copy_of(digest), :itself(:name(name))) => state.versions.row((name, digest)) is not none
+    else => false
+  }
+}
+
 // Returns what had better come first, though it needn't. A reference to a retired asset is replaced
 // whatever that asset holds, and an asset that once had a copied file may never have been copied.
 fn hints_for(state: State, outer: Node) -> List<Node> {
+  claim every inner: Node { result.has(inner) == is_hint(state, outer, inner) }
+
   match outer {
     :itself(:name(name)) if state.retirements.has(name) => [
       :itself(:file(state.asset(name).digest)),

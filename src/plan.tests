@@ -66,6 +66,16 @@ test "a retired page's own links don't put a container before what it includes" 
   expect not plan.steps.any(step => step.in_cycle)
 }
 
+test "a step waits for an asset that once had a file that it copies" {
+  var state = with_retired_logo()
+  for name in ["a.html", "c.html"] { put(edit state, name, "<i>OLD LOGO</i>") }
+  put(edit state, "b.html", "Dear <i>OLD LOGO</i>")
+  put(edit state, "c.html", "<u>OLD LOGO</u>")
+  settle(edit state)
+  names = names_in(make(state))
+  expect names.sorted() == ["a.html", "b.html", "c.html"] and names.last() == "b.html"
+}
+
 type Sharing = current | earlier | retired
 
 test "a plan takes memory in proportion to its steps, however many assets have had a file" {
