@@ -76,6 +76,23 @@ test "a step waits for an asset that once had a file that it copies" {
   expect names.sorted() == ["a.html", "b.html", "c.html"] and names.last() == "b.html"
 }
 
+test "a step waits for the successor that it's told to use, unless that holds it" {
+  var state = State {}
+  put(edit state, "logo.svg", "OLD LOGO")
+  put(edit state, "page.html", `<img src="logo.svg">`)
+  put(edit state, "new.svg", "<svg>NEW, OLD LOGO</svg>")
+  retire(edit state, "logo.svg", "new.svg")
+  settle(edit state)
+  expect names_in(make(state)) == ["new.svg", "page.html"]
+
+  put(edit state, "head.html", "<h1>OLD LOGO</h1>")
+  put(edit state, "new.svg", "<svg><h1>OLD LOGO</h1></svg>")
+  settle(edit state)
+  plan = make(state)
+  expect names_in(plan) == ["head.html", "new.svg", "page.html"]
+  expect plan.steps.all(step => step.needs_edit and not step.in_cycle)
+}
+
 type Sharing = current | earlier | retired
 
 test "a plan takes memory in proportion to its steps, however many assets have had a file" {
