@@ -118,6 +118,8 @@ pub fn reinstate(edit state: State, name: Str) {
 // Returns what to use in place of a retired asset, whose successor may have been retired since.
 // An asset that isn't retired gets none.
 pub fn replacement(state: State, name: Str) -> Text? {
+  claim (result is none) == (state.retirements.row(name) is none)
+
   var successor = (try state.retirements.get(name)).successor
 
   // This ends, since `retire` never points to an asset that has a successor.

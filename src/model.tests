@@ -342,6 +342,28 @@ fn World.check_cycles(self) {
   }
 }
 
+// A step only comes before its `replace_with`, or what that waits for, if that waits for it too.
+fn World.check_successors(self) {
+  tainted = @model.tainted()
+  steps = plan.make(@state).steps
+  var waits = Map.of(names, name => (name, Set.of(@model.led_to(name, tainted, is_loose: true))))
+  for step in steps {
+    waits[step.name].extend(step.findings.filter_map(finding => finding.replace_with))
+  }
+
+  for via in steps {
+    for name in names {
+      if waits[name].has(via.name) { waits[name] = waits[name].union(waits[via.name]) }
+    }
+  }
+
+  for at, step in steps {
+    for later in steps[at + 1..] {
+      if waits[step.name].has(later.name) { expect waits[later.name].has(step.name) }
+    }
+  }
+}
+
 fn World.check_plan(self) {
   tainted = @model.tainted().names
   steps = plan.make(@state).steps
@@ -399,6 +421,7 @@ test "the plan has each affected asset, inner ones first, and following it clear
   world.settle()
   world.check_plan()
   world.check_cycles()
+  world.check_successors()
 
   world.follow_plan()
   world.settle()

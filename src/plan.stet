@@ -64,6 +64,17 @@ pub fn make(state: State) -> Plan {
     }
   }
 
+  // It waits for each step that one of its findings has as `replace_with`.
+  claim if guarantees.is_valid(state) {
+    every step in result.steps {
+      every cause in step.findings {
+        if cause.replace_with is some(successor) and is_step(state, successor) {
+          waits_for(state, :successor, step.name, successor)
+        }
+      }
+    }
+  }
+
   // Only firm waits put it in a cycle.
   claim every i, step in result.steps {
     if step.in_cycle {
@@ -88,6 +99,7 @@ pub fn make(state: State) -> Plan {
   )
   prove every i, step in steps { step.name == ranked[i].0 and step.in_cycle == in_cycle[i] }
   proof steps_are_ranked(state, assessed, ranks)
+  proof a_needed_successor_is_waited_for(state)
   proof a_shared_group_is_a_cycle(state, ranks, ranked)
   prove every i, step in steps {
     if step.in_cycle {
@@ -132,7 +144,7 @@ spec fn is_dependency(state: State, chain: [Target], outer: Text, inner: Text) -
 }
 
 // Copies and references are firm. A weaker wait gives way in a cycle.
-type Strength = firm | hint
+type Strength = firm | hint | successor
 
 spec data Route { nodes: List<Node> }
 
@@ -169,6 +181,11 @@ spec fn is_link(state: State, strength: Strength, outer: Node, inner: Node) -> B
   is_copy_link(state, outer, inner)
     or is_reference_link(state, outer, inner)
     or (strength is not :firm and is_hint(state, outer, inner))
+    or (strength is :successor and is_successor_link(state, outer, inner))
+}
+
+spec fn is_successor_link(state: State, outer: Node, inner: Node) -> Bool {
+  outer is :itself(:name(name)) and inner is :itself(:name(successor)) and report.needs_successor(state, name, successor)
 }
 
 spec fn is_tainted_node(state: State, node: Node) -> Bool {

@@ -63,6 +63,25 @@ pub spec fn are_true(state: State, name: Text, causes: [Cause]) -> Bool {
   }
 }
 
+// Whether the asset's file is, holds or names something retired that `successor` is to replace.
+pub spec fn needs_successor(state: State, name: Text, successor: Text) -> Bool {
+  state.retirements.row(name) is none and state.assets.row(name) is some(asset) and any target: Target {
+    (target == :file(asset.digest) or impact.leads_to(state, :file(asset.digest), target))
+      and is_replaced_by(state, target, successor)
+  }
+}
+
+spec fn is_replaced_by(state: State, target: Target, successor: Text) -> Bool {
+  impact.retired_asset(state, target) is some(retired) and catalog.replacement(state, retired) == successor
+}
+
+// Whether each `replace_with` is a successor that the asset needs.
+pub spec fn name_needed_successors(state: State, name: Text, causes: [Cause]) -> Bool {
+  every cause in causes {
+    if cause.replace_with is some(successor) { needs_successor(state, name, successor) }
+  }
+}
+
 pub data Report is Json {
   name: Text,
   department: Text,
@@ -79,6 +98,7 @@ pub fn describe(state: State, assessed: Impact, name: Str) -> Report {
   claim result.name == name and state.assets.row(name)?.digest == result.sha256
   claim if assessed.is_exact(state) { result.status == impact.status_of(state, name) }
   claim if guarantees.is_valid(state) { are_true(state, name, result.findings) }
+  claim if guarantees.is_valid(state) { name_needed_successors(state, name, result.findings) }
 
   asset = state.asset(name)
   status = assessed.status(state, name)
@@ -96,6 +116,7 @@ pub fn describe(state: State, assessed: Impact, name: Str) -> Report {
 
 fn causes(state: State, assessed: Impact, name: Str) -> List<Cause> {
   claim if guarantees.is_valid(state) { are_true(state, name, result) }
+  claim if guarantees.is_valid(state) and state.retirements.row(name) is none { name_needed_successors(state, name, result) }
 
   digest = state.asset(name).digest
   var findings = state.findings_in(digest).filter(finding => {
@@ -123,6 +144,10 @@ fn cause(state: State, finding: Finding) -> Cause {
 
   claim if coverage.is_well_formed(state) and result.sha256 is some(inner) {
     state.versions.row((result.asset, inner)) is not none
+  }
+
+  claim if coverage.is_well_formed(state) and result.replace_with is some(successor) {
+    is_replaced_by(state, finding.target, successor) or (finding.target is :file(digest) and state.bytes(digest).size == 0)
   }
 
   asset = asset_of(state, finding.target)

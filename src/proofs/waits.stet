@@ -4,7 +4,7 @@ part of plan
 // The number in a rank's group that counts the waits of this strength and all stronger ones.
 spec fn level(rank: Rank, strength: Strength) -> Int {
   match strength {
-    :hint => rank.group.0
+    :successor | :hint => rank.group.0
     :firm => rank.group.1
   }
 }
@@ -243,5 +243,16 @@ proof fn a_shared_group_is_a_cycle(state: State, ranks: Map<Target, Rank>, ranke
         wait_for_each_other(state, ranked[i].0, ranked[j].0)
       }
     }
+  }
+}
+
+proof fn a_needed_successor_is_waited_for(state: State) {
+  claim every name: Text, successor: Text {
+    if report.needs_successor(state, name, successor) and is_step(state, successor) {
+      waits_for(state, :successor, name, successor)
+    }
+  } by {
+    (outer, inner) = (Node.itself(:name(name)), Node.itself(:name(successor)))
+    route_leads(state, :successor, Route { nodes: [outer, inner] }, outer, inner)
   }
 }
