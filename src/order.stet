@@ -11,8 +11,9 @@ import graph { Graph }
 pub type Link = (Int, Int)
 
 // Nodes have the same group if their copies and references make a cycle. Its first number counts
-// hints as links too, and its second orders the nodes of a cycle that only a hint closes.
-pub type Group = (Int, Int)
+// hints and wishes as links too. Its second orders the nodes of a cycle that only a wish closes,
+// and its third those of one that only a hint does.
+pub type Group = (Int, Int, Int)
 
 // Nodes are in order of their ranks.
 pub data Rank { group: Group, copy_group: Int, size: Int }
@@ -20,8 +21,14 @@ pub data Rank { group: Group, copy_group: Int, size: Int }
 pub fn Rank.key(self) -> (Group, Int, Int) { (@group, @copy_group, @size) }
 
 // Returns a rank for each node, given each one's size. A hint is a link that gives way in a cycle,
-// so it can't cost a copy or a reference its place.
-pub fn ranks(sizes: [Int], copies: [Link], references: [Link], hints: [Link] = []) -> List<Rank> {
+// so it can't cost a copy or a reference its place. A wish gives way to a hint too.
+pub fn ranks(
+  sizes: [Int],
+  copies: [Link],
+  references: [Link],
+  hints: [Link] = [],
+  wishes: [Link] = [],
+) -> List<Rank> {
   claim result.size == sizes.size
   claim every link in copies + references { result[link.1].group <= result[link.0].group }
   claim every link in copies { result[link.1].copy_group <= result[link.0].copy_group }
@@ -30,15 +37,17 @@ pub fn ranks(sizes: [Int], copies: [Link], references: [Link], hints: [Link] = [
     if sizes[link.1] < sizes[link.0] { result[link.1].key() < result[link.0].key() }
   }
 
-  claim numbers_cycles(result.map(rank => rank.group.0), copies + references + hints)
-  claim numbers_cycles(result.map(rank => rank.group.1), copies + references)
+  claim numbers_cycles(result.map(rank => rank.group.0), copies + references + hints + wishes)
+  claim numbers_cycles(result.map(rank => rank.group.1), copies + references + hints)
+  claim numbers_cycles(result.map(rank => rank.group.2), copies + references)
 
+  with_wishes = cycle_numbers(sizes.size, copies + references + hints + wishes)
   with_hints = cycle_numbers(sizes.size, copies + references + hints)
   groups = cycle_numbers(sizes.size, copies + references)
   copy_groups = cycle_numbers(sizes.size, copies)
   List.filled_by(sizes.size, node => {
     Rank {
-      group: (with_hints[node], groups[node]),
+      group: (with_wishes[node], with_hints[node], groups[node]),
       copy_group: copy_groups[node],
       size: sizes[node],
     }

@@ -34,6 +34,17 @@ test "a hint in a cycle still counts for a node outside that cycle" {
   expect ranked[inner].group < ranked[outer].group
 }
 
+test "a wish is followed, unless it would make a cycle with a link or a hint" {
+  (outer, inner) = each((0, 1), (1, 0))
+  ranked = match each(0..3) {
+    0 => ranks([0; 2], [], [], [], [(outer, inner)])
+    1 => ranks([0; 2], [], [], [(outer, inner)], [(inner, outer)])
+    else => ranks([0; 2], [], [(outer, inner)], [], [(inner, outer)])
+  }
+
+  expect ranked[inner].group < ranked[outer].group
+}
+
 type Node = Int where 0 <= it < 5
 
 test "two nodes share a group just if each leads to the other" (links: List<(Node, Node)>) {

@@ -184,10 +184,6 @@ spec fn is_link(state: State, strength: Strength, outer: Node, inner: Node) -> B
     or (strength is :successor and is_successor_link(state, outer, inner))
 }
 
-spec fn is_successor_link(state: State, outer: Node, inner: Node) -> Bool {
-  outer is :itself(:name(name)) and inner is :itself(:name(successor)) and report.needs_successor(state, name, successor)
-}
-
 spec fn is_tainted_node(state: State, node: Node) -> Bool {
   match node {
     :itself(target) => impact.is_tainted(state, target)
@@ -286,7 +282,8 @@ fn rank_nodes(state: State, nodes: [Node]) -> Map<Node, Rank> {
   copies = links(numbers, nodes.map(node => copied_in(state, node)))
   references = links(numbers, nodes.map(node => named_in(state, node)))
   hints = links(numbers, nodes.map(node => hints_for(state, node)))
-  ranks = order.ranks(nodes.map(node => size_of(state, node)), copies, references, hints)
+  wishes = links(numbers, nodes.map(node => successors_for(state, node)))
+  ranks = order.ranks(nodes.map(node => size_of(state, node)), copies, references, hints, wishes)
   prove every outer: Node, inner: Node {
     if numbers.get(outer) is some(from) and numbers.get(inner) is some(to) {
       (if is_copy_link(state, outer, inner) { copies.has((from, to)) })
@@ -296,6 +293,8 @@ fn rank_nodes(state: State, nodes: [Node]) -> Map<Node, Rank> {
 
   prove are_links(state, :firm, nodes, numbers, copies + references)
   prove are_links(state, :hint, nodes, numbers, copies + references + hints)
+  spec all_links = copies + references + hints + wishes
+  prove are_links(state, :successor, nodes, numbers, all_links)
 
   var by_node = Map<Node, Rank>()
   for node, number in numbers { by_node[node] = ranks[number] }
@@ -305,6 +304,7 @@ fn rank_nodes(state: State, nodes: [Node]) -> Map<Node, Rank> {
 
   proof levels_are_true(state, :firm, nodes, numbers, copies + references, ranks, by_node)
   proof levels_are_true(state, :hint, nodes, numbers, copies + references + hints, ranks, by_node)
+  proof levels_are_true(state, :successor, nodes, numbers, all_links, ranks, by_node)
   by_node
 }
 
@@ -428,6 +428,21 @@ fn hints_for(state: State, outer: Node) -> List<Node> {
     :itself(_) => []
     :copy_of(digest) => state.holders(digest).map(name => Node.itself(:name(name)))
   }
+}
+
+spec fn is_successor_link(state: State, outer: Node, inner: Node) -> Bool {
+  outer is :itself(:name(name))
+    and inner is :itself(:name(successor))
+    and report.needs_successor(state, name, successor)
+}
+
+// Only an asset waits for a successor. Nobody edits a retired file or an earlier version, so a wait
+// of theirs could only make a false cycle.
+fn successors_for(state: State, outer: Node) -> List<Node> {
+  claim every inner: Node { result.has(inner) == is_successor_link(state, outer, inner) }
+
+  :itself(:name(name)) = outer else return []
+  report.needed_successors(state, name).map(successor => Node.itself(:name(successor)))
 }
 
 spec fn is_retired_name(state: State, target: Target) -> Bool {

@@ -93,6 +93,28 @@ test "a step waits for the successor that it's told to use, unless that holds it
   expect plan.steps.all(step => step.needs_edit and not step.in_cycle)
 }
 
+test "a step waits for the last successor, however it holds the retired file" {
+  var state = with_retired_logo()
+  page = each("a.html", "z.html")
+  put(edit state, page, each("OLD LOGO", "<OLD LOGO>", codec.base64("OLD LOGO"), "logo.png"))
+  put(edit state, "newest.png", "It replaces new.png, and is larger than any of the pages.")
+  retire(edit state, "new.png", "newest.png")
+  settle(edit state)
+  expect names_in(make(state)) == ["newest.png", page]
+}
+
+test "a wait for a successor gives way to one for an asset that once had a copied file" {
+  var state = with_retired_logo()
+  for name in ["a.html", "c.html"] { put(edit state, name, "<i>OLD LOGO</i>") }
+  put(edit state, "b.html", "Dear <i>OLD LOGO</i>")
+  put(edit state, "c.html", "<u>OLD LOGO</u>")
+  put(edit state, "new.png", "<include b.html> <include c.html>")
+  settle(edit state)
+  plan = make(state)
+  expect names_in(plan).ends_with(["b.html", "new.png"])
+  expect not plan.steps.any(step => step.in_cycle)
+}
+
 type Sharing = current | earlier | retired
 
 test "a plan takes memory in proportion to its steps, however many assets have had a file" {

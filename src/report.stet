@@ -65,14 +65,29 @@ pub spec fn are_true(state: State, name: Text, causes: [Cause]) -> Bool {
 
 // Whether the asset's file is, holds or names something retired that `successor` is to replace.
 pub spec fn needs_successor(state: State, name: Text, successor: Text) -> Bool {
-  state.retirements.row(name) is none and state.assets.row(name) is some(asset) and any target: Target {
-    (target == :file(asset.digest) or impact.leads_to(state, :file(asset.digest), target))
-      and is_replaced_by(state, target, successor)
-  }
+  state.retirements.row(name) is none
+    and state.assets.row(name) is some(asset)
+    and any target: Target {
+      (target == :file(asset.digest) or impact.leads_to(state, :file(asset.digest), target))
+        and is_replaced_by(state, target, successor)
+    }
 }
 
 spec fn is_replaced_by(state: State, target: Target, successor: Text) -> Bool {
-  impact.retired_asset(state, target) is some(retired) and catalog.replacement(state, retired) == successor
+  impact.retired_asset(state, target) is some(retired)
+    and catalog.replacement(state, retired) == successor
+}
+
+pub fn needed_successors(state: State, name: Text) -> List<Text> {
+  claim every successor: Text {
+    result.has(successor) == needs_successor(state, name, successor)
+  }
+
+  if state.retirements.has(name) { return [] }
+  file = Target.file(state.asset(name).digest)
+  var targets = impact.inner_targets(state, file)
+  targets.push(file)
+  targets.filter_map(target => catalog.replacement(state, try impact.retired_asset(state, target)))
 }
 
 // Whether each `replace_with` is a successor that the asset needs.
@@ -116,7 +131,9 @@ pub fn describe(state: State, assessed: Impact, name: Str) -> Report {
 
 fn causes(state: State, assessed: Impact, name: Str) -> List<Cause> {
   claim if guarantees.is_valid(state) { are_true(state, name, result) }
-  claim if guarantees.is_valid(state) and state.retirements.row(name) is none { name_needed_successors(state, name, result) }
+  claim if guarantees.is_valid(state) and state.retirements.row(name) is none {
+    name_needed_successors(state, name, result)
+  }
 
   digest = state.asset(name).digest
   var findings = state.findings_in(digest).filter(finding => {
@@ -147,7 +164,8 @@ fn cause(state: State, finding: Finding) -> Cause {
   }
 
   claim if coverage.is_well_formed(state) and result.replace_with is some(successor) {
-    is_replaced_by(state, finding.target, successor) or (finding.target is :file(digest) and state.bytes(digest).size == 0)
+    is_replaced_by(state, finding.target, successor)
+      or (finding.target is :file(digest) and state.bytes(digest).size == 0)
   }
 
   asset = asset_of(state, finding.target)

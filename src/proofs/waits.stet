@@ -4,14 +4,17 @@ part of plan
 // The number in a rank's group that counts the waits of this strength and all stronger ones.
 spec fn level(rank: Rank, strength: Strength) -> Int {
   match strength {
-    :successor | :hint => rank.group.0
-    :firm => rank.group.1
+    :successor => rank.group.0
+    :hint => rank.group.1
+    :firm => rank.group.2
   }
 }
 
 // A wait counts at its own level, and at each one that's compared before that.
 spec fn is_no_later(earlier: Rank, later: Rank, strength: Strength) -> Bool {
-  earlier.group.0 <= later.group.0 and level(earlier, strength) <= level(later, strength)
+  earlier.group.0 <= later.group.0
+    and (strength is :successor or earlier.group.1 <= later.group.1)
+    and level(earlier, strength) <= level(later, strength)
 }
 
 spec fn reaches_each_asset(state: State, assessed: Impact) -> Bool {
@@ -225,7 +228,8 @@ proof fn levels_fall_along(
     }
 
     prove by_node.has(next)
-    prove is_link(state, :hint, outer, next)
+    prove is_link(state, :successor, outer, next)
+    prove strength is :successor or is_link(state, :hint, outer, next)
     prove is_no_later(by_node[next], by_node[outer], strength)
     levels_fall_along(state, assessed, by_node, strength, route[1..], next, inner)
   }
