@@ -191,6 +191,8 @@ pub fn undo(text: [u8]) -> List<u8>? {
     done = at + escape.size
   }
 
+  // The prover only sometimes finds this by itself.
+  proof plain_part_stays(text, done, text.size)
   if done == 0 { return none }
   plain.extend(text[done..])
   plain
