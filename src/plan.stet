@@ -282,7 +282,8 @@ fn rank_nodes(state: State, nodes: [Node]) -> Map<Node, Rank> {
   copies = links(numbers, nodes.map(node => copied_in(state, node)))
   references = links(numbers, nodes.map(node => named_in(state, node)))
   hints = links(numbers, nodes.map(node => hints_for(state, node)))
-  wishes = links(numbers, nodes.map(node => successors_for(state, node)))
+  replacements = report.replacements(state)
+  wishes = links(numbers, nodes.map(node => successors_for(state, replacements, node)))
   ranks = order.ranks(nodes.map(node => size_of(state, node)), copies, references, hints, wishes)
   prove every outer: Node, inner: Node {
     if numbers.get(outer) is some(from) and numbers.get(inner) is some(to) {
@@ -438,11 +439,13 @@ spec fn is_successor_link(state: State, outer: Node, inner: Node) -> Bool {
 
 // Only an asset waits for a successor. Nobody edits a retired file or an earlier version, so a wait
 // of theirs could only make a false cycle.
-fn successors_for(state: State, outer: Node) -> List<Node> {
+fn successors_for(state: State, replacements: Map<Target, Text>, outer: Node) -> List<Node> {
+  proved require report.are_replacements(state, replacements)
   claim every inner: Node { result.has(inner) == is_successor_link(state, outer, inner) }
 
   :itself(:name(name)) = outer else return []
-  report.needed_successors(state, name).map(successor => Node.itself(:name(successor)))
+  report.needed_successors(state, replacements, name)
+    .map(successor => Node.itself(:name(successor)))
 }
 
 spec fn is_retired_name(state: State, target: Target) -> Bool {
