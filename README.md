@@ -23,6 +23,10 @@ It listens on 127.0.0.1:8080 and keeps its data in data/, unless you set HOST, P
     api /progress
     api /assets/about.html/content -i  # has an x-brand-warning header
 
+**If you're locked out.** Any admin can remove any other, so a stolen login can remove the rest. To get back in, restart the server with a new ADMIN_PASSWORD, and an ADMIN_NAME that no member has and that it has never been started with. Log in as that admin, remove the stolen account and any that it added, and add the others again. A name that was used before doesn't bring its account back.
+
+**Upgrading.** On data from a release whose search saw through less, the server drops that release's findings and searches every file again by itself. Until that's over, whatever isn't retired or affected is `checking`. The older release won't start on the data afterward, so take a backup first if you may go back.
+
 ## Routes
 The roles are `staff`, `designer`, `brand_manager` and `admin`, and each may do all that those before it may.
 
@@ -32,7 +36,7 @@ The roles are `staff`, `designer`, `brand_manager` and `admin`, and each may do 
 | `POST /logout` | staff | Ends the session |
 | `PUT /me/password` | staff | Takes `old_password` and `password` |
 | `POST /members` | admin | Adds an account, from `name`, `password` and `role` |
-| `DELETE /members/:name` | admin | Removes one |
+| `DELETE /members/:name` | admin | Removes anyone but the caller, even an admin, and ends their sessions |
 | `PUT /assets/:name?department=` | designer | Stores the body, of up to 32 MiB, as a new asset or a new version. A new version may leave out the department |
 | `GET /assets?from=&limit=` | staff | Lists assets by name. Pass a page's `next` as `from` |
 | `GET /assets/:name` | staff | Shows an asset's `status` and `findings` |
@@ -44,20 +48,33 @@ The roles are `staff`, `designer`, `brand_manager` and `admin`, and each may do 
 | `GET /progress` | staff | Counts assets by status, in all and for each department |
 | `GET /healthz` | anyone | Says whether the server is up |
 
+An upload's body has to be the file's own bytes, whole. With `content-range` it gets 400. Otherwise it gets 415 with a `content-encoding` other than `identity`, or a `content-type` of `multipart/form-data`.
+
 An asset's status is `retired`, `affected`, `clear` or `checking`. The search runs in the background, and until it's over, nothing is `clear` and the plan's `is_complete` is false.
 
 A finding names a retired or affected `asset` that's directly in the file, and has `replace_with` if that's retired. Its `kind` says what's at its byte `offset`:
 - `exact`: the bytes of that asset's version `sha256`.
 - `base64`: the same, once you decode from there on and drop `skip` bytes. Characters that aren't base64 digits, such as line breaks, are passed over.
-- `reference`: the asset's name.
+- `reference`: the asset's name, in any ASCII case, and with `+` and a space taken as the same.
 
-If `is_escaped` is true, first undo the URL, XML and JSON escapes from the offset on, such as `%20`, `&#10;` and `\n`.
+If `is_escaped` is true, first undo the escapes from the offset on, once and all kinds together. They're `%XX`, `&#N;`, `&#xN;`, `&amp;`, `&apos;`, `&quot;`, `&lt;`, `&gt;`, `\uXXXX`, `\n`, `\r`, `\t`, `\\`, `\"` and `\/`, and an `=` with an LF or a CRLF straight after it, which is dropped. Of each kind, what needs no unescaping is reported in preference.
 
-A step's `needs_edit` is false if the file only references affected ones, so that mending those clears it. `in_cycle` marks steps that lead to each other, other than through a reference to a retired asset.
+A step's `needs_edit` is false if the file only references affected ones, so that mending those clears it. `in_cycle` marks steps that lead to each other, other than through a reference to a retired asset. A step also waits for the step of each `replace_with` in its findings, where that makes no cycle.
+
+## Limits
+- No other spelling is searched for: not a second layer of escapes, `=XX`, UTF-16, separate accents, joined strings or a name inside base64. An escaped copy may be missed if the original has escapes of its own. Such files are called clear.
+- Compressed files, such as a .docx or a PDF, aren't opened, and a logo that was resized or saved again isn't recognized.
+- A chance mention is a reference, so "Team Logo.png" refers to "Logo.png". A letter, a digit, `-` or `_` beside a name makes it a longer one, so `<!--logo.png-->` doesn't.
+- A retirement covers the asset's earlier versions, even one that was a mistake.
+- No asset or version is deleted, and nobody has a quota.
+- The warning is a header, which a client has to show. The download still succeeds.
+- `if-match` is ignored, so one designer can overwrite another's upload.
+- No route changes a role. Remove the member, and add them again.
+- The search has no index (see Speed). The plan has no pages, and gets 507 at about ten million findings.
 
 ## What's proved, and what's only tested
 **Proved of the search:**
-- An asset is never called clear if its bytes lead to something retired, through however many stored files and names. That covers exact copies, base64 copies at any alignment, and references, with or without escapes in the last two. Once the search is over, such an asset is called affected, unless it's retired itself. Other spellings and encodings, such as compression or a name inside base64, aren't searched for, and NOTES.md lists them.
+- An asset is never called clear if its bytes lead to something retired, through however many stored files and names. That covers exact copies, base64 copies at any alignment, and references, each with or without escapes. Once the search is over, such an asset is called affected, unless it's retired itself. That leaves out what's under Limits, and a copy that would start in the middle of one escape.
 - An asset is only called affected if such a chain is really in the bytes. One with no such chain is clear once the search is over, unless it's retired.
 - Each finding of an asset or a step is true as the client is told it: the bytes of that `sha256`, or that name, are at its `offset`, after its `skip`, and behind escapes if it says so. The `sha256` is that of a version of the `asset` that it names.
 - A round searches each of its files for every target that it then records, whatever it skips by size and wherever its limits stop it. While there's work left, a round takes at least one file and one target.
@@ -74,24 +91,30 @@ A step's `needs_edit` is false if the file only references affected ones, so tha
 - No member's request changes that count, or a file's findings.
 
 **Where those proofs stop:**
-- What's proved of chains and findings, and the order of copies below, rests on facts about all the stored rows, which are in src/coverage.stet. Those are proved of an empty store, and to be kept by each change. Nothing checks them as the server runs, or in data that an earlier release saved.
+- What's proved of chains and findings, and the order of copies below, rests on facts about all the stored rows, which are in src/coverage.stet. Those are proved of an empty store, and to be kept by each change. Nothing checks them as the server runs, or in data that an earlier release saved. An upgrade leaves no findings and every count at 0, which is only tested, so none of them rests on that release's search.
 - For the change that saves a round, the proof that findings stay true and complete is about `sweep.record`. It supposes that the round was read from an earlier state of the same store. That the job does so is only tested, and another job that wrote findings itself wouldn't be covered.
 - They take the store's word for its tables, and take files with the same SHA-256 to be the same. That an upload's digest is worked out from its body is only tested.
 - They end at the values that are handed to the HTTP library, and say nothing of a call that panics.
 
-**Checked each time a plan is made:** a step comes after each step whose current file it has a copy of, at any depth. It comes after any other that it leads to as well, unless both are marked `in_cycle`. That leaves out a chain that goes through a reference to a retired asset, and takes a copy to be of the asset that its finding names and of any that has those bytes now. That's proved from a numbering of the cycles, which is tested on every call.
+**Checked each time a plan is made:** a step comes after each step whose current file it has a copy of, at any depth. It comes after any other that it leads to as well, unless both are marked `in_cycle`. That leaves out a chain that goes through a reference to a retired asset, and takes a copy to be of the asset that its finding names and of any that has those bytes now.
+
+A step also comes after what a retired asset leads to, and after an asset that once had a file that it copies, unless such waits, copies and references lead back to it. It comes after each `replace_with` in its findings that has a step, unless waits of any kind lead back to it. Both hold through any chain of affected or retired files. A step is only marked `in_cycle` if copies and references alone lead from it to another step and back.
+
+All of that is proved from a numbering of the cycles, which is tested on every call.
 
 **Only checked at each change:**
 - Only designers and above change assets, and only brand managers and above change retirements.
 - A new file has all of its bytes, a new successor isn't retired, and an unfinished search has a job.
+- An admin's change leaves them an admin. That only admins remove members is tested.
 
 **Only tested:**
-- That the search ends, that an asset's findings name all that has to be replaced in it, that steps are only marked `in_cycle` if they're in one, that the plan follows the chains left out above where they make no cycle, and that following `needs_edit` clears everything. Random histories are compared with a plain model for these. They have escapes, wrapped and URL-safe base64, small limits and changes during a round, and each finding's JSON is checked against the bytes.
+- That the search ends, that an asset's findings name all that has to be replaced in it, that a copy that needs no unescaping is preferred, and that following `needs_edit` clears everything. Random histories are compared with a plain model for these. They have escaped copies and names, wrapped and URL-safe base64, small limits and changes during a round, and each finding's JSON is checked against the bytes.
 - That valid uploads and retirements are accepted, and invalid ones refused.
 - That using `replace_with` rids a page of the retired asset, after any run of pairings.
-- Which asset a finding names if several have had its file, the words of a warning, `x-brand-status`, paging, and percentages below 100.
-- Roles, removing a member, simultaneous requests, crashes, power failures and a full disk.
-- The built server, with a 32 MiB file, a chain of 200 pages, a file that has 2,000 names and 2,000 containers, and a plan with over a million findings.
+- Which asset a finding names if several have had its file, which successor is its `replace_with`, the words of a warning, `x-brand-status`, paging, and percentages below 100.
+- Roles, removing a member, getting back in, simultaneous requests, crashes, power failures and a full disk.
+- That an upgrade searches every file again, even across a crash. The tests use a stand-in for the older release.
+- The built server, with a 32 MiB file of base64 and one of escapes, a chain of 200 pages, a file that has 2,000 names and 2,000 containers, and a plan with over a million findings.
 
 ## Speed
 On four cores, 10,000 files of about 50 KB, of which 1,000 were affected, took a minute to search after a retirement. The plan then took 0.06 s. A clean upload is searched by itself, but an affected one has every file searched for it, which took 4 s there. So does each further level of nesting.
