@@ -28,6 +28,8 @@ fn find(haystack: [u8], needle: [u8], barred: [Bool]) -> Int? {
   while barred.get(at) == some(true) {
     invariant appears_at(haystack, needle, at)
     invariant every earlier in 0..at { not is_copy_at(haystack, needle, barred, earlier) }
+
+    // `stride` is how far back the last copy was, once there has been one.
     invariant stride == 0 or are_neighbors(haystack, needle, at - stride, at)
 
     // Copies may overlap, and comparing each of a long run of them in full could take hours.
@@ -60,7 +62,6 @@ proof fn run_goes_on(haystack: [u8], needle: [u8], at: Int, stride: Int) {
   )
   claim are_neighbors(haystack, needle, at, at + stride)
 
-  prove every i in at..at + needle.size + stride { haystack[i] == haystack[i - stride] }
   prove every next in at..=at + stride {
     appears_at(haystack, needle, next) == appears_at(haystack, needle, next - stride)
   }

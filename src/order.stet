@@ -148,7 +148,6 @@ fn roots_reach_all(root_of: [Int], links: [Link]) -> Bool {
 
   var is_reached = List.filled(root_of.size, false)
   for node in reached {
-    invariant is_reached.size == root_of.size
     invariant every other, is_so in is_reached {
       if is_so { reached.has(other) }
     }

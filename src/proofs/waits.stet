@@ -223,9 +223,7 @@ proof fn levels_fall_along(
     next = route[1]
 
     // A name on the way is an asset's, since it's the last or it leads on.
-    prove if next is :itself(:name(name)) { state.assets.row(name) is not none } by {
-      prove route.size == 2 or is_link(state, strength, next, route[2])
-    }
+    prove if next is :itself(:name(name)) { state.assets.row(name) is not none }
 
     prove by_node.has(next)
     prove is_link(state, :successor, outer, next)
