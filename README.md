@@ -91,7 +91,7 @@ A step's `needs_edit` is false if the file only references affected ones, so tha
 - No member's request changes that count, or a file's findings.
 
 **Where those proofs stop:**
-- What's proved of chains and findings, and the order of copies below, rests on facts about all the stored rows, which are in src/coverage.stet. Those are proved of an empty store, and to be kept by each change. Nothing checks them as the server runs, or in data that an earlier release saved. An upgrade leaves no findings and every count at 0, which is only tested, so none of them rests on that release's search.
+- What's proved of chains and findings, and the order of copies and successors below, rests on facts about all the stored rows, which are in src/coverage.stet. Those are proved of an empty store, and to be kept by each change. Nothing checks them as the server runs, or in data that an earlier release saved. An upgrade leaves no findings and every count at 0, which is only tested, so none of them rests on that release's search.
 - For the change that saves a round, the proof that findings stay true and complete is about `sweep.record`. It supposes that the round was read from an earlier state of the same store. That the job does so is only tested, and another job that wrote findings itself wouldn't be covered.
 - They take the store's word for its tables, and take files with the same SHA-256 to be the same. That an upload's digest is worked out from its body is only tested.
 - They end at the values that are handed to the HTTP library, and say nothing of a call that panics.
