@@ -1,20 +1,21 @@
 # Notes
 
 ## Open questions
-- **Which wait gives way, if only several together make a cycle?** The wait for a successor does. Say that home.html links to the retired old.html, which links back, and that the successor new.html mentions old.html. Then new.html waits for home.html, so home.html is edited twice. If waits of one strength make a cycle together, none of those is promised.
-- **Should a name count if it only stands alone while `=` and a line break are left in?** It does if it's written plainly. But `src=`, a line break and `Old%20Logo.svg` reads as "srcOld Logo.svg", since all escapes are undone together, and that's clear.
-- **Should stored pairs be checked again?** They aren't. "Old+Logo.svg" is now refused as the successor of "Old Logo.svg", but if it was chosen earlier, a page that links to it is affected until another successor is chosen.
+- **Is an entry searched if only what follows it is wrong?** It is, since it unpacks whole. So a gzip with other bytes after its last member is `damaged` and may be affected too, and so may a ZIP with bytes after its end.
+- **Are ZIP entries that share their packed bytes malformed?** They're opened like any others, so a bomb of them is `too_large`. But 10,000 entries could each read the same 32 MiB and give nothing. So an entry is `damaged` if it takes the packed bytes that were read, at all depths, past the file's size and 128 MiB. Only entries that overlap can do that.
 
 ## Rules that must always hold
-1. When I'm told that a file is embedded at an offset, its bytes really are there, escaped or not.
-2. A copy of a retired file is found wherever it is, and a base64 copy at any alignment.
+1. When I'm told that a file is embedded at an offset, its bytes really are there, escaped or not, once I unpack what `inside` names.
+2. A copy of a retired file is found wherever it is, even in an archive's entry, and a base64 copy at any alignment.
 3. A file is marked clear only when nothing that it contains or references, through however many other files, is known to be retired.
-4. The plan has every affected file once, and an inner asset comes before its containers.
-5. I can't download an affected file without being warned.
+4. The plan has every affected file once, and an inner asset comes before its containers, even if it's larger. Only files that hold each other may come in any order.
+5. I can't download an affected or unreadable file without being warned.
 6. An upload or a retirement that was acknowledged is kept, and gets searched, even if the server crashes.
 7. Only designers change files, only brand managers retire them, and strangers see nothing.
 8. No file is called clear because an older release's search missed something.
 9. Removing members never leaves the store without an admin.
+10. An archive is never called clear unless all of it was opened and searched.
+11. No archive, however it's crafted, brings the server down or keeps the search from ending.
 
 ## Other rules
 - A file that has lost some of its stored bytes isn't downloaded or searched in part. Its download fails, and so does a round of the search that needs it.
@@ -24,6 +25,12 @@
 - A file has one finding for each inner file or name and each kind, even if there are more copies. The next shows once that one has been replaced.
 - An exact copy can't start in the middle of an escape that stands for several bytes, since no offset leads there. So `\u0089PNG` doesn't start a PNG, and `%89PNG` does.
 - An upload's `content-encoding` may be empty, or list `identity` more than once. One with two `content-type` lines gets 400.
+- Findings are in order of `offset`, whichever entries they're in. The first entry that has one wins, even if it's escaped there and plain in a later one.
+- An archive is opened by the search, so the search isn't over until it has been, even if nothing is retired. Its `problem` shows from then on.
+- Entries are opened in directory order, each with all that's in it before the next. An entry that can't be unpacked counts toward both totals, with the bytes that came out of it. A folder counts as an entry, and so does a gzip's.
+- An archive that's five deep is searched as bytes, and the entries after it are still opened.
+- A ZIP is `damaged` if an entry's own header, or the sizes after its data, disagree with the directory about its method, sizes or CRC. So is one that spans disks or has two directories. An entry's name is the one in the directory.
+- A ZIP that has ZIP64's records is opened if the plain ones say the same.
 - Containment is followed through stored files, including earlier versions. Base64 inside base64 is only found if the file between them was uploaded.
 - Base64 may use the standard alphabet or the URL-safe one, with or without padding.
 - An asset with the same bytes as a retired one is affected. An empty file is never a copy of anything.
@@ -32,6 +39,6 @@
 - When it's chosen, a successor can't be retired already. Nor can it have the bytes of any version of an asset that it would replace, even through an earlier retirement, or a name that reads as a reference to one.
 - If several assets have had a copied file, its finding names one that's retired, or else one that has it now, or else the first that had it.
 - A step waits for what a retired asset leads to, and for any other asset that once had a file that it has a copy of, only where that makes no cycle. It waits for a `replace_with` only where that makes no cycle with those waits either.
-- If assets lead to each other, no order suits every link. A copy then counts for more than a reference, and a copy of a current version always comes before its container.
+- If assets lead to each other, no order suits every link. A copy then counts for more than a reference, and a copy of a current version comes before its container, unless it holds that too.
 - `percent_clear` leaves out retired assets, and is rounded down.
 - A removed member's uploads and retirements stay.
