@@ -1,4 +1,5 @@
 // Writes archives for the tests and the scripts. It shares no code with what opens them.
+import crc
 import cursor/low_bits { Writer }
 
 // Writes one block in the fixed code. Its only matches are long runs of one byte.
@@ -29,4 +30,12 @@ pub fn deflated(bytes: [u8]) -> List<u8> {
 // A Huffman code goes highest bit first.
 pub fn put_code(edit bits: Writer, code: Int, length: Int) {
   for bit in reverse 0..length { bits.put((code >> bit) & 1, 1) }
+}
+
+pub fn gzipped(bytes: [u8]) -> List<u8> {
+  var file: List<u8> = [0x1f, 0x8b, 8, 0, 0, 0, 0, 0, 0, 3]
+  file.append(deflated(bytes))
+  file.put_le32(crc.crc32(0, bytes))
+  file.put_le32(u32(bytes.size))
+  file
 }
