@@ -19,8 +19,14 @@ pub fn Target.key(self) -> (Text, Text) {
 pub type Form = exact | base64(skip: Int) | reference
 
 // A target, at its first offset in one form. If `is_escaped`, it only shows once the escapes from
-// there on are undone.
-pub data Finding { target: Target, form: Form, offset: Int, is_escaped: Bool = false }
+// there on are undone. If it's in an archive's entry, `inside` is that entry's.
+pub data Finding {
+  target: Target,
+  form: Form,
+  offset: Int,
+  is_escaped: Bool = false,
+  inside: List<Int> = [],
+}
 
 // Whether the bytes really have what the finding says, at its offset. `inner` is the bytes of its
 // target, if that's a file.
@@ -105,7 +111,7 @@ pub fn Wanted.add_name(edit self, name: Str) {
 
 // Whether this is a true finding of one of the targets.
 pub spec fn Wanted.is_true(self, bytes: [u8], finding: Finding) -> Bool {
-  match finding.target {
+  finding.inside.is_empty() and match finding.target {
     :file(digest) => any i in 0..@files.size {
       @digests[i] == digest and finding.is_true(bytes, @files[i])
     }
@@ -222,7 +228,7 @@ fn Wanted.find_escaped(self, bytes: [u8], plain: [u8], as_written: [Finding]) ->
 
 // Turns a finding in the unescaped text into one in the bytes as they're written.
 fn behind_escapes(bytes: [u8], finding: Finding) -> Finding {
-  claim result.target == finding.target
+  claim result.target == finding.target and result.inside == finding.inside
   claim every inner: List<u8> {
     if finding.target != :name("")
         and finding.is_at(escapes.unescaped(bytes), inner, finding.offset)
