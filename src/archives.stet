@@ -3,7 +3,11 @@ import ./gzip
 import ./problems { Problem }
 import ./zip
 
-pub fn is_archive(bytes: [u8]) -> Bool { zip.is_zip(bytes) or gzip.is_gzip(bytes) }
+pub fn is_archive(bytes: [u8]) -> Bool {
+  claim result == is_packed(bytes)
+
+  zip.is_zip(bytes) or gzip.is_gzip(bytes)
+}
 
 const max_depth_of_archives = 4
 
@@ -17,6 +21,19 @@ pub data Entry { inside: List<Int>, bytes: List<u8> }
 // `names` has each entry's name at its number. `entries` is in directory order, with an archive
 // after all that's in it. `problem` is the first that was met.
 pub data Opened { names: List<List<u8>> = [], entries: List<Entry> = [], problem: Problem? = none }
+
+// What `open` gives for these bytes. The claims about the search take its word for that.
+pub spec fn opened(file: [u8]) -> Opened {
+  opaque
+
+  claim if not is_packed(file) { result == Opened {} }
+
+  if is_packed(file) and file.size <= 1 << 48 { open(file) } else { Opened {} }
+}
+
+pub spec fn is_packed(file: [u8]) -> Bool {
+  file is [0x50, 0x4b, 0x03, 0x04, ..] | [0x1f, 0x8b, 0x08, ..]
+}
 
 // A file that isn't an archive has no entries and no problem.
 pub fn open(file: [u8], totals: Totals = Totals {}) -> Opened {

@@ -60,7 +60,7 @@ test "an asset shows what was found in it, where, and what to use instead" {
     expect header.text_at("findings.0.asset") == "badge.svg"
     expect header.text_at("findings.0.kind") == "exact" and header.int_at("findings.0.offset") == 8
     expect ada.get("/assets/about.html").json_at("findings")
-      == `[{"asset":"header.html","kind":"reference","offset":9,"is_escaped":false}]`
+      == `[{"asset":"header.html","kind":"reference","inside":[],"offset":9,"is_escaped":false}]`
     expect ada.get("/assets/nothing.png").status() == 404
   })
 }

@@ -1,5 +1,7 @@
 // What's true of the search in every stored state, and why that's enough to call a file clear.
 // There's no code here. `State.rules` has each change proved to keep these.
+import ./archives { Opened }
+import ./entries
 import ./labels { Digest }
 import ./search { Finding, Target }
 import ./state { State }
@@ -123,20 +125,25 @@ pub proof fn growth_adds_up(first: State, second: State, third: State) {
   claim if grows_from(second, first) and grows_from(third, second) { grows_from(third, first) }
 }
 
-// Whether the stored file's bytes really have a copy of the target, or a reference to it.
+pub spec fn opened(state: State, digest: Digest) -> Opened { archives.opened(state.bytes(digest)) }
+
+// Whether the stored file or one of its entries really has a copy of the target, or a reference to
+// it.
 pub spec fn is_inside(state: State, target: Target, digest: Digest) -> Bool {
+  (bytes, within) = (state.bytes(digest), opened(state, digest).entries)
   match target {
-    :file(inner) => search.has_copy(state.bytes(digest), state.bytes(inner))
-    :name(name) => search.has_reference(state.bytes(digest), name)
+    :file(inner) => entries.has_copy(bytes, within, state.bytes(inner))
+    :name(name) => entries.has_reference(bytes, within, name)
   }
 }
 
-// Whether the stored file's bytes really have what the finding says, at its offset.
+// Whether the stored file really has what the finding says, in its entry and at its offset.
 pub spec fn is_true(state: State, digest: Digest, finding: Finding) -> Bool {
+  (bytes, within) = (state.bytes(digest), opened(state, digest).entries)
   is_stored(state, digest) and match finding.target {
     :file(inner) =>
-      is_stored(state, inner) and finding.is_true(state.bytes(digest), state.bytes(inner))
-    :name(_) => finding.is_true(state.bytes(digest), [])
+      is_stored(state, inner) and entries.is_true(finding, bytes, within, state.bytes(inner))
+    :name(_) => entries.is_true(finding, bytes, within, [])
   }
 }
 

@@ -11,10 +11,12 @@ import ./state { State }
 pub type Kind = exact | base64 | reference
 
 // Something retired or affected that's directly in a file. `sha256` says which version of `asset`
-// was copied, and `replace_with` is there if that asset is retired.
+// was copied, and `replace_with` is there if that asset is retired. `inside` is the names of the
+// entries to open, outermost first.
 pub data Cause {
   asset: Text,
   kind: Kind,
+  inside: List<Text>,
   offset: Int,
   skip: Int?,
   is_escaped: Bool,
@@ -176,23 +178,23 @@ fn causes(state: State, assessed: Impact, name: Str) -> List<Cause> {
     assessed.tainted.has(finding.target) and finding.target != :name(name)
   })
 
-  // The whole file may be a retired one, under another name.
-  if impact.retired_asset(state, :file(digest)) is not none {
+  // The whole file may be a retired one, under another name. If it's an archive that holds itself,
+  // then that entry comes first.
+  if impact.retired_asset(state, :file(digest)) is not none
+      and not findings.any(finding => finding.target == :file(digest) and finding.form is :exact) {
     findings.push(Finding { target: :file(digest), form: :exact, offset: 0 })
   }
 
-  findings.sorted_by(finding => finding.offset).map(finding => cause(state, finding))
+  findings.sorted_by(finding => finding.offset).map(finding => cause(state, digest, finding))
 }
 
 spec fn is_whole_file(finding: Finding, digest: Digest) -> Bool {
   finding == Finding { target: :file(digest), form: :exact, offset: 0 }
 }
 
-fn cause(state: State, finding: Finding) -> Cause {
-  claim every digest: Digest {
-    if coverage.is_true(state, digest, finding) or is_whole_file(finding, digest) {
-      result.is_true(state, digest)
-    }
+fn cause(state: State, file: Digest, finding: Finding) -> Cause {
+  claim if coverage.is_true(state, file, finding) or is_whole_file(finding, file) {
+    result.is_true(state, file)
   }
 
   claim if coverage.is_well_formed(state) and result.sha256 is some(inner) {
@@ -212,6 +214,7 @@ fn cause(state: State, finding: Finding) -> Cause {
       :base64(_) => :base64
       :reference => :reference
     },
+    inside: finding.inside.map(number => state.entry_name(file, number).utf8_lossy()),
     offset: finding.offset,
     skip: if finding.form is :base64(skip) { skip } else { none },
     is_escaped: finding.is_escaped,

@@ -29,10 +29,20 @@ pub data File { size: Size, searched: Size = 0 }
 // An earlier release's search saw through less, so its count and its findings are dropped as the
 // store opens. Whenever the search changes, raise this version and rename the table of findings.
 pub File is store.Row {
-  version = 2
-  fn upgrade(take old: FileV1) -> File {
+  version = 3
+  fn upgrade(take old: FileV2) -> File {
     _ = old.searched
     File { size: old.size, searched: 0 }
+  }
+}
+
+data FileV2 { size: Size, searched: Size = 0 }
+
+pub FileV2 is store.Row {
+  version = 2
+  fn upgrade(take old: FileV1) -> FileV2 {
+    _ = old.searched
+    FileV2 { size: old.size, searched: 0 }
   }
 }
 
@@ -79,11 +89,14 @@ pub type State {
   // What to search for, numbered from 0, and what has been found in each file. See sweep.stet.
   pub targets: store.Table<Int, Target, store.InMemory, TargetIndexes> = store.Table(),
   pub findings: store.Table<Digest, List<Finding>> = store.Table(),
+
+  // The name of each entry that a finding is inside, by its archive's digest and its number.
+  pub entry_names: store.Table<(Digest, Int), List<u8>, store.OnDisk> = store.Table(),
 }
 
 pub State is store.Tables {
-  findings as "findings_2"
-  removed = ["findings"]
+  findings as "findings_3"
+  removed = ["findings", "findings_2"]
 }
 
 pub fn State.asset(self, name: Str) -> Asset {
@@ -120,6 +133,10 @@ pub fn State.first_holder(self, digest: Str) -> Text {
 // A file has no row until something is found in it.
 pub fn State.findings_in(self, digest: Str) -> List<Finding> { @findings.get(digest) else [] }
 
+pub fn State.entry_name(self, digest: Digest, number: Int) -> List<u8> {
+  @entry_names.get((digest, number)) else panic("a finding is saved with its entries' names")
+}
+
 pub const database = saved_state.Database<State>.new()
 
 pub State is saved_state.Stored {
@@ -128,7 +145,7 @@ pub State is saved_state.Stored {
 
   fn rules(before: State, after: State, edit tx: Tx) {
     // A new table won't compile until it's listed here.
-    State { assets, files, contents, versions, retirements, targets, findings } = after
+    State { assets, files, contents, versions, retirements, targets, findings, entry_names } = after
 
     by_designer = assets.all_changes(before.assets, (_, _, _) => tx.role >= Role.designer.rank)
     tx.guard_rule("only a designer changes an asset", by_designer)
@@ -189,6 +206,10 @@ pub State is saved_state.Stored {
     kept_findings_stay = tx.keeps_rule("no finding is dropped", findings_stay)
     proved require kept_findings_stay
 
+    names_stay = entry_names.all_old_rows(before.entry_names, _ => false)
+    kept_names_stay = tx.keeps_rule("an entry's name is never changed", names_stay)
+    proved require kept_names_stay
+
     // A new file starts at 0. A round can only have looked for targets that were there before it.
     moves_on = files.all_changes(before.files, (_, was, file) => match (was, file) {
       (none, some(new)) => new.searched == 0
@@ -202,7 +223,8 @@ pub State is saved_state.Stored {
     // The search's job is made for no user.
     by_search = tx.user_id == ""
       or (files.all_old_rows(before.files, _ => false)
-        and findings.all_changes(before.findings, (_, _, _) => false))
+        and findings.all_changes(before.findings, (_, _, _) => false)
+        and entry_names.all_changes(before.entry_names, (_, _, _) => false))
     kept_by_search = tx.keeps_rule("no request records a search", by_search)
     proved require kept_by_search
 

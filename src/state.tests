@@ -24,6 +24,7 @@ fn broken_by(user: Str, role: Role, make_edit: fn(edit State), wakes: Bool = tru
   before.targets.insert(0, :name("a"))
   before.targets.insert(1, :name("b"))
   before.findings.put("00", [mention("a")])
+  before.entry_names.insert(("00", 0), "a.xml".bytes)
   var after = copy before, tx = change_by(user, role)
   make_edit(edit after)
   if wakes { searcher.wake(after, edit tx) }
@@ -102,6 +103,14 @@ test "no finding is dropped" {
   }) == "no finding is dropped"
 }
 
+test "an entry's name is never changed" {
+  expect broken_by_search(state => state.entry_names.insert(("00", 1), "b.xml".bytes)) is none
+  expect broken_by_search(state => match each(0..2) {
+    0 => state.entry_names.remove(("00", 0))
+    else => state.entry_names.put(("00", 0), "b.xml".bytes)
+  }) == "an entry's name is never changed"
+}
+
 test "a file's search goes through the targets in order" {
   expect broken_by_search(state => state.files.put("00", File { size: 3, searched: 2 })) is none
   expect broken_by_search(state => match each(0..4) {
@@ -116,8 +125,9 @@ test "a file's search goes through the targets in order" {
 }
 
 test "no request records a search" {
-  expect broken_by("ada", :admin, state => match each(0..2) {
+  expect broken_by("ada", :admin, state => match each(0..3) {
     0 => state.files.put("00", File { size: 3, searched: 2 })
+    1 => state.entry_names.insert(("00", 1), "b.xml".bytes)
     else => state.findings.put("00", [mention("a"), mention("b")])
   }) == "no request records a search"
 }

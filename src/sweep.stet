@@ -5,7 +5,9 @@
 // that stands for such a file. Targets are numbered and never removed, so a single count says how
 // far a file's search has come. Once every count is up to date, every chain that ends in a retired
 // asset is among the findings.
+import ./archives { Opened }
 import ./coverage
+import ./entries
 import ./labels { Digest }
 import ./search { Finding, Target, Wanted }
 import ./state { State }
@@ -88,7 +90,7 @@ pub fn is_finished(state: State) -> Bool {
 }
 
 // These bound a round's memory and the size of the change that saves it. The files and the targets
-// may each go over `bytes` by one file.
+// may each go over `bytes` by one file, and so may what's unpacked.
 pub data RoundSize { files: Int = 100, targets: Int = 256, bytes: Int = 16 << 20 }
   where files > 0 and targets > 0 and bytes > 0
 
@@ -98,6 +100,7 @@ pub type Round {
   wanted: Wanted,
   from: Int,
   to: Int,
+  max_unpacked: Int,
   pub readonly source: ProofOnly<State>,
 }
   claim @to <= coverage.target_count(@source)
@@ -118,12 +121,15 @@ spec fn wants_stored_bytes(state: State, wanted: Wanted) -> Bool {
 }
 
 // Whether this target is looked for, or else is empty or too large to be in any of the files.
+// None is too large for an archive.
 spec fn is_covered(state: State, number: Int, files: [(Digest, List<u8>)], wanted: Wanted) -> Bool {
   match state.targets.row(number) {
     some(:name(name)) => wanted.names.has(name)
     some(:file(digest)) => {
       size = state.bytes(digest).size
-      wanted.digests.has(digest) or size == 0 or every (_, bytes) in files { bytes.size <= size }
+      wanted.digests.has(digest)
+        or size == 0
+        or every (_, bytes) in files { bytes.size <= size and not archives.is_packed(bytes) }
     }
     none => false
   }
@@ -135,16 +141,19 @@ pub fn next_round(state: State, limit: RoundSize = RoundSize {}) -> Round {
 
   from = least_searched(state)
   if from > state.targets.size() { panic("a file is only searched for targets that exist") }
-  var files = List<(Digest, List<u8>)>(), file_bytes = 0, largest = 0
+  var files = List<(Digest, List<u8>)>(), file_bytes = 0, largest = 0, has_archive = false
   digests = state.files.all_with_key(it => it.searched, from).limit(limit.files).keys()
   for done, digest in digests {
     invariant files.size == done
     invariant has_stored_bytes(state, files)
-    invariant every (_, bytes) in files { bytes.size <= largest }
+    invariant every (_, bytes) in files {
+      bytes.size <= largest and (has_archive or not archives.is_packed(bytes))
+    }
 
     bytes = state.read_file(digest)
     file_bytes += bytes.size
     largest = max(largest, bytes.size)
+    has_archive = has_archive or archives.is_archive(bytes)
     files.push((digest, bytes))
     if file_bytes >= limit.bytes { break }
   }
@@ -159,9 +168,9 @@ pub fn next_round(state: State, limit: RoundSize = RoundSize {}) -> Round {
     match state.targets.get(to) else panic("the targets are numbered from 0") {
       :name(name) => wanted.add_name(name)
       :file(digest) => {
-        // A larger one can't be inside any of these files.
+        // A larger one can't be inside any of these files, unless it's packed.
         size = state.file(digest).size
-        if size < largest {
+        if size < largest or has_archive {
           wanted.add_file(digest, state.read_file(digest))
           target_bytes += size
         }
@@ -171,40 +180,62 @@ pub fn next_round(state: State, limit: RoundSize = RoundSize {}) -> Round {
     to += 1
   }
 
-  Round { files, wanted, from, to, source: proof_only(state) }
+  Round { files, wanted, from, to, max_unpacked: limit.bytes, source: proof_only(state) }
 }
+
+// What was found in one file, and the names of the entries that it's inside, by their numbers.
+data Searched { digest: Digest, found: List<Finding>, names: List<(Int, List<u8>)> }
+
+fn Searched.name_bytes(self) -> Int { @names.sum(((_, name)) => name.size) }
 
 // Each file here really has been searched for each target from `from` up to `to`.
 pub type Outcome {
-  findings: List<(Digest, List<Finding>)>,
+  files: List<Searched>,
   from: Int,
   to: Int,
   pub readonly source: ProofOnly<State>,
 }
   claim @to <= coverage.target_count(@source)
-  claim every (digest, found) in @findings { coverage.is_right(@source, digest, found, @from, @to) }
-
-pub fn Round.search(self) -> Outcome {
-  claim identical(result.source, @source)
-
-  findings = List.filled_by(@files.size, i => (@files[i].0, @search_file(i)))
-  Outcome { findings, from: @from, to: @to, source: @source }
-}
-
-fn Round.search_file(self, index: Size) -> List<Finding> {
-  require index < @files.size
-  claim coverage.is_right(@source, @files[index].0, result, @from, @to)
-
-  bytes = @files[index].1
-
-  // This is why `next_round` may skip a target that's as large as its largest file.
-  prove every digest: Digest {
-    if search.has_copy(bytes, @source.bytes(digest)) { @source.bytes(digest).size < bytes.size }
-  } by {
-    search.a_copy_is_smaller(bytes, @source.bytes(digest))
+  claim every file in @files {
+    coverage.is_right(@source, file.digest, file.found, @from, @to)
   }
 
-  @wanted.find_in(bytes)
+pub fn Outcome.name_bytes(self) -> Int { @files.sum(file => file.name_bytes()) }
+
+// One archive is open at a time. The files that this doesn't get to are left for the next round.
+pub fn Round.search(self) -> Outcome {
+  claim identical(result.source, @source)
+  claim result.files.is_empty() == @files.is_empty()
+
+  var files = List<Searched>(), unpacked = 0
+  for index, (_, bytes) in @files {
+    opened = archives.open(bytes)
+    searched = @search_file(index, opened)
+    unpacked += opened.entries.sum(entry => entry.bytes.size) + searched.name_bytes()
+    files.push(searched)
+    if unpacked >= @max_unpacked { break }
+  }
+
+  Outcome { files, from: @from, to: @to, source: @source }
+}
+
+fn Round.search_file(self, index: Size, opened: Opened) -> Searched {
+  require index < @files.size
+  proved require opened == archives.opened(@files[index].1)
+  claim coverage.is_right(@source, result.digest, result.found, @from, @to)
+
+  (digest, bytes) = @files[index]
+
+  // This is why `next_round` may skip a target that's as large as its largest file.
+  prove every other: Digest {
+    if search.has_copy(bytes, @source.bytes(other)) { @source.bytes(other).size < bytes.size }
+  } by {
+    search.a_copy_is_smaller(bytes, @source.bytes(other))
+  }
+
+  found = entries.find_in(@wanted, bytes, opened.entries)
+  numbers = Set.of(found.flat_map(finding => finding.inside)).keys()
+  Searched { digest, found, names: numbers.map(number => (number, opened.names[number])) }
 }
 
 // Uploads and retirements may have come since the round began. They only add files and targets, so
@@ -216,7 +247,7 @@ pub fn record(edit state: State, outcome: Outcome) {
   claim if outcome.may_follow(old state) { coverage.is_truthful(state) }
 
   if not (outcome.from <= outcome.to <= state.targets.size()) { panic("no target is removed") }
-  for (digest, found) in outcome.findings {
+  for Searched { digest, found, names } in outcome.files {
     invariant coverage.grows_from(state, old state)
     invariant if coverage.is_well_formed(old state) { coverage.is_well_formed(state) }
     invariant if outcome.may_follow(old state) { outcome.may_follow(state) }
@@ -226,6 +257,7 @@ pub fn record(edit state: State, outcome: Outcome) {
     if file.searched != outcome.from { panic("only one round runs at a time") }
     file.searched = outcome.to
     state.files.put(digest, file)
+    add_names(edit state, digest, names)
     if not found.is_empty() {
       state.findings.put(digest, state.findings_in(digest) + found)
       watch(edit state, :file(digest))
@@ -235,6 +267,14 @@ pub fn record(edit state: State, outcome: Outcome) {
       coverage.stays_right(before, outcome.source, digest, found, outcome.from, outcome.to)
       coverage.recording_keeps_it_truthful(state, before, digest, found)
       coverage.growth_adds_up(outcome.source, before, state)
+    }
+  }
+}
+
+fn add_names(edit state: State, digest: Digest, names: [(Int, List<u8>)]) {
+  for (number, name) in names {
+    if not state.entry_names.has((digest, number)) {
+      state.entry_names.insert((digest, number), name)
     }
   }
 }

@@ -1,4 +1,5 @@
 import codec
+import /test/common/packing { gzipped }
 import ./labels
 import ./shelf { put, retire, settle }
 
@@ -58,4 +59,29 @@ test "a new name for a watched file is watched too" {
   put(edit state, "spare.png", "OLD LOGO")
   settle(edit state)
   expect found_in(state, "page.html") == [:name("spare.png")]
+}
+
+test "a file is found in an archive that's smaller than it" {
+  page = "OLD LOGO" + " ".repeat(5_000)
+  var state = State {}
+  put(edit state, "page.html", page)
+  put(edit state, "a.gz", gzipped(page))
+  put(edit state, "new.html", "Welcome")
+  retire(edit state, "page.html", "new.html")
+  settle(edit state, RoundSize { files: each(1, 100) })
+  expect found_in(state, "a.gz") == [file(page)]
+}
+
+test "a round stops once it has unpacked enough, and the next goes on from there" {
+  var state = State {}
+  for name in ["a", "b", "c"] {
+    put(edit state, name, gzipped("{name} d {" ".repeat(5_000)}"))
+  }
+
+  put(edit state, "d", gzipped("d".repeat(5_000)))
+  retire(edit state, "d", "a")
+  limit = RoundSize { bytes: 10_000 }
+  expect next_round(state, limit).search().files.size == 2
+  settle(edit state, limit)
+  expect ["a", "b", "c"].all(name => found_in(state, name).has(:name("d")))
 }

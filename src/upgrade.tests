@@ -13,7 +13,7 @@ import ./access { Role }
 import ./contents { Contents }
 import ./main
 import ./scenes { log_in, status_of, wait_for_search }
-import ./search { Finding, Target }
+import ./search { Form, Target }
 import ./shelf
 import ./state { Asset, Retirement, State }
 import ./sweep
@@ -22,6 +22,7 @@ with scenarios
 
 // What that release stored, as saved/ has it, but with no indexes.
 data OldFile { size: Size, searched: Size = 0 }
+data OldFinding { target: Target, form: Form, offset: Int, is_escaped: Bool = false }
 
 type OldState {
   assets: store.Table<Text, Asset> = store.Table(),
@@ -30,7 +31,7 @@ type OldState {
   versions: store.Table<(Text, Text), Moment> = store.Table(),
   retirements: store.Table<Text, Retirement> = store.Table(),
   targets: store.Table<Int, Target> = store.Table(),
-  findings: store.Table<Text, List<Finding>> = store.Table(),
+  findings: store.Table<Text, List<OldFinding>> = store.Table(),
 }
 
 OldState is store.Tables
@@ -63,7 +64,7 @@ fn add_old_rows(edit stored: OldState) {
   for (name, _, found) in uploads {
     (offset, is_escaped) = found else continue
     digest = state.asset(name).digest
-    finding = Finding { target: :name("Old Logo.svg"), form: :reference, offset, is_escaped }
+    finding = OldFinding { target: :name("Old Logo.svg"), form: :reference, offset, is_escaped }
     stored.findings.insert(digest, [finding])
     sweep.watch(edit state, :file(digest))
   }
