@@ -1,6 +1,7 @@
 // The changes that people make: uploading a file, and retiring an asset.
 import error
 import graph
+import ./archives
 import ./coverage
 import ./labels { Department, Digest }
 import ./search { Wanted }
@@ -35,7 +36,8 @@ pub fn upload(edit state: State, new: Upload, now: Moment) -> Asset {
   }
 
   if not state.files.has(new.digest) {
-    state.files.insert(new.digest, File { size: new.bytes.size })
+    needs_opening = archives.is_archive(new.bytes)
+    state.files.insert(new.digest, File { size: new.bytes.size, needs_opening })
     state.contents.add(new.digest, new.bytes)
   }
 

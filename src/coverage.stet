@@ -75,10 +75,12 @@ pub spec fn searched(state: State, digest: Digest) -> Int {
 
 pub spec fn target_count(state: State) -> Int { state.targets.contents().size() }
 
-// Whether every stored file is recorded as searched for every target.
+// Whether every stored file is recorded as opened, and as searched for every target.
 pub spec fn is_over(state: State) -> Bool {
   every digest: Digest {
-    if is_stored(state, digest) { searched(state, digest) >= target_count(state) }
+    if state.files.row(digest) is some(file) {
+      not file.needs_opening and file.searched >= target_count(state)
+    }
   }
 }
 

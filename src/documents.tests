@@ -1,4 +1,5 @@
 // Scenes in which archives are uploaded, searched and reported on.
+import codec
 import json
 import server/scenarios { TestClient }
 import /test/common/packing { gzipped, item, zipped }
@@ -75,5 +76,74 @@ test "retiring an archive doesn't retire its entries" {
     expect status_of(ada, "new.docx") == "clear" and status_of(ada, "all.zip") == "affected"
     expect findings_of(ada, "all.zip") == [`old.docx exact 0 ["t/1.docx"]`]
     expect ada.get("/assets/all.zip").text_at("findings.0.replace_with") == "new.docx"
+  })
+}
+
+fn expect_unreadable(client: TestClient, name: Str, problem: Str) {
+  report = client.get("/assets/{name}")
+  expect report.text_at("status") == "unreadable" and report.text_at("problem") == problem
+  download = client.get("/assets/{name}/content")
+  expect download.status() == 200 and download.header("x-brand-status") == "unreadable"
+  expect download.header("x-brand-warning").contains(problem)
+}
+
+test "what can't be opened is unreadable, even if nothing is retired" {
+  with_server(() => {
+    ada = log_in("ada")
+    _ = put_file(ada, "new.svg", "NEW LOGO")
+    sound = zipped([item("a", "hello")])
+    var wrong_crc = copy sound
+    for at in [14, sound.size - 22 - 47 + 16] { wrong_crc[at] ^= 1 }
+    add(ada, "e.zip", sound, "Legal")
+    add(ada, "d.zip", sound[..40], "Legal")
+    add(ada, "c.zip", wrong_crc, "Legal")
+    add(ada, "b.zip", zipped([item("a", "hello", method: 12)]), "Legal")
+    add(ada, "a.zip", zipped([item("a", "hello", flags: 1)]), "Legal")
+    add(ada, "page.html", `<a href="a.zip">` + codec.base64(wrong_crc))
+
+    expect_unreadable(ada, "a.zip", "encrypted")
+    expect_unreadable(ada, "b.zip", "unsupported")
+    expect_unreadable(ada, "c.zip", "damaged")
+    expect_unreadable(ada, "d.zip", "damaged")
+    expect status_of(ada, "e.zip") == "clear" and not ada.get("/assets/e.zip").contains("problem")
+    expect status_of(ada, "page.html") == "clear"
+    expect ada.get("/progress").json_at("departments.1.assets")
+      == `{"retired":0,"affected":0,"checking":0,"unreadable":4,"clear":1,"percent_clear":20}`
+    expect ada.get("/plan").body
+      == `{"is_complete":true,"steps":[],"unreadable":["a.zip","b.zip","c.zip","d.zip"]}`
+  })
+}
+
+test "an affected or retired archive stays so, and shows its problem" {
+  with_retired_logo(ada => {
+    locked = item("secret", "hello", flags: 1)
+    add(ada, "mixed.zip", zipped([locked, item("b.svg", "OLD LOGO"), item("a.svg", "OLD LOGO")]))
+    report = ada.get("/assets/mixed.zip")
+    expect report.text_at("status") == "affected" and report.text_at("problem") == "encrypted"
+    expect findings_of(ada, "mixed.zip") == [`logo.svg exact 0 ["b.svg"]`]
+    plan = ada.get("/plan")
+    expect plan.text_at("steps.0.name") == "mixed.zip" and plan.int_at("unreadable.size") == 0
+
+    expect ada.delete("/retirements/logo.svg").status() == 204
+    expect_unreadable(ada, "mixed.zip", "encrypted")
+
+    expect put_retirement(ada, "mixed.zip", "new.svg").status() == 204
+    retired = ada.get("/assets/mixed.zip")
+    expect retired.text_at("status") == "retired" and retired.text_at("problem") == "encrypted"
+
+    expect ada.delete("/retirements/mixed.zip").status() == 204
+    add(ada, "mixed.zip", zipped([item("a", "hello")]))
+    expect status_of(ada, "mixed.zip") == "clear"
+    expect not ada.get("/assets/mixed.zip").contains("problem")
+  })
+}
+
+test "archives may be four deep, and not five" {
+  with_retired_logo(ada => {
+    four = gzipped(gzipped(gzipped(gzipped("hello"))))
+    add(ada, "four.gz", four)
+    add(ada, "five.gz", gzipped(four))
+    expect status_of(ada, "four.gz") == "clear"
+    expect_unreadable(ada, "five.gz", "too_large")
   })
 }

@@ -2,12 +2,14 @@
 // stored, so none can be left behind by an upload or a retirement.
 import graph
 import ./coverage
+import ./problems { Problem }
 import ./search { Target }
 import ./state { State }
 import ./sweep
 
-// An asset is `checking` if nothing retired has been found in it, but the search isn't over.
-pub type Status = retired | affected | checking | clear
+// An asset is `checking` if nothing retired has been found in it, but the search isn't over. It's
+// `unreadable` if it would be clear, but some of its own file couldn't be opened.
+pub type Status = retired | affected | checking | unreadable | clear
 
 // A name leads to its asset's current file, and a file to what it contains or references.
 pub spec fn leads_to(state: State, outer: Target, inner: Target) -> Bool {
@@ -48,7 +50,13 @@ pub spec fn is_tainted(state: State, target: Target) -> Bool {
 pub spec fn status_of(state: State, name: Text) -> Status {
   if is_retired(state, :name(name)) { return :retired }
   if is_tainted(state, :name(name)) { return :affected }
-  if coverage.is_over(state) { :clear } else { :checking }
+  if not coverage.is_over(state) { return :checking }
+  if problem_of(state, name) is none { :clear } else { :unreadable }
+}
+
+pub spec fn problem_of(state: State, name: Text) -> Problem? {
+  asset = try state.assets.row(name)
+  (try state.files.row(asset.digest)).problem
 }
 
 pub fn inner_targets(state: State, target: Target) -> List<Target> {
@@ -178,13 +186,16 @@ pub fn Impact.status(self, state: State, name: Str) -> Status {
   claim if @is_exact(state) { result == status_of(state, name) }
   claim if result is :clear { @is_untainted(:name(name)) and sweep.is_finished(state) }
   claim (result is :retired) == is_retired(state, :name(name))
-  claim if @is_untainted(:name(name)) and sweep.is_finished(state) { result is :clear | :retired }
+  claim if @is_untainted(:name(name)) and sweep.is_finished(state) {
+    result is :clear | :unreadable | :retired
+  }
 
   if state.retirements.has(name) { return :retired }
   if @tainted.has(:name(name)) { return :affected }
 
   // It isn't enough that this file's own search is over. A file inside it may yet be affected.
-  if sweep.is_finished(state) { :clear } else { :checking }
+  if not sweep.is_finished(state) { return :checking }
+  if state.problem(name) is none { :clear } else { :unreadable }
 }
 
 // However long a chain of copies and references from a clear asset is, nothing on it is retired.

@@ -225,6 +225,7 @@ fn World.check_statuses(self) {
       :retired => expect @model.retired.has(name)
       :affected => expect tainted.has(name) and not @model.retired.has(name)
       :checking => expect not sweep.is_finished(@state) and not @model.retired.has(name)
+      :unreadable => expect false
       :clear => expect not tainted.has(name)
     }
   }

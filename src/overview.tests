@@ -21,6 +21,6 @@ test "staff see each department's progress" {
     expect reply.int_at("total.affected") == 3 and reply.int_at("departments.size") == 3
     expect reply.text_at("departments.2.department") == "Web"
     expect reply.json_at("departments.2.assets")
-      == `{"retired":0,"affected":2,"checking":0,"clear":0,"percent_clear":0}`
+      == `{"retired":0,"affected":2,"checking":0,"unreadable":0,"clear":0,"percent_clear":0}`
   })
 }

@@ -22,8 +22,9 @@ pub data Step {
   findings: List<Cause>,
 }
 
-// Until the plan is complete, the search may still add steps.
-pub data Plan is Json { is_complete: Bool, steps: List<Step> }
+// Until the plan is complete, the search may still add steps. The `unreadable` assets have to be
+// checked by hand.
+pub data Plan is Json { is_complete: Bool, steps: List<Step>, unreadable: List<Text> }
 
 pub fn make(state: State) -> Plan {
   claim result.is_complete == coverage.is_over(state)
@@ -86,6 +87,11 @@ pub fn make(state: State) -> Plan {
     every step in result.steps { report.are_true(state, step.name, step.findings) }
   }
 
+  claim every name: Text {
+    result.unreadable.has(name)
+      == (state.assets.row(name) is not none and impact.status_of(state, name) is :unreadable)
+  }
+
   names = state.assets.all().keys()
   assessed = impact.assess(state, names)
   ranks = rank_tainted(state, assessed)
@@ -107,7 +113,8 @@ pub fn make(state: State) -> Plan {
     }
   }
 
-  Plan { is_complete: sweep.is_finished(state), steps }
+  unreadable = names.filter(name => assessed.status(state, name) is :unreadable)
+  Plan { is_complete: sweep.is_finished(state), steps, unreadable }
 }
 
 spec fn is_step(state: State, name: Text) -> Bool {

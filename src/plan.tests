@@ -134,5 +134,5 @@ test "a plan takes memory in proportion to its steps, however many assets have h
 }
 
 test "an empty store has an empty plan" {
-  expect make(State {}) == Plan { is_complete: true, steps: [] }
+  expect make(State {}) == Plan { is_complete: true, steps: [], unreadable: [] }
 }

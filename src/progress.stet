@@ -11,6 +11,7 @@ pub data Counts {
   retired: Size = 0,
   affected: Size = 0,
   checking: Size = 0,
+  unreadable: Size = 0,
   clear: Size = 0,
   percent_clear: Int,
 }
@@ -74,8 +75,9 @@ spec fn Counts.are_of(self, statuses: [Status]) -> Bool {
   @retired == statuses.count_of(:retired)
     and @affected == statuses.count_of(:affected)
     and @checking == statuses.count_of(:checking)
+    and @unreadable == statuses.count_of(:unreadable)
     and @clear == statuses.count_of(:clear)
-    and (@percent_clear == 100) == (@affected + @checking == 0)
+    and (@percent_clear == 100) == (@affected + @checking + @unreadable == 0)
 }
 
 fn count(statuses: [Status]) -> Counts {
@@ -87,8 +89,9 @@ fn count(statuses: [Status]) -> Counts {
   retired = statuses.count(status => status is :retired)
   affected = statuses.count(status => status is :affected)
   checking = statuses.count(status => status is :checking)
+  unreadable = statuses.count(status => status is :unreadable)
   clear = statuses.count(status => status is :clear)
-  in_use = affected + checking + clear
+  in_use = affected + checking + unreadable + clear
   percent_clear = if in_use == 0 { 100 } else { clear * 100 / in_use }
-  Counts { retired, affected, checking, clear, percent_clear }
+  Counts { retired, affected, checking, unreadable, clear, percent_clear }
 }

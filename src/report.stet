@@ -5,6 +5,7 @@ import ./coverage
 import ./guarantees
 import ./impact { Impact, Status }
 import ./labels { Digest }
+import ./problems { Problem }
 import ./search { Finding, Target }
 import ./state { State }
 
@@ -142,6 +143,7 @@ pub data Report is Json {
   sha256: Digest,
   uploaded_at: Moment,
   status: Status,
+  problem: Problem?,
   replace_with: Text?,
   findings: List<Cause>,
 }
@@ -150,6 +152,7 @@ pub data Report is Json {
 pub fn describe(state: State, assessed: Impact, name: Str) -> Report {
   claim result.name == name and state.assets.row(name)?.digest == result.sha256
   claim if assessed.is_exact(state) { result.status == impact.status_of(state, name) }
+  claim result.problem == impact.problem_of(state, name)
   claim if guarantees.is_valid(state) { are_true(state, name, result.findings) }
   claim if guarantees.is_valid(state) { name_needed_successors(state, name, result.findings) }
 
@@ -162,6 +165,7 @@ pub fn describe(state: State, assessed: Impact, name: Str) -> Report {
     sha256: asset.digest,
     uploaded_at: asset.uploaded_at,
     status,
+    problem: state.problem(name),
     replace_with: catalog.replacement(state, name),
     findings: if status is :affected { causes(state, assessed, name) } else { [] },
   }

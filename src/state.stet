@@ -3,6 +3,7 @@ import server/saved_state { Tx }
 import server/store
 import ./access { Role }
 import ./contents { Contents }
+import ./problems { Problem }
 import ./search { Finding, Target }
 import ./labels { Department, Digest, Name }
 import ./coverage
@@ -24,7 +25,18 @@ pub AssetIndexes is store.Indexes<Text, Asset> {
 
 // Some bytes that were uploaded, under one name or several. They're never changed or removed, and
 // have been searched for the first `searched` targets.
-pub data File { size: Size, searched: Size = 0 }
+// An archive has to be opened even if there are none, to learn whether it has a `problem`.
+pub data File {
+  size: Size,
+  searched: Size = 0,
+  needs_opening: Bool = false,
+  problem: Problem? = none,
+}
+
+// How far its search has come. Opening it comes before the first target.
+pub fn File.stage(self) -> Int {
+  if @needs_opening { -1 } else { @searched }
+}
 
 // An earlier release's search saw through less, so its count and its findings are dropped as the
 // store opens. Whenever the search changes, raise this version and rename the table of findings.
@@ -32,7 +44,7 @@ pub File is store.Row {
   version = 3
   fn upgrade(take old: FileV2) -> File {
     _ = old.searched
-    File { size: old.size, searched: 0 }
+    File { size: old.size, searched: 0, needs_opening: true }
   }
 }
 
@@ -49,10 +61,10 @@ pub FileV2 is store.Row {
 data FileV1 { size: Size, searched: Size = 0 }
 pub FileV1 is store.Row
 
-pub data FileIndexes { searched: store.Index<Int> }
+pub data FileIndexes { stage: store.Index<Int> }
 
 pub FileIndexes is store.Indexes<Digest, File> {
-  fn add_keys(edit self, _digest: Digest, file: File) { @searched.add(file.searched) }
+  fn add_keys(edit self, _digest: Digest, file: File) { @stage.add(file.stage()) }
 }
 
 pub data VersionIndexes { digest: store.Index<Digest> }
@@ -106,6 +118,9 @@ pub fn State.asset(self, name: Str) -> Asset {
 pub fn State.file(self, digest: Str) -> File {
   @files.get(digest) else panic("a digest that's stored is a file's")
 }
+
+// Returns why some of the asset's file couldn't be opened, once that has been tried.
+pub fn State.problem(self, name: Str) -> Problem? { @file(@asset(name).digest).problem }
 
 pub spec fn State.bytes(self, digest: Digest) -> [u8] {
   @contents.bytes(digest, @files.row(digest)?.size else 0)

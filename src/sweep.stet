@@ -9,8 +9,9 @@ import ./archives { Opened }
 import ./coverage
 import ./entries
 import ./labels { Digest }
+import ./problems { Problem }
 import ./search { Finding, Target, Wanted }
-import ./state { State }
+import ./state { File, State }
 
 pub fn is_watched(state: State, target: Target) -> Bool {
   claim result == coverage.is_target(state, target)
@@ -70,23 +71,24 @@ fn add_target(edit state: State, target: Target) -> Bool {
   true
 }
 
-// Returns how many targets every file has been searched for.
-fn least_searched(state: State) -> Int {
+// Returns the stage of the file that's furthest behind.
+fn least_stage(state: State) -> Int {
   claim every digest: Digest {
-    if coverage.is_stored(state, digest) { result <= coverage.searched(state, digest) }
+    if state.files.row(digest) is some(file) { result <= file.stage() }
   }
 
-  claim result == coverage.target_count(state)
-    or any digest: Digest { state.files.row(digest)?.searched == result }
+  claim result == coverage.target_count(state) or any digest: Digest {
+    state.files.row(digest) is some(file) and file.stage() == result
+  }
 
-  slowest = state.files.all_by(it => it.searched).limit(1).values()
-  if slowest is [file] { file.searched } else { state.targets.size() }
+  slowest = state.files.all_by(it => it.stage).limit(1).values()
+  if slowest is [file] { file.stage() } else { state.targets.size() }
 }
 
 pub fn is_finished(state: State) -> Bool {
   claim result == coverage.is_over(state)
 
-  least_searched(state) >= state.targets.size()
+  least_stage(state) >= state.targets.size()
 }
 
 // These bound a round's memory and the size of the change that saves it. The files and the targets
@@ -137,12 +139,14 @@ spec fn is_covered(state: State, number: Int, files: [(Digest, List<u8>)], wante
 
 pub fn next_round(state: State, limit: RoundSize = RoundSize {}) -> Round {
   claim identical(result.source, state)
-  claim coverage.is_over(state) or (result.from < result.to and not result.files.is_empty())
+  claim coverage.is_over(state) or not result.files.is_empty()
+  claim coverage.is_over(state) or result.from < result.to or coverage.target_count(state) == 0
 
-  from = least_searched(state)
+  stage = least_stage(state)
+  from = max(stage, 0)
   if from > state.targets.size() { panic("a file is only searched for targets that exist") }
   var files = List<(Digest, List<u8>)>(), file_bytes = 0, largest = 0, has_archive = false
-  digests = state.files.all_with_key(it => it.searched, from).limit(limit.files).keys()
+  digests = state.files.all_with_key(it => it.stage, stage).limit(limit.files).keys()
   for done, digest in digests {
     invariant files.size == done
     invariant has_stored_bytes(state, files)
@@ -184,7 +188,12 @@ pub fn next_round(state: State, limit: RoundSize = RoundSize {}) -> Round {
 }
 
 // What was found in one file, and the names of the entries that it's inside, by their numbers.
-data Searched { digest: Digest, found: List<Finding>, names: List<(Int, List<u8>)> }
+data Searched {
+  digest: Digest,
+  found: List<Finding>,
+  names: List<(Int, List<u8>)>,
+  problem: Problem?,
+}
 
 fn Searched.name_bytes(self) -> Int { @names.sum(((_, name)) => name.size) }
 
@@ -235,7 +244,12 @@ fn Round.search_file(self, index: Size, opened: Opened) -> Searched {
 
   found = entries.find_in(@wanted, bytes, opened.entries)
   numbers = Set.of(found.flat_map(finding => finding.inside)).keys()
-  Searched { digest, found, names: numbers.map(number => (number, opened.names[number])) }
+  Searched {
+    digest,
+    found,
+    names: numbers.map(number => (number, opened.names[number])),
+    problem: opened.problem,
+  }
 }
 
 // Uploads and retirements may have come since the round began. They only add files and targets, so
@@ -247,16 +261,15 @@ pub fn record(edit state: State, outcome: Outcome) {
   claim if outcome.may_follow(old state) { coverage.is_truthful(state) }
 
   if not (outcome.from <= outcome.to <= state.targets.size()) { panic("no target is removed") }
-  for Searched { digest, found, names } in outcome.files {
+  for Searched { digest, found, names, problem } in outcome.files {
     invariant coverage.grows_from(state, old state)
     invariant if coverage.is_well_formed(old state) { coverage.is_well_formed(state) }
     invariant if outcome.may_follow(old state) { outcome.may_follow(state) }
 
     spec before = state
-    var file = state.file(digest)
+    file = state.file(digest)
     if file.searched != outcome.from { panic("only one round runs at a time") }
-    file.searched = outcome.to
-    state.files.put(digest, file)
+    state.files.put(digest, File { ..file, searched: outcome.to, needs_opening: false, problem })
     add_names(edit state, digest, names)
     if not found.is_empty() {
       state.findings.put(digest, state.findings_in(digest) + found)

@@ -85,3 +85,13 @@ test "a round stops once it has unpacked enough, and the next goes on from there
   settle(edit state, limit)
   expect ["a", "b", "c"].all(name => found_in(state, name).has(:name("d")))
 }
+
+test "with nothing retired, only an archive leaves the search with work to do" {
+  var state = State {}
+  put(edit state, "a.txt", "hello")
+  expect is_finished(state)
+  put(edit state, "a.gz", gzipped("hello"))
+  expect not is_finished(state) and shelf.status(state, "a.gz") == :checking
+  settle(edit state)
+  expect shelf.status(state, "a.gz") == :clear
+}

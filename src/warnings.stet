@@ -16,6 +16,7 @@ pub fn notice_for(state: State, name: Text) -> Notice {
     :retired => "This file is retired. Use {replacement(state, name)} instead."
     :affected => affected_warning(state, assessed, name)
     :checking => "The search for retired assets isn't over, so this file may still have one."
+    :unreadable => unreadable_warning(state, name)
     :clear => none
   }
 
@@ -27,6 +28,11 @@ fn affected_warning(state: State, assessed: Impact, name: Str) -> Text {
   nearest = assessed.reached.filter_map(target => impact.retired_asset(state, target))[0]
   "This file still contains or references the retired {nearest.percent_encode()}, "
     + "which {replacement(state, nearest)} replaces. See /assets/{name.percent_encode()}"
+}
+
+fn unreadable_warning(state: State, name: Str) -> Text {
+  problem = state.problem(name) else panic("an unreadable asset has a problem")
+  "Some of this archive couldn't be opened ({problem.name}), so it may still have a retired asset."
 }
 
 fn replacement(state: State, retired: Str) -> Text {
