@@ -2,7 +2,7 @@
 //
 // Pages often reference each other, and then no order suits every link. In such a cycle, copies
 // still decide. Even copies form a cycle if two assets hold earlier versions of each other, and
-// then the smaller file goes first, since a file is smaller than one that has a copy of it.
+// then the lighter file goes first, since a file is lighter than one that has a copy of it.
 part proofs/order
 
 import graph { Graph }
@@ -16,42 +16,67 @@ pub type Link = (Int, Int)
 pub type Group = (Int, Int, Int)
 
 // Nodes are in order of their ranks.
-pub data Rank { group: Group, copy_group: Int, size: Int }
+pub data Rank { group: Group, copy_group: Int, weight: Int }
 
-pub fn Rank.key(self) -> (Group, Int, Int) { (@group, @copy_group, @size) }
+pub fn Rank.key(self) -> (Group, Int, Int) { (@group, @copy_group, @weight) }
 
-// Returns a rank for each node, given each one's size. A hint is a link that gives way in a cycle,
-// so it can't cost a copy or a reference its place. A wish gives way to a hint too.
+// Returns a rank for each node, given each one's weight. A hint is a link that gives way in a
+// cycle, so it can't cost a copy or a reference its place. A wish gives way to a hint too.
 pub fn ranks(
-  sizes: [Int],
+  weights: [Int],
   copies: [Link],
   references: [Link],
   hints: [Link] = [],
   wishes: [Link] = [],
 ) -> List<Rank> {
-  claim result.size == sizes.size
+  claim result.size == weights.size
   claim every link in copies + references { result[link.1].group <= result[link.0].group }
   claim every link in copies { result[link.1].copy_group <= result[link.0].copy_group }
-  claim every node, size in sizes { result[node].size == size }
+  claim every node, weight in weights { result[node].weight == weight }
   claim every link in copies {
-    if sizes[link.1] < sizes[link.0] { result[link.1].key() < result[link.0].key() }
+    if weights[link.1] < weights[link.0] { result[link.1].key() < result[link.0].key() }
   }
 
   claim numbers_cycles(result.map(rank => rank.group.0), copies + references + hints + wishes)
   claim numbers_cycles(result.map(rank => rank.group.1), copies + references + hints)
   claim numbers_cycles(result.map(rank => rank.group.2), copies + references)
 
-  with_wishes = cycle_numbers(sizes.size, copies + references + hints + wishes)
-  with_hints = cycle_numbers(sizes.size, copies + references + hints)
-  groups = cycle_numbers(sizes.size, copies + references)
-  copy_groups = cycle_numbers(sizes.size, copies)
-  List.filled_by(sizes.size, node => {
+  with_wishes = cycle_numbers(weights.size, copies + references + hints + wishes)
+  with_hints = cycle_numbers(weights.size, copies + references + hints)
+  groups = cycle_numbers(weights.size, copies + references)
+  copy_groups = cycle_numbers(weights.size, copies)
+  List.filled_by(weights.size, node => {
     Rank {
       group: (with_wishes[node], with_hints[node], groups[node]),
       copy_group: copy_groups[node],
-      size: sizes[node],
+      weight: weights[node],
     }
   })
+}
+
+// Returns each node's size, raised as far as it takes to be over that of each node that it holds.
+// Nodes that hold each other weigh the same.
+pub fn weights_from(sizes: [Int], holds: [Link]) -> List<Int> {
+  claim result.size == sizes.size
+  claim every link in holds { result[link.1] <= result[link.0] }
+  claim every part: Part {
+    if part.has.size == sizes.size and part.is_closed(holds) {
+      every link in holds {
+        if result[link.1] == result[link.0] { part.has.get(link.1) == part.has.get(link.0) }
+      }
+    }
+  }
+
+  cycles = cycle_numbers(sizes.size, holds)
+  var by_cycle = List.filled(sizes.size, 0)
+  for node, size in sizes { by_cycle[cycles[node]] = max(by_cycle[cycles[node]], size) }
+
+  // A link leads to an earlier cycle, whose weight is settled by then.
+  for (outer, inner) in holds.map(link => (cycles[link.0], cycles[link.1])).sorted() {
+    if inner != outer { by_cycle[outer] = max(by_cycle[outer], by_cycle[inner] + 1) }
+  }
+
+  cycles.map(cycle => by_cycle[cycle])
 }
 
 // Some of the nodes: `has` says of each whether it's among them.

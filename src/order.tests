@@ -12,7 +12,7 @@ test "in a cycle, a copy counts for more than a reference or a size" {
   expect in_order([2, 1], [(1, 0)], [(0, 1)]) == [0, 1]
 }
 
-test "in a cycle of copies, the smaller file comes first" {
+test "in a cycle of copies, the lighter file comes first" {
   expect in_order([2, 1], [(0, 1), (1, 0)], []) == [1, 0]
   expect in_order([1, 2], [(0, 1), (1, 0)], []) == [0, 1]
 }
@@ -43,6 +43,12 @@ test "a wish is followed, unless it would make a cycle with a link or a hint" {
   }
 
   expect ranked[inner].group < ranked[outer].group
+}
+
+test "a node weighs its size, unless it holds one that's as heavy" {
+  expect weights_from([30, 20, 10], [(0, 1), (1, 2)]) == [30, 20, 10]
+  expect weights_from([10, 20, 30], [(0, 1), (1, 2)]) == [32, 31, 30]
+  expect weights_from([1, 5, 7, 2], [(0, 1), (1, 2), (2, 1), (3, 3)]) == [8, 7, 7, 2]
 }
 
 type Node = Int where 0 <= it < 5

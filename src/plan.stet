@@ -6,6 +6,7 @@ import ./coverage
 import ./guarantees
 import ./impact { Chain, Impact }
 import ./labels { Digest }
+import ./nesting
 import ./order { Group, Link, Rank }
 import ./report { Cause, Report }
 import ./search { Target }
@@ -38,12 +39,11 @@ pub fn make(state: State) -> Plan {
     every i in 0..j { result.steps[i].name != result.steps[j].name }
   }
 
-  // An asset comes after each one that it has a copy of, at any depth, even in a cycle.
-  claim if guarantees.is_valid(state) {
-    every i, outer in result.steps {
-      every j, inner in result.steps {
-        if embeds(state, outer.name, inner.name) { j < i }
-      }
+  // An asset comes after each one that it has a copy of, at any depth, even in a cycle. Only
+  // files that hold each other may come in any order.
+  claim every i, outer in result.steps {
+    every j, inner in result.steps {
+      if embeds(state, outer.name, inner.name) { j < i or embeds(state, inner.name, outer.name) }
     }
   }
 
@@ -244,9 +244,11 @@ fn rank_tainted(state: State, assessed: Impact) -> Map<Target, Rank> {
   proved require assessed.is_exact(state) and reaches_each_asset(state, assessed)
   claim every target: Target { result.has(target) == assessed.tainted.has(target) }
   claim follows_links(state, result) and follows_waits(state, result)
+  claim follows_nesting(state, result)
 
   targets = assessed.tainted.keys()
-  by_node = rank_nodes(state, nodes_for(targets))
+  weights = nesting.weigh(state, Set.of(targets.map(target => file_of(state, target))))
+  by_node = rank_nodes(state, nodes_for(targets), weights)
   ranks = own_ranks(targets, by_node)
   proof links_are_followed(state, assessed, by_node, ranks)
   proof waits_are_followed(state, assessed, by_node, ranks)
@@ -279,10 +281,16 @@ fn copies_of(targets: [Target]) -> List<Node> {
   targets.filter_map(target => if target is :file(digest) { Node.copy_of(digest) } else { none })
 }
 
-fn rank_nodes(state: State, nodes: [Node]) -> Map<Node, Rank> {
+fn rank_nodes(state: State, nodes: [Node], weights: Map<Digest, Int>) -> Map<Node, Rank> {
   proved require every node in nodes { is_tainted_node(state, node) }
   claim every node: Node { result.has(node) == nodes.has(node) }
   claim follows_node_links(state, result)
+  claim every target: Target {
+    if result.get(:itself(target)) is some(rank) {
+      weights.get(file_in(state, target)) == some(rank.weight)
+    }
+  }
+
   claim every strength: Strength { has_true_levels(state, strength, result) }
 
   numbers = number_each(nodes)
@@ -291,7 +299,13 @@ fn rank_nodes(state: State, nodes: [Node]) -> Map<Node, Rank> {
   hints = links(numbers, nodes.map(node => hints_for(state, node)))
   replacements = report.replacements(state)
   wishes = links(numbers, nodes.map(node => successors_for(state, replacements, node)))
-  ranks = order.ranks(nodes.map(node => size_of(state, node)), copies, references, hints, wishes)
+  ranks = order.ranks(
+    nodes.map(node => weight_of(state, weights, node)),
+    copies,
+    references,
+    hints,
+    wishes,
+  )
   prove every outer: Node, inner: Node {
     if numbers.get(outer) is some(from) and numbers.get(inner) is some(to) {
       (if is_copy_link(state, outer, inner) { copies.has((from, to)) })
@@ -317,17 +331,14 @@ fn rank_nodes(state: State, nodes: [Node]) -> Map<Node, Rank> {
 }
 
 spec fn follows_node_links(state: State, ranks: Map<Node, Rank>) -> Bool {
-  (every target: Target {
-    if ranks.get(:itself(target)) is some(rank) { rank.size == size_in(state, target) }
-  })
-    and every outer: Node, inner: Node {
-      if ranks.get(outer) is some(later) and ranks.get(inner) is some(earlier) {
-        (if is_reference_link(state, outer, inner) { earlier.group <= later.group })
-          and if is_copy_link(state, outer, inner) {
-            earlier.group <= later.group and earlier.copy_group <= later.copy_group
-          }
-      }
+  every outer: Node, inner: Node {
+    if ranks.get(outer) is some(later) and ranks.get(inner) is some(earlier) {
+      (if is_reference_link(state, outer, inner) { earlier.group <= later.group })
+        and if is_copy_link(state, outer, inner) {
+          earlier.group <= later.group and earlier.copy_group <= later.copy_group
+        }
     }
+  }
 }
 
 fn number_each(nodes: [Node]) -> Map<Node, Int> {
@@ -462,29 +473,32 @@ spec fn is_retired_name(state: State, target: Target) -> Bool {
 // Whether no link leads to a later group, and no copy to a later copy group, except from a retired
 // name.
 spec fn follows_links(state: State, ranks: Map<Target, Rank>) -> Bool {
-  (every target: Target {
-    if ranks.get(target) is some(rank) { rank.size == size_in(state, target) }
-  })
-    and every outer: Target, inner: Target {
-      if ranks.get(outer) is some(later)
-          and ranks.get(inner) is some(earlier)
-          and not is_retired_name(state, outer) {
-        (if impact.leads_to(state, outer, inner) { earlier.group <= later.group })
-          and if has_copy_of(state, outer, inner) {
-            earlier.group <= later.group and earlier.copy_group <= later.copy_group
-          }
-      }
+  every outer: Target, inner: Target {
+    if ranks.get(outer) is some(later)
+        and ranks.get(inner) is some(earlier)
+        and not is_retired_name(state, outer) {
+      (if impact.leads_to(state, outer, inner) { earlier.group <= later.group })
+        and if has_copy_of(state, outer, inner) {
+          earlier.group <= later.group and earlier.copy_group <= later.copy_group
+        }
     }
+  }
 }
 
-spec fn size_in(state: State, target: Target) -> Int {
-  match target {
-    :name(name) => if state.assets.row(name) is some(asset) {
-      state.bytes(asset.digest).size
-    } else {
-      0
+// Whether a name weighs what its file does, and a copied file less than its container, unless it
+// holds that too.
+spec fn follows_nesting(state: State, ranks: Map<Target, Rank>) -> Bool {
+  every outer: Target, inner: Target {
+    if ranks.get(outer) is some(later)
+        and ranks.get(inner) is some(earlier)
+        and inner is :file(copied)
+        and impact.leads_to(state, outer, inner) {
+      match outer {
+        :name(_) => earlier.weight == later.weight
+        :file(container) => earlier.weight < later.weight
+          or (earlier.weight == later.weight and nesting.holds(state, copied, container))
+      }
     }
-    :file(digest) => state.bytes(digest).size
   }
 }
 
@@ -499,11 +513,27 @@ spec fn has_copy_of(state: State, outer: Target, inner: Target) -> Bool {
   }
 }
 
-fn size_of(state: State, node: Node) -> Int {
-  claim if node is :itself(target) { result == size_in(state, target) }
+spec fn file_in(state: State, target: Target) -> Digest {
+  match target {
+    :name(name) => state.assets.row(name)?.digest else ""
+    :file(digest) => digest
+  }
+}
+
+fn file_of(state: State, target: Target) -> Digest {
+  claim result == file_in(state, target)
+
+  match target {
+    :name(name) => state.asset(name).digest
+    :file(digest) => digest
+  }
+}
+
+fn weight_of(state: State, weights: Map<Digest, Int>, node: Node) -> Int {
+  claim if node is :itself(target) { weights.get(file_in(state, target)) == some(result) }
 
   match node {
-    :itself(:name(name)) => state.file(state.asset(name).digest).size
-    :itself(:file(digest)) | :copy_of(digest) => state.file(digest).size
+    :itself(target) => weights[file_of(state, target)]
+    :copy_of(digest) => weights[digest]
   }
 }

@@ -1,5 +1,7 @@
 import codec
 import tasks
+import /test/common/packing { gzipped, item, zipped }
+import ./search { Finding }
 import ./shelf { put, rebranding, retire, settle }
 
 fn names_in(plan: Plan) -> List<Text> { plan.steps.map(step => step.name) }
@@ -113,6 +115,64 @@ test "a wait for a successor gives way to one for an asset that once had a copie
   plan = make(state)
   expect names_in(plan).ends_with(["b.html", "new.png"])
   expect not plan.steps.any(step => step.in_cycle)
+}
+
+test "a page comes before a smaller archive that holds it, even if it links to that" {
+  var state = with_retired_logo()
+  page = `OLD LOGO <a href="a.zip">` + " ".repeat(5_000)
+  archive = zipped([item("p.html", page)])
+  expect archive.size < 300
+  put(edit state, "page.html", page)
+  put(edit state, "a.zip", archive)
+  settle(edit state)
+  plan = make(state)
+  expect names_in(plan) == ["page.html", "a.zip"] and plan.steps.all(step => step.in_cycle)
+  expect plan.steps[1].findings.any(it => {
+    (it.asset, it.kind, it.offset) == ("page.html", :exact, 0) and it.inside == ["p.html"]
+  })
+}
+
+test "a page comes before a smaller archive that holds it, even if it holds an earlier version" {
+  var state = with_retired_logo()
+  earlier = gzipped("logo.png")
+  page = codec.base64(earlier) + " ".repeat(5_000)
+  put(edit state, "a.gz", earlier)
+  put(edit state, "page.html", page)
+  put(edit state, "a.gz", gzipped(page))
+  settle(edit state)
+  expect names_in(make(state)) == ["page.html", "a.gz"]
+}
+
+// Records what the search would find if one archive had been crafted to have another as its entry.
+fn add_crafted_copy(edit state: State, outer: Str, inner: Str) {
+  digest = state.asset(outer).digest
+  target = Target.file(state.asset(inner).digest)
+  finding = Finding { target, form: :exact, offset: 0, inside: [0] }
+  state.findings.put(digest, state.findings_in(digest) + [finding])
+}
+
+test "archives that hold themselves or each other are steps, and come before their containers" {
+  var state = with_retired_logo()
+  for name in ["b.gz", "c.gz"] { put(edit state, name, gzipped("{name[..1]}, logo.png")) }
+  put(edit state, "a.txt", codec.base64(gzipped("b, logo.png")))
+  settle(edit state)
+  for outer in ["b.gz", "c.gz"] {
+    for inner in ["b.gz", "c.gz"] { add_crafted_copy(edit state, outer, inner) }
+  }
+
+  plan = make(state)
+  expect names_in(plan)[..2].sorted() == ["b.gz", "c.gz"] and names_in(plan)[2] == "a.txt"
+  expect plan.steps.map(step => step.in_cycle) == [true, true, false]
+}
+
+test "a retired archive that holds itself is one finding under another name" {
+  var state = with_retired_logo()
+  for name in ["old.gz", "same.gz"] { put(edit state, name, gzipped("logo.png")) }
+  retire(edit state, "old.gz", "new.png")
+  settle(edit state)
+  add_crafted_copy(edit state, "old.gz", "old.gz")
+  copies = make(state).steps[0].findings.filter(it => it.kind is :exact)
+  expect copies.size == 1 and copies[0].inside == [""]
 }
 
 type Sharing = current | earlier | retired

@@ -4,6 +4,7 @@ part of plan
 spec fn is_ranking(state: State, assessed: Impact, ranks: Map<Target, Rank>) -> Bool {
   assessed.is_exact(state)
     and follows_links(state, ranks)
+    and follows_nesting(state, ranks)
     and every target: Target { ranks.has(target) == assessed.tainted.has(target) }
 }
 
@@ -21,13 +22,12 @@ proof fn steps_are_ranked(state: State, assessed: Impact, ranks: Map<Target, Ran
     }
 
     prove every chain: Chain {
-      if guarantees.is_valid(state)
-          and is_step(state, outer)
+      if is_step(state, outer)
           and is_step(state, inner)
           and is_copy_chain(state, chain.targets, outer, inner)
           and ranks.get(:name(outer)) is some(later)
           and ranks.get(:name(inner)) is some(earlier) {
-        is_before(earlier, later)
+        is_before(state, earlier, later, outer, inner)
       }
     } by {
       copy_ranks_first(state, assessed, ranks, chain.targets, outer, inner)
@@ -38,19 +38,16 @@ proof fn steps_are_ranked(state: State, assessed: Impact, ranks: Map<Target, Ran
 spec fn is_ranked_right(state: State, ranks: Map<Target, Rank>, outer: Text, inner: Text) -> Bool {
   if ranks.get(:name(outer)) is some(later) and ranks.get(:name(inner)) is some(earlier) {
     (if depends_on(state, outer, inner) { earlier.group <= later.group })
-      and if guarantees.is_valid(state)
-          and is_step(state, outer)
-          and is_step(state, inner)
-          and embeds(state, outer, inner) {
-            is_before(earlier, later)
-          }
+      and if is_step(state, outer) and is_step(state, inner) and embeds(state, outer, inner) {
+        is_before(state, earlier, later, outer, inner)
+      }
   }
 }
 
-spec fn is_before(earlier: Rank, later: Rank) -> Bool {
+spec fn is_before(state: State, earlier: Rank, later: Rank, outer: Text, inner: Text) -> Bool {
   earlier.group <= later.group
     and earlier.copy_group <= later.copy_group
-    and earlier.size < later.size
+    and (earlier.weight < later.weight or embeds(state, inner, outer))
 }
 
 proof fn dependency_ranks_no_later(
@@ -85,12 +82,12 @@ proof fn copy_ranks_first(
   outer: Text,
   inner: Text,
 ) {
-  require is_ranking(state, assessed, ranks) and guarantees.is_valid(state)
+  require is_ranking(state, assessed, ranks)
   require is_step(state, outer)
     and is_step(state, inner)
     and is_copy_chain(state, chain, outer, inner)
   require ranks.has(:name(outer)) and ranks.has(:name(inner))
-  claim is_before(ranks[:name(inner)], ranks[:name(outer)])
+  claim is_before(state, ranks[:name(inner)], ranks[:name(outer)], outer, inner)
 
   // The file that holds the copy has a link of its own to the inner asset's name.
   (holder, copied) = (chain[chain.size - 2], chain[chain.size - 1])
@@ -98,7 +95,7 @@ proof fn copy_ranks_first(
   impact.taint_spreads(state, holder, copied)
   prove has_copy_of(state, holder, :name(inner))
   ranks_fall_along(state, assessed, ranks, [Target.name(outer)] + chain[..chain.size - 1])
-  sizes_fall_along(state, chain)
+  weights_fall_along(state, assessed, ranks, chain)
 }
 
 proof fn ranks_fall_along(
@@ -124,14 +121,27 @@ proof fn ranks_fall_along(
   }
 }
 
-proof fn sizes_fall_along(state: State, chain: [Target]) {
-  require guarantees.is_valid(state) and impact.is_chain(state, chain)
-  require chain.size > 1 and every target in chain { target is :file(_) }
+proof fn weights_fall_along(
+  state: State,
+  assessed: Impact,
+  ranks: Map<Target, Rank>,
+  chain: [Target],
+) {
+  require is_ranking(state, assessed, ranks) and impact.is_chain(state, chain)
+  require every target in chain { target is :file(_) }
+  require assessed.reached.has(chain[0]) and impact.is_tainted(state, chain[chain.size - 1])
   decreases chain.size
-  claim size_in(state, chain[chain.size - 1]) < size_in(state, chain[0])
+  claim ranks.get(chain[0]) is some(first)
+    and ranks.get(chain[chain.size - 1]) is some(last)
+    and last.weight <= first.weight
+    and if last.weight == first.weight {
+      nesting.holds(state, file_in(state, chain[chain.size - 1]), file_in(state, chain[0]))
+    }
 
-  guarantees.no_link_is_made_up(state, chain[0], chain[1])
-  if chain.size > 2 { sizes_fall_along(state, chain[1..]) }
+  if chain.size > 1 {
+    weights_fall_along(state, assessed, ranks, chain[1..])
+    impact.taint_spreads(state, chain[0], chain[1])
+  }
 }
 
 proof fn links_are_followed(
