@@ -33,6 +33,10 @@ pub fn upload(api: web.Client, name: Str, bytes: [u8]) -> u16? {
   api.send("/assets/{name}?department=Web", request).status()
 }
 
+pub fn add(api: web.Client, name: Str, bytes: [u8]) {
+  check(upload(api, name, bytes) == 201, "a new asset is stored")
+}
+
 pub fn finished_plan(api: web.Client) -> json.Doc {
   for _ in 0..600 {
     if json.parse(api.get("/progress").body).at("is_complete").bool() {

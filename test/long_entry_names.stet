@@ -1,0 +1,51 @@
+// Checks that the search ends when its findings are inside entries with the longest names.
+import codec
+import exec
+import web
+import ./common/packing { gzipped, item }
+import ./common/steps { add, check, finished_plan, log_in, retire_logo, start }
+
+// Writes a ZIP whose entries have the longest name in its directory, and none in their own headers.
+fn with_long_names(contents: [List<u8>]) -> List<u8> {
+  var entries = List<u8>(), records = List<u8>()
+  for bytes in contents {
+    packed = packing.deflated(bytes)
+    sizes = packing.sizes_of(bytes, packed)
+    records.append(packing.record(item("!".repeat(0xffff), ""), sizes, entries.size))
+    entries.append(packing.header(item("", ""), sizes) + packed)
+  }
+
+  packing.with_directory(entries, records, contents.size)
+}
+
+// Each finding is under three names of its own, and one change to the store can't hold them all.
+fn check_long_names(api: web.Client) {
+  var texts = List<Text>()
+  for i in 0..125 {
+    page = "<page {i}>logo.png"
+    add(api, "page-{i}.html", page)
+    texts.extend([page, codec.base64(page), "page-{i}.html"])
+  }
+
+  _ = finished_plan(api)
+  nested = texts.map(text => with_long_names([with_long_names([copy text.bytes])]))
+  add(api, "names.gz", gzipped(with_long_names(nested)))
+  step = finished_plan(api)
+      .at("steps")
+      .items()
+      .first_where(it => it.at("name").text() == "names.gz")
+    else panic("it's a step")
+  findings = step.at("findings").items()
+  check(findings.count() > texts.size, "it has each page's copies and name")
+  check(findings.all(it => it.at("inside").item(3).text().size == 0xffff), "the names are whole")
+}
+
+fn main() {
+  server = start()
+  api = log_in()
+  add(api, "logo.png", "OLD LOGO")
+  add(api, "new.png", "the new logo")
+  retire_logo(api)
+  check_long_names(api)
+  _ = exec.stop(server, :term, 10s)
+}
