@@ -1,4 +1,4 @@
-// Starts the server on data that the release before it saved, whose search saw through less.
+// Starts the server on data that the first release saved, whose search saw through less.
 import cores
 import server/auth
 import server/http { Anyone, NoLimit, Request }
