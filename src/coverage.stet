@@ -3,6 +3,7 @@
 import ./archives { Opened }
 import ./entries
 import ./labels { Digest }
+import ./problems { Problem }
 import ./search { Finding, Target }
 import ./state { State }
 
@@ -116,7 +117,10 @@ pub proof fn a_new_server_starts_right() {
 // An upgrade leaves this, so nothing rests on what an earlier release's search found or missed.
 pub proof fn an_unsearched_store_is_truthful(state: State) {
   require every digest: Digest {
-    searched(state, digest) == 0 and state.findings.row(digest) is none
+    searched(state, digest) == 0
+      and state.findings.row(digest) is none
+      and state.files.row(digest)?.needs_opening != false
+      and every number: Int { state.entry_names.row((digest, number)) is none }
   }
 
   claim is_truthful(state)
@@ -176,16 +180,55 @@ pub spec fn is_truthful(state: State) -> Bool {
 }
 
 pub spec fn has_true_record(state: State, digest: Digest) -> Bool {
-  if is_stored(state, digest) {
-    is_right(state, digest, findings_of(state, digest), 0, searched(state, digest))
-  } else {
-    state.findings.row(digest) is none
-  }
+  has_true_opening(state, digest)
+    and if is_stored(state, digest) {
+      is_right(state, digest, findings_of(state, digest), 0, searched(state, digest))
+    } else {
+      state.findings.row(digest) is none
+    }
+}
+
+// Whether the problem and the entries' names that are stored are what opening the file gives.
+pub spec fn has_true_opening(state: State, digest: Digest) -> Bool {
+  (if state.files.row(digest) is some(file) and not file.needs_opening {
+    file.problem == opened(state, digest).problem
+  })
+    and every number: Int {
+      if state.entry_names.row((digest, number)) is some(name) {
+        is_stored(state, digest) and opened(state, digest).names.get(number) == some(name)
+      }
+    }
+}
+
+// Whether opening a stored file gives this problem, and these among its entries' names.
+pub spec fn opens_as(
+  state: State,
+  digest: Digest,
+  problem: Problem?,
+  names: [(Int, List<u8>)],
+) -> Bool {
+  problem == opened(state, digest).problem
+    and every (number, name) in names { opened(state, digest).names.get(number) == some(name) }
+}
+
+// A new file only goes unopened if it isn't an archive.
+spec fn has_same_opening(state: State, earlier: State, digest: Digest) -> Bool {
+  (every number: Int {
+    state.entry_names.row((digest, number)) == earlier.entry_names.row((digest, number))
+  })
+    and match (earlier.files.row(digest), state.files.row(digest)) {
+      (some(was), some(file)) =>
+        file.needs_opening == was.needs_opening and file.problem == was.problem
+      (none, some(new)) =>
+        new.needs_opening or (new.problem is none and not archives.is_packed(state.bytes(digest)))
+      (_, none) => true
+    }
 }
 
 pub spec fn has_same_record(state: State, earlier: State, digest: Digest) -> Bool {
   searched(state, digest) == searched(earlier, digest)
     and state.findings.row(digest) == earlier.findings.row(digest)
+    and has_same_opening(state, earlier, digest)
 }
 
 pub proof fn record_stays_true(state: State, earlier: State, digest: Digest) {
@@ -194,6 +237,7 @@ pub proof fn record_stays_true(state: State, earlier: State, digest: Digest) {
   claim has_true_record(state, digest)
 
   if is_stored(earlier, digest) {
+    bytes_stay(state, earlier, digest)
     stays_right(state, earlier, digest, findings_of(state, digest), 0, searched(state, digest))
   }
 }
@@ -219,6 +263,7 @@ pub proof fn recording_keeps_it_truthful(
   require is_right(earlier, digest, found, searched(earlier, digest), searched(state, digest))
   require searched(state, digest) <= target_count(earlier)
   require findings_of(state, digest) == findings_of(earlier, digest) + found
+  require has_true_opening(state, digest)
   require every other: Digest { other == digest or has_same_record(state, earlier, other) }
   claim is_truthful(state)
 
@@ -248,7 +293,9 @@ pub proof fn stays_right(
   // Whether a search is right depends only on the bytes of stored files, and those haven't changed.
   prove every stored: Digest {
     if is_stored(earlier, stored) {
-      is_stored(state, stored) and state.bytes(stored) == earlier.bytes(stored)
+      is_stored(state, stored)
+        and state.bytes(stored) == earlier.bytes(stored)
+        and opened(state, stored) == opened(earlier, stored)
     }
   } by {
     // The prover can do without this, but takes half a minute longer.
@@ -256,7 +303,8 @@ pub proof fn stays_right(
   }
 }
 
-proof fn bytes_stay(state: State, earlier: State, digest: Digest) {
+pub proof fn bytes_stay(state: State, earlier: State, digest: Digest) {
   require grows_from(state, earlier) and is_stored(earlier, digest)
   claim is_stored(state, digest) and state.bytes(digest) == earlier.bytes(digest)
+  claim opened(state, digest) == opened(earlier, digest)
 }

@@ -1,6 +1,6 @@
 // Searches a file together with its entries, which it only has if it's an archive.
 import ./archives { Entry }
-import ./search { Finding, Form, Wanted }
+import ./search { Finding, Form, Target, Wanted }
 
 // Whether the finding is true of the entry that it names, or of the file if it names none. `inner`
 // is the bytes of its target, if that's a file.
@@ -61,23 +61,65 @@ pub fn find_in(wanted: Wanted, file: [u8], entries: [Entry]) -> List<Finding> {
   }
 
   var findings = List<Finding>()
-  for entry in entries { add_new(edit findings, find_in_entry(wanted, entry)) }
+  for done, entry in entries {
+    invariant every finding in findings { is_wanted(wanted, file, entries, finding) }
+    invariant every earlier in entries[..done] { covers(wanted, earlier, findings) }
+
+    add_new(edit findings, find_in_entry(wanted, entry))
+  }
+
   add_new(edit findings, wanted.find_in(file))
   findings
 }
 
+// Whether the findings have each target that's in the entry.
+spec fn covers(wanted: Wanted, entry: Entry, findings: [Finding]) -> Bool {
+  (every i in 0..wanted.files.size {
+    if is_copied_in(entry, wanted.files[i]) {
+      search.has_target(findings, :file(wanted.digests[i]))
+    }
+  })
+    and every name in wanted.names {
+      if search.has_reference(entry.bytes, name) { search.has_target(findings, :name(name)) }
+    }
+}
+
+spec fn is_wanted_in(wanted: Wanted, entry: Entry, finding: Finding) -> Bool {
+  match finding.target {
+    :file(digest) => any i in 0..wanted.files.size {
+      wanted.digests[i] == digest and is_true_of(finding, entry, wanted.files[i])
+    }
+    :name(name) => wanted.names.has(name) and is_true_of(finding, entry, [])
+  }
+}
+
 fn find_in_entry(wanted: Wanted, entry: Entry) -> List<Finding> {
-  var findings = wanted.find_in(entry.bytes)
+  claim every finding in result { is_wanted_in(wanted, entry, finding) }
+  claim covers(wanted, entry, result)
+
+  var findings =
+    wanted.find_in(entry.bytes).map(finding => Finding { ..finding, inside: entry.inside })
   for i, inner in wanted.files {
     if inner == entry.bytes {
-      findings.push(Finding { target: :file(wanted.digests[i]), form: :exact, offset: 0 })
+      findings.push(Finding {
+        target: :file(wanted.digests[i]),
+        form: :exact,
+        offset: 0,
+        inside: entry.inside,
+      })
     }
   }
 
-  findings.map(finding => Finding { ..finding, inside: entry.inside })
+  findings
 }
 
 fn add_new(edit findings: List<Finding>, take more: List<Finding>) {
+  claim every finding in findings { (old findings).has(finding) or (old more).has(finding) }
+  claim every target: Target {
+    search.has_target(findings, target)
+      == (search.has_target(old findings, target) or search.has_target(old more, target))
+  }
+
   more.retain(new => not findings.any(known => is_same_kind(known, new)))
   findings.append(more)
 }

@@ -9,8 +9,8 @@ pub spec fn is_valid(state: State) -> Bool {
   coverage.is_well_formed(state) and coverage.watches_enough(state) and coverage.is_truthful(state)
 }
 
-// A name leads to its asset's file, and a file to each name and stored file that's in its bytes,
-// whether or not anyone has searched for that.
+// A name leads to its asset's file, and a file to each name and stored file that's in its bytes
+// or its entries, whether or not anyone has searched for that.
 spec fn really_leads_to(state: State, outer: Target, inner: Target) -> Bool {
   match outer {
     :name(name) => state.assets.row(name) is some(asset) and inner == :file(asset.digest)
@@ -31,6 +31,23 @@ pub proof fn nothing_retired_is_missed(state: State, name: Text, chain: [Target]
   claim if coverage.is_over(state) { impact.status_of(state, name) is :affected | :retired }
 
   if coverage.is_over(state) { is_followed(state, chain) }
+}
+
+// An archive is never called clear if opening it meets a problem, and never unreadable without the
+// problem that it shows.
+pub proof fn nothing_unopened_is_clear(state: State, name: Text, digest: Text) {
+  require is_valid(state) and state.assets.row(name)?.digest == digest
+  claim if impact.status_of(state, name) is :clear {
+    coverage.opened(state, digest).problem is none
+  }
+
+  claim if impact.status_of(state, name) is :unreadable {
+    impact.problem_of(state, name) is not none
+  }
+
+  claim if coverage.is_over(state) {
+    impact.problem_of(state, name) == coverage.opened(state, digest).problem
+  }
 }
 
 // The search works outward from the retired end, and each link makes a target of the next.

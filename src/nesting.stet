@@ -48,23 +48,103 @@ pub fn weigh(state: State, files: Set<Digest>) -> Map<Digest, Int> {
   digests = files.keys()
   var numbers = Map<Digest, Int>()
   for number, digest in digests { numbers[digest] = number }
-  weights = order.weights_from(
-    digests.map(digest => state.file(digest).size),
-    copies(state, digests, numbers),
-  )
+  prove are_numbers(digests, numbers)
+  links = copies(state, digests, numbers)
+  weights = order.weights_from(digests.map(digest => state.file(digest).size), links)
   var by_digest = Map<Digest, Int>()
   for digest, number in numbers { by_digest[digest] = weights[number] }
+  prove every digest: Digest {
+    by_digest.get(digest) == numbers.get(digest).map(number => weights[number])
+  }
+
+  prove every link in links {
+    if weights[link.1] == weights[link.0] { holds(state, digests[link.1], digests[link.0]) }
+  } by {
+    held_files_are_closed(state, digests, links, digests[link.1])
+  }
+
   by_digest
 }
 
+spec fn are_numbers(digests: [Digest], numbers: Map<Digest, Int>) -> Bool {
+  every digest: Digest {
+    match numbers.get(digest) {
+      some(number) => digests.get(number) == some(digest)
+      none => not digests.has(digest)
+    }
+  }
+}
+
+spec fn are_copies(state: State, digests: [Digest], links: [Link]) -> Bool {
+  every link in links {
+    digests.get(link.0) is some(outer)
+      and digests.get(link.1) is some(inner)
+      and impact.leads_to(state, :file(outer), :file(inner))
+  }
+}
+
+// Links each file to those of the others that it has a copy of.
 fn copies(state: State, digests: [Digest], numbers: Map<Digest, Int>) -> List<Link> {
+  proved require are_numbers(digests, numbers)
+  claim are_copies(state, digests, result)
+  claim every from, outer in digests {
+    every inner: Digest {
+      if numbers.get(inner) is some(to) and impact.leads_to(state, :file(outer), :file(inner)) {
+        result.has((from, to))
+      }
+    }
+  }
+
   var links = List<Link>()
-  for outer, digest in digests {
-    links.append(impact.inner_targets(state, :file(digest)).filter_map(target => {
+  for from, outer in digests {
+    links.append(impact.inner_targets(state, :file(outer)).filter_map(target => {
       :file(inner) = target else return none
-      (outer, try numbers.get(inner))
+      (from, try numbers.get(inner))
     }))
   }
 
   links
+}
+
+spec fn held_by(state: State, digests: [Digest], outer: Digest) -> order.Part {
+  order.Part { has: digests.map(inner => holds(state, outer, inner)) }
+}
+
+proof fn held_files_are_closed(state: State, digests: [Digest], links: [Link], start: Digest) {
+  require are_copies(state, digests, links)
+  claim holds(state, start, start) and held_by(state, digests, start).is_closed(links)
+
+  holds_itself(state, start)
+  prove every link in links {
+    if holds(state, start, digests[link.0]) { holds(state, start, digests[link.1]) }
+  } by {
+    (outer, inner) = (digests[link.0], digests[link.1])
+    chain_holds(state, Chain { targets: [:file(outer), :file(inner)] }, outer, inner)
+    holding_adds_up(state, start, outer, inner)
+  }
+}
+
+pub proof fn holds_itself(state: State, digest: Digest) {
+  claim holds(state, digest, digest)
+
+  chain_holds(state, Chain { targets: [:file(digest)] }, digest, digest)
+}
+
+proof fn chain_holds(state: State, chain: Chain, outer: Digest, inner: Digest) {
+  require is_copy_chain(state, chain.targets, outer, inner)
+  claim holds(state, outer, inner)
+}
+
+pub proof fn holding_adds_up(state: State, outer: Digest, middle: Digest, inner: Digest) {
+  require holds(state, outer, middle) and holds(state, middle, inner)
+  claim holds(state, outer, inner)
+
+  prove every first: Chain, second: Chain {
+    if is_copy_chain(state, first.targets, outer, middle)
+        and is_copy_chain(state, second.targets, middle, inner) {
+      holds(state, outer, inner)
+    }
+  } by {
+    chain_holds(state, Chain { targets: first.targets + second.targets[1..] }, outer, inner)
+  }
 }

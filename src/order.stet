@@ -72,11 +72,26 @@ pub fn weights_from(sizes: [Int], holds: [Link]) -> List<Int> {
   for node, size in sizes { by_cycle[cycles[node]] = max(by_cycle[cycles[node]], size) }
 
   // A link leads to an earlier cycle, whose weight is settled by then.
-  for (outer, inner) in holds.map(link => (cycles[link.0], cycles[link.1])).sorted() {
-    if inner != outer { by_cycle[outer] = max(by_cycle[outer], by_cycle[inner] + 1) }
+  in_order = holds.sorted_by(link => cycles[link.0])
+  for done, (outer, inner) in in_order {
+    invariant by_cycle.size == sizes.size
+    invariant every i in 0..done { is_raised(cycles, by_cycle, in_order[i]) }
+
+    (heavy, light) = (cycles[outer], cycles[inner])
+    if light != heavy { by_cycle[heavy] = max(by_cycle[heavy], by_cycle[light] + 1) }
   }
 
+  prove every link in holds { is_raised(cycles, by_cycle, link) }
   cycles.map(cycle => by_cycle[cycle])
+}
+
+spec fn is_raised(cycles: [Int], by_cycle: [Int], link: Link) -> Bool {
+  cycles.get(link.0) is some(outer)
+    and cycles.get(link.1) is some(inner)
+    and (inner == outer
+      or (by_cycle.get(inner) is some(light)
+        and by_cycle.get(outer) is some(heavy)
+        and light < heavy))
 }
 
 // Some of the nodes: `has` says of each whether it's among them.

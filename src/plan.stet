@@ -104,6 +104,12 @@ pub fn make(state: State) -> Plan {
     i => step_for(report.describe(state, assessed, ranked[i].0), in_cycle[i]),
   )
   prove every i, step in steps { step.name == ranked[i].0 and step.in_cycle == in_cycle[i] }
+  prove if guarantees.is_valid(state) {
+    every step in steps {
+      report.name_needed_successors(state, step.name, step.findings)
+    }
+  }
+
   proof steps_are_ranked(state, assessed, ranks)
   proof a_needed_successor_is_waited_for(state)
   proof a_shared_group_is_a_cycle(state, ranks, ranked)

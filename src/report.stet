@@ -27,34 +27,29 @@ pub data Cause {
 
 // Whether the file with this digest really has what a client is told, where they're told it.
 spec fn Cause.is_true(self, state: State, digest: Digest) -> Bool {
-  (offset, is_escaped) = (@offset, @is_escaped)
-  match (@kind, @sha256, @skip) {
-    (:reference, none, none) => {
-      coverage.is_true(state, digest, Finding {
-        target: :name(@asset),
-        form: :reference,
-        offset,
-        is_escaped,
-      })
+  any finding: Finding {
+    @tells(finding)
+      and are_names_of(state, digest, finding.inside, @inside)
+      and (coverage.is_true(state, digest, finding) or is_whole_file(finding, digest))
+  }
+}
+
+spec fn Cause.tells(self, finding: Finding) -> Bool {
+  finding.offset == @offset
+    and finding.is_escaped == @is_escaped
+    and match (@kind, @sha256, @skip) {
+      (:reference, none, none) => finding.target == :name(@asset) and finding.form == :reference
+      (:exact, some(inner), none) => finding.target == :file(inner) and finding.form == :exact
+      (:base64, some(inner), some(skip)) =>
+        finding.target == :file(inner) and finding.form == :base64(skip)
+      else => false
     }
-    (:exact, some(inner), none) if inner == digest => offset == 0 and not is_escaped
-    (:exact, some(inner), none) => {
-      coverage.is_true(state, digest, Finding {
-        target: :file(inner),
-        form: :exact,
-        offset,
-        is_escaped,
-      })
-    }
-    (:base64, some(inner), some(skip)) => {
-      coverage.is_true(state, digest, Finding {
-        target: :file(inner),
-        form: :base64(skip),
-        offset,
-        is_escaped,
-      })
-    }
-    else => false
+}
+
+// Whether these are the names that the file's entries with these numbers really have.
+spec fn are_names_of(state: State, digest: Digest, numbers: [Int], names: [Text]) -> Bool {
+  names.size == numbers.size and every i, number in numbers {
+    coverage.opened(state, digest).names.get(number) is some(name) and names[i] == name.utf8_lossy()
   }
 }
 
@@ -197,7 +192,14 @@ spec fn is_whole_file(finding: Finding, digest: Digest) -> Bool {
 }
 
 fn cause(state: State, file: Digest, finding: Finding) -> Cause {
-  claim if coverage.is_true(state, file, finding) or is_whole_file(finding, file) {
+  claim result.tells(finding)
+    or not (coverage.is_true(state, file, finding) or is_whole_file(finding, file))
+  claim if coverage.has_true_opening(state, file) {
+    are_names_of(state, file, finding.inside, result.inside)
+  }
+
+  claim if coverage.has_true_opening(state, file)
+      and (coverage.is_true(state, file, finding) or is_whole_file(finding, file)) {
     result.is_true(state, file)
   }
 

@@ -149,6 +149,8 @@ pub fn State.first_holder(self, digest: Str) -> Text {
 pub fn State.findings_in(self, digest: Str) -> List<Finding> { @findings.get(digest) else [] }
 
 pub fn State.entry_name(self, digest: Digest, number: Int) -> List<u8> {
+  claim @entry_names.row((digest, number)) == some(result)
+
   @entry_names.get((digest, number)) else panic("a finding is saved with its entries' names")
 }
 

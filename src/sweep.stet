@@ -208,6 +208,9 @@ pub type Outcome {
   claim every file in @files {
     coverage.is_right(@source, file.digest, file.found, @from, @to)
   }
+  claim every file in @files {
+    coverage.opens_as(@source, file.digest, file.problem, file.names)
+  }
 
 pub fn Outcome.name_bytes(self) -> Int { @files.sum(file => file.name_bytes()) }
 
@@ -218,6 +221,12 @@ pub fn Round.search(self) -> Outcome {
 
   var files = List<Searched>(), unpacked = 0
   for index, (_, bytes) in @files {
+    invariant files.size == index
+    invariant every file in files {
+      coverage.is_right(@source, file.digest, file.found, @from, @to)
+        and coverage.opens_as(@source, file.digest, file.problem, file.names)
+    }
+
     opened = archives.open(bytes)
     searched = @search_file(index, opened)
     unpacked += opened.entries.sum(entry => entry.bytes.size) + searched.name_bytes()
@@ -232,6 +241,7 @@ fn Round.search_file(self, index: Size, opened: Opened) -> Searched {
   require index < @files.size
   proved require opened == archives.opened(@files[index].1)
   claim coverage.is_right(@source, result.digest, result.found, @from, @to)
+  claim coverage.opens_as(@source, result.digest, result.problem, result.names)
 
   (digest, bytes) = @files[index]
 
@@ -278,6 +288,8 @@ pub fn record(edit state: State, outcome: Outcome) {
 
     prove if outcome.may_follow(before) { outcome.may_follow(state) } by {
       coverage.stays_right(before, outcome.source, digest, found, outcome.from, outcome.to)
+      coverage.bytes_stay(before, outcome.source, digest)
+      coverage.bytes_stay(state, before, digest)
       coverage.recording_keeps_it_truthful(state, before, digest, found)
       coverage.growth_adds_up(outcome.source, before, state)
     }
@@ -285,6 +297,14 @@ pub fn record(edit state: State, outcome: Outcome) {
 }
 
 fn add_names(edit state: State, digest: Digest, names: [(Int, List<u8>)]) {
+  claim identical(state, State { ..old state, entry_names: state.entry_names })
+  claim every other: Digest, number: Int {
+    state.entry_names.row((other, number)) == (old state).entry_names.row((other, number))
+      or (other == digest
+        and state.entry_names.row((other, number)) is some(name)
+        and names.has((number, name)))
+  }
+
   for (number, name) in names {
     if not state.entry_names.has((digest, number)) {
       state.entry_names.insert((digest, number), name)

@@ -96,6 +96,9 @@ proof fn copy_ranks_first(
   prove has_copy_of(state, holder, :name(inner))
   ranks_fall_along(state, assessed, ranks, [Target.name(outer)] + chain[..chain.size - 1])
   weights_fall_along(state, assessed, ranks, chain)
+  if ranks[copied].weight == ranks[chain[0]].weight {
+    embedding_goes_back(state, Chain { targets: chain }, outer, inner)
+  }
 }
 
 proof fn ranks_fall_along(
@@ -141,6 +144,32 @@ proof fn weights_fall_along(
   if chain.size > 1 {
     weights_fall_along(state, assessed, ranks, chain[1..])
     impact.taint_spreads(state, chain[0], chain[1])
+    (first, next, last) =
+      (file_in(state, chain[0]), file_in(state, chain[1]), file_in(state, chain[chain.size - 1]))
+    if ranks[chain[chain.size - 1]].weight == ranks[chain[0]].weight {
+      nesting.holding_adds_up(state, last, next, first)
+    }
+  } else {
+    nesting.holds_itself(state, file_in(state, chain[0]))
+  }
+}
+
+// If the inner file holds the outer one, then either they're one file or there's a chain back.
+proof fn embedding_goes_back(state: State, chain: Chain, outer: Text, inner: Text) {
+  require is_copy_chain(state, chain.targets, outer, inner)
+  require nesting.holds(state, file_in(state, :name(inner)), file_in(state, :name(outer)))
+  claim embeds(state, inner, outer)
+
+  prove every back: Chain {
+    if nesting.is_copy_chain(
+      state,
+      back.targets,
+      file_in(state, :name(inner)),
+      file_in(state, :name(outer)),
+    ) {
+      is_copy_chain(state, back.targets, inner, outer)
+        or is_copy_chain(state, chain.targets, inner, outer)
+    }
   }
 }
 
