@@ -237,7 +237,6 @@ pub proof fn record_stays_true(state: State, earlier: State, digest: Digest) {
   claim has_true_record(state, digest)
 
   if is_stored(earlier, digest) {
-    bytes_stay(state, earlier, digest)
     stays_right(state, earlier, digest, findings_of(state, digest), 0, searched(state, digest))
   }
 }

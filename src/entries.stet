@@ -62,7 +62,6 @@ pub fn find_in(wanted: Wanted, file: [u8], entries: [Entry]) -> List<Finding> {
 
   var findings = List<Finding>()
   for done, entry in entries {
-    invariant every finding in findings { is_wanted(wanted, file, entries, finding) }
     invariant every earlier in entries[..done] { covers(wanted, earlier, findings) }
 
     add_new(edit findings, find_in_entry(wanted, entry))

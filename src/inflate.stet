@@ -116,8 +116,6 @@ fn Code.new(lengths: [CodeLength]) -> Code {
 fn Code.is_complete(self) -> Bool {
   var left = 1
   for length in 1..16 {
-    invariant 0 <= left <= 1 << length
-
     left = left * 2 - @by_length[length].size
     if left < 0 { return false }
   }

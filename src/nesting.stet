@@ -124,7 +124,7 @@ proof fn held_files_are_closed(state: State, digests: [Digest], links: [Link], s
   }
 }
 
-pub proof fn holds_itself(state: State, digest: Digest) {
+proof fn holds_itself(state: State, digest: Digest) {
   claim holds(state, digest, digest)
 
   chain_holds(state, Chain { targets: [:file(digest)] }, digest, digest)

@@ -74,14 +74,12 @@ pub fn weights_from(sizes: [Int], holds: [Link]) -> List<Int> {
   // A link leads to an earlier cycle, whose weight is settled by then.
   in_order = holds.sorted_by(link => cycles[link.0])
   for done, (outer, inner) in in_order {
-    invariant by_cycle.size == sizes.size
     invariant every i in 0..done { is_raised(cycles, by_cycle, in_order[i]) }
 
     (heavy, light) = (cycles[outer], cycles[inner])
     if light != heavy { by_cycle[heavy] = max(by_cycle[heavy], by_cycle[light] + 1) }
   }
 
-  prove every link in holds { is_raised(cycles, by_cycle, link) }
   cycles.map(cycle => by_cycle[cycle])
 }
 

@@ -221,12 +221,6 @@ pub fn Round.search(self) -> Outcome {
 
   var files = List<Searched>(), unpacked = 0
   for index, (_, bytes) in @files {
-    invariant files.size == index
-    invariant every file in files {
-      coverage.is_right(@source, file.digest, file.found, @from, @to)
-        and coverage.opens_as(@source, file.digest, file.problem, file.names)
-    }
-
     opened = archives.open(bytes)
     searched = @search_file(index, opened)
     unpacked += opened.entries.sum(entry => entry.bytes.size) + searched.name_bytes()

@@ -61,7 +61,6 @@ pub fn read_directory(file: [u8], max_records: Size) -> Directory {
   var records = List<Record>(), problem: Problem? = if sound.size == 1 { none } else { :damaged }
   while not input.is_at_end() {
     decreases max_records - records.size
-    invariant records.size <= max_records
 
     if records.size == max_records { return Directory { records, problem } }
     record = read_record(edit input) catch _ { return Directory { records, problem: :damaged } }

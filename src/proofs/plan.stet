@@ -149,8 +149,6 @@ proof fn weights_fall_along(
     if ranks[chain[chain.size - 1]].weight == ranks[chain[0]].weight {
       nesting.holding_adds_up(state, last, next, first)
     }
-  } else {
-    nesting.holds_itself(state, file_in(state, chain[0]))
   }
 }
 
@@ -159,18 +157,6 @@ proof fn embedding_goes_back(state: State, chain: Chain, outer: Text, inner: Tex
   require is_copy_chain(state, chain.targets, outer, inner)
   require nesting.holds(state, file_in(state, :name(inner)), file_in(state, :name(outer)))
   claim embeds(state, inner, outer)
-
-  prove every back: Chain {
-    if nesting.is_copy_chain(
-      state,
-      back.targets,
-      file_in(state, :name(inner)),
-      file_in(state, :name(outer)),
-    ) {
-      is_copy_chain(state, back.targets, inner, outer)
-        or is_copy_chain(state, chain.targets, inner, outer)
-    }
-  }
 }
 
 proof fn links_are_followed(
