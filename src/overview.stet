@@ -6,8 +6,8 @@ import ./progress { Progress }
 import ./state { database }
 
 pub fn add_routes(edit router: http.Router<Text>) {
-  // These go through every asset, and a plan takes about 250 bytes for each finding.
-  router.with(http.Options { cpu: 20s, memory: 2 << 30 }, group => {
+  // These go through every asset, and a plan takes about 300 bytes for each finding.
+  router.with(http.Options { cpu: 20s, memory: 2_560 << 20 }, group => {
     group.read("GET /plan", show_plan)
     group.read("GET /progress", show_progress)
   })
