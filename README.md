@@ -1,6 +1,6 @@
 # Old Logo Finder
 
-An HTTP asset store that finds retired brand files inside other uploads. It looks for exact copies, base64 copies and references by name, and follows them through further files. It returns the order in which to replace things, shows each department's progress, and warns whoever downloads something that's still affected.
+An HTTP asset store that finds retired brand files inside other uploads. It looks for exact copies, base64 copies and references by name, even in ZIP and gzip archives such as a .docx, and follows them through further files. It returns the order in which to replace things, shows each department's progress, and warns whoever downloads something that's still affected.
 
 ## Running it
 
@@ -25,7 +25,7 @@ It listens on 127.0.0.1:8080 and keeps its data in data/, unless you set HOST, P
 
 **If you're locked out.** Any admin can remove any other, so a stolen login can remove the rest. To get back in, restart the server with a new ADMIN_PASSWORD, and an ADMIN_NAME that no member has and that it has never been started with. Log in as that admin, remove the stolen account and any that it added, and add the others again. A name that was used before doesn't bring its account back.
 
-**Upgrading.** On data from a release whose search saw through less, the server drops that release's findings and searches every file again by itself. Until that's over, whatever isn't retired or affected is `checking`. The older release won't start on the data afterward, so take a backup first if you may go back.
+**Upgrading.** On data from a release whose search saw through less, the server drops that release's findings, and opens and searches every file again by itself. Until that's over, whatever isn't retired or affected is `checking`. The older release won't start on the data afterward, so take a backup first if you may go back.
 
 ## Routes
 The roles are `staff`, `designer`, `brand_manager` and `admin`, and each may do all that those before it may.
@@ -39,18 +39,18 @@ The roles are `staff`, `designer`, `brand_manager` and `admin`, and each may do 
 | `DELETE /members/:name` | admin | Removes anyone but the caller, even an admin, and ends their sessions |
 | `PUT /assets/:name?department=` | designer | Stores the body, of up to 32 MiB, as a new asset or a new version. A new version may leave out the department |
 | `GET /assets?from=&limit=` | staff | Lists assets by name. Pass a page's `next` as `from` |
-| `GET /assets/:name` | staff | Shows an asset's `status` and `findings` |
+| `GET /assets/:name` | staff | Shows an asset's `status`, `findings` and any `problem` |
 | `GET /assets/:name/content` | staff | Downloads it, with `x-brand-status`, and `x-brand-warning` unless it's clear |
 | `PUT /retirements/:name` | brand_manager | Retires an asset, given its `successor` |
 | `DELETE /retirements/:name` | brand_manager | Undoes that |
 | `GET /retirements` | staff | Lists the pairs |
-| `GET /plan` | staff | Lists the affected assets as `steps`, inner ones first |
+| `GET /plan` | staff | Lists the affected assets as `steps`, inner ones first, and names the `unreadable` ones |
 | `GET /progress` | staff | Counts assets by status, in all and for each department |
 | `GET /healthz` | anyone | Says whether the server is up |
 
 An upload's body has to be the file's own bytes, whole. With `content-range` it gets 400. Otherwise it gets 415 with a `content-encoding` other than `identity`, or a `content-type` of `multipart/form-data`.
 
-An asset's status is `retired`, `affected`, `clear` or `checking`. The search runs in the background, and until it's over, nothing is `clear` and the plan's `is_complete` is false.
+An asset's status is `retired`, `affected`, `unreadable`, `clear` or `checking`. The search runs in the background, and until it's over, nothing is `clear` or `unreadable`, and the plan's `is_complete` is false.
 
 A finding names a retired or affected `asset` that's directly in the file, and has `replace_with` if that's retired. Its `kind` says what's at its byte `offset`:
 - `exact`: the bytes of that asset's version `sha256`.
@@ -59,44 +59,65 @@ A finding names a retired or affected `asset` that's directly in the file, and h
 
 If `is_escaped` is true, first undo the escapes from the offset on, once and all kinds together. They're `%XX`, `&#N;`, `&#xN;`, `&amp;`, `&apos;`, `&quot;`, `&lt;`, `&gt;`, `\uXXXX`, `\n`, `\r`, `\t`, `\\`, `\"` and `\/`, and an `=` with an LF or a CRLF straight after it, which is dropped. Of each kind, what needs no unescaping is reported in preference.
 
+**Archives.** A file that starts with the bytes `50 4B 03 04` is a ZIP, and one that starts with `1F 8B 08` is a gzip, whatever its name. A ZIP's entries are those in its central directory, stored or deflated. A gzip has one, named `""`, which is all its members joined. Each entry is searched as a file is, except that a copy may fill it, and is opened too if it's an archive. Entries aren't assets, so retiring an archive doesn't retire them.
+
+A finding's `inside` is the names of the entries to open, outermost first, or `[]`, with U+FFFD for what isn't UTF-8. Its `offset`, `skip` and `is_escaped` apply to the innermost entry, unpacked. It's in the first entry that has one, in directory order, and an archive's own bytes come after all its entries.
+
+If some of an archive can't be opened, its asset has a `problem`, the first that was met at any depth:
+- `encrypted`: an entry needs a password.
+- `unsupported`: an entry uses another method, or reading it needs ZIP64.
+- `damaged`: it's cut short or malformed, a size or CRC is wrong, or other bytes follow its end.
+- `too_large`: it has archives over four deep, counting itself, or over 10,000 entries, or over 128 MiB really comes out. Both totals cover all depths, and once one is passed, no more entries are opened.
+
+The entries that unpack whole are still searched. If the asset would have been `clear`, it's `unreadable`, and has to be checked by hand. That lowers `percent_clear`, and its download has a warning, but it isn't a step.
+
 A step's `needs_edit` is false if the file only references affected ones, so that mending those clears it. `in_cycle` marks steps that lead to each other, other than through a reference to a retired asset. A step also waits for the step of each `replace_with` in its findings, where that makes no cycle.
 
 ## Limits
 - No other spelling is searched for: not a second layer of escapes, `=XX`, UTF-16, separate accents, joined strings or a name inside base64. An escaped copy may be missed if the original has escapes of its own. Such files are called clear.
-- Compressed files, such as a .docx or a PDF, aren't opened, and a logo that was resized or saved again isn't recognized.
+- All escapes are undone together. So `src=`, a line break and `Old%20Logo.svg` reads as "srcOld Logo.svg", and is clear. A name that's written plainly there is found.
+- Only ZIP and gzip are opened: not a PDF, an archive in base64, or one that doesn't start its file or entry. A tar in a gzip is searched as bytes. A file that only links to an unreadable archive, or holds it in base64, can be clear.
+- Entries of one ZIP may share a name, and `inside` doesn't say which is meant.
+- A logo that was resized or saved again isn't recognized.
+- If several waits make a cycle only together, the wait for a successor gives way, so a page may be edited twice. Say that home.html links to the retired old.html, which links back, and that the successor new.html mentions old.html. Then new.html waits for home.html. If waits of one strength make a cycle together, none of those is promised.
+- Crafted archives that hold themselves or each other may come in any order in the plan.
+- Pairs that were stored earlier aren't checked again. "Old+Logo.svg" is refused as the successor of "Old Logo.svg", but if an earlier release took it, a page that links to it is affected until another successor is chosen.
 - A chance mention is a reference, so "Team Logo.png" refers to "Logo.png". A letter, a digit, `-` or `_` beside a name makes it a longer one, so `<!--logo.png-->` doesn't.
 - A retirement covers the asset's earlier versions, even one that was a mistake.
 - No asset or version is deleted, and nobody has a quota.
 - The warning is a header, which a client has to show. The download still succeeds.
 - `if-match` is ignored, so one designer can overwrite another's upload.
 - No route changes a role. Remove the member, and add them again.
-- The search has no index (see Speed). The plan has no pages, and gets 507 at about ten million findings.
+- The search has no index (see Speed). The plan has no pages, and gets 507 at about ten million findings. Each finding repeats its entries' names, so with crafted names of 64 KiB, some hundreds of findings can do that to an asset's reply, and some thousands to the plan.
 
 ## What's proved, and what's only tested
 **Proved of the search:**
-- An asset is never called clear if its bytes lead to something retired, through however many stored files and names. That covers exact copies, base64 copies at any alignment, and references, each with or without escapes. Once the search is over, such an asset is called affected, unless it's retired itself. That leaves out what's under Limits, and a copy that would start in the middle of one escape.
-- An asset is only called affected if such a chain is really in the bytes. One with no such chain is clear once the search is over, unless it's retired.
-- Each finding of an asset or a step is true as the client is told it: the bytes of that `sha256`, or that name, are at its `offset`, after its `skip`, and behind escapes if it says so. The `sha256` is that of a version of the `asset` that it names.
-- A round searches each of its files for every target that it then records, whatever it skips by size and wherever its limits stop it. While there's work left, a round takes at least one file and one target.
+- An asset is never called clear if its bytes lead to something retired, through however many stored files and names. That covers exact copies, base64 copies at any alignment, and references, each with or without escapes, in a file or in any entry that was unpacked. Once the search is over, such an asset is called affected, unless it's retired itself. That leaves out what's under Limits, and a copy that would start in the middle of one escape.
+- An asset is only called affected if such a chain is really in the bytes. One with no such chain is clear or unreadable once the search is over, unless it's retired.
+- An archive is never called clear if opening it meets a problem. Once the search is over, an asset shows just the problem that opening its file meets, and an unreadable one always has one.
+- Each finding of an asset or a step is true as the client is told it: the bytes of that `sha256`, or that name, are at its `offset`, in an entry that its `inside` names, after its `skip`, and behind escapes if it says so. The `sha256` is that of a version of the `asset` that it names.
+- A round searches each of its files for every target that it then records, whatever it skips by size and wherever its limits stop it. While there's work left, a round takes at least one file, and one target if there are any.
+- Opening any bytes comes to an end without a panic, short of running out of memory or stack, and keeps no more entries and bytes than the two totals. A ZIP's entry is only unpacked whole if it has the size and the CRC that the directory gives.
 
 **Proved of the replies:**
-- The plan has each affected asset once, and nothing else. It's complete just when the search is over.
+- The plan has each affected asset once, and nothing else, and its `unreadable` names just the unreadable ones. It's complete just when the search is over.
 - A download is given the stored bytes of the asset's current file, and a warning header just when the asset isn't clear. A new file reads back as it was uploaded.
 - Progress has each department that has an asset, and counts that department's own assets by status. A group is at 100% just when each of its assets is clear or retired.
 - Every route but logging in and the health check needs a login.
 
 **Proved of every route and job, and checked at each change too:**
-- No asset, version, file, stored byte, target or finding is removed, and none of the last three is changed.
+- No asset, version, file, stored byte, target, finding or entry's name is removed, and none of the last four is changed.
 - A file's count of targets searched starts at 0, never goes back, and never passes the targets that exist.
-- No member's request changes that count, or a file's findings.
+- No member's request changes that count, or a file's findings or problem.
 
 **Where those proofs stop:**
-- What's proved of chains and findings, and the order of copies and successors below, rests on facts about all the stored rows, which are in src/coverage.stet. Those are proved of an empty store, and to be kept by each change. Nothing checks them as the server runs, or in data that an earlier release saved. An upgrade leaves no findings and every count at 0, which is only tested, so none of them rests on that release's search.
+- They take `archives.open`'s word for what a file's entries, their names and its problem are. That it unpacks the right bytes, and has a problem whenever it leaves something out, is only tested.
+- What's proved of chains, findings and problems, and the order of successors below, rests on facts about all the stored rows, which are in src/coverage.stet. Those are proved of an empty store, and to be kept by each change. Nothing checks them as the server runs, or in data that an earlier release saved. An upgrade leaves no findings, every count at 0 and every file to be opened, which is only tested, so none of them rests on that release's search.
 - For the change that saves a round, the proof that findings stay true and complete is about `sweep.record`. It supposes that the round was read from an earlier state of the same store. That the job does so is only tested, and another job that wrote findings itself wouldn't be covered.
 - They take the store's word for its tables, and take files with the same SHA-256 to be the same. That an upload's digest is worked out from its body is only tested.
 - They end at the values that are handed to the HTTP library, and say nothing of a call that panics.
 
-**Checked each time a plan is made:** a step comes after each step whose current file it has a copy of, at any depth. It comes after any other that it leads to as well, unless both are marked `in_cycle`. That leaves out a chain that goes through a reference to a retired asset, and takes a copy to be of the asset that its finding names and of any that has those bytes now.
+**Checked each time a plan is made:** a step comes after each step whose current file it has a copy of, at any depth, unless that has a copy of it too. It comes after any other that it leads to as well, unless both are marked `in_cycle`. That leaves out a chain that goes through a reference to a retired asset, and takes a copy to be of the asset that its finding names and of any that has those bytes now.
 
 A step also comes after what a retired asset leads to, and after an asset that once had a file that it copies, unless such waits, copies and references lead back to it. It comes after each `replace_with` in its findings that has a step, unless waits of any kind lead back to it. Both hold through any chain of affected or retired files. A step is only marked `in_cycle` if copies and references alone lead from it to another step and back.
 
@@ -109,14 +130,17 @@ All of that is proved from a numbering of the cycles, which is tested on every c
 
 **Only tested:**
 - That the search ends, that an asset's findings name all that has to be replaced in it, that a copy that needs no unescaping is preferred, and that following `needs_edit` clears everything. Random histories are compared with a plain model for these. They have escaped copies and names, wrapped and URL-safe base64, small limits and changes during a round, and each finding's JSON is checked against the bytes.
+- Which entry a finding is in, which problem comes first, and the limit on depth. Random histories of nested archives are compared with a plain model, and there are samples from zlib and Python, cut short and with bits changed.
 - That valid uploads and retirements are accepted, and invalid ones refused.
 - That using `replace_with` rids a page of the retired asset, after any run of pairings.
 - Which asset a finding names if several have had its file, which successor is its `replace_with`, the words of a warning, `x-brand-status`, paging, and percentages below 100.
 - Roles, removing a member, getting back in, simultaneous requests, crashes, power failures and a full disk.
-- That an upgrade searches every file again, even across a crash. The tests use a stand-in for the older release.
-- The built server, with a 32 MiB file of base64 and one of escapes, a chain of 200 pages, a file that has 2,000 names and 2,000 containers, and a plan with over a million findings.
+- That an upgrade opens and searches every file again, even across a crash. The tests use stand-ins for the older releases.
+- The built server, with a 32 MiB file of base64 and one of escapes, a chain of 200 pages, a file that has 2,000 names and 2,000 containers, a plan with over a million findings, archives at and over each total, one whose 10,000 entries overlap, and one whose findings are under 70 MB of names.
 
 ## Speed
 On four cores, 10,000 files of about 50 KB, of which 1,000 were affected, took a minute to search after a retirement. The plan then took 0.06 s. A clean upload is searched by itself, but an affected one has every file searched for it, which took 4 s there. So does each further level of nesting.
 
 Large files cost more, since each is searched for every affected file. Twelve affected files of 20 MB took 23 s, and twice as many took four times as long. One file of 32 MiB took over two minutes to search for 2,000 small affected ones and their names.
+
+An archive is unpacked again for each round of targets, one archive at a time. One that gives 128 MiB took up to 3 s and 400 MB to search for one logo.
