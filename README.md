@@ -97,7 +97,7 @@ A step's `needs_edit` is false if the file only references affected ones, so tha
 - An archive is never called clear if opening it meets a problem. Once the search is over, an asset shows just the problem that opening its file meets, and an unreadable one always has one.
 - Each finding of an asset or a step is true as the client is told it: the bytes of that `sha256`, or that name, are at its `offset`, in an entry that its `inside` names, after its `skip`, and behind escapes if it says so. The `sha256` is that of a version of the `asset` that it names.
 - A round searches each of its files for every target that it then records, whatever it skips by size and wherever its limits stop it. While there's work left, a round takes at least one file, and one target if there are any.
-- Opening any bytes comes to an end without a panic, short of running out of memory or stack, and keeps no more entries and bytes than the two totals. A ZIP's entry is only unpacked whole if it has the size and the CRC that the directory gives.
+- Opening any bytes comes to an end without a panic, short of running out of memory or stack, and keeps no more entries and bytes than the two totals that it's given.
 
 **Proved of the replies:**
 - The plan has each affected asset once, and nothing else, and its `unreadable` names just the unreadable ones. It's complete just when the search is over.
