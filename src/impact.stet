@@ -72,6 +72,9 @@ pub fn inner_targets(state: State, target: Target) -> List<Target> {
 // logo, even if a retired asset was once empty.
 pub fn retired_asset(state: State, target: Target) -> Text? {
   claim (result is not none) == is_retired(state, target)
+  claim if result is some(name) and target is :file(digest) {
+    state.versions.row((name, digest)) is not none
+  }
 
   match target {
     :name(name) => if state.retirements.has(name) { name } else { none }
