@@ -1,25 +1,28 @@
 # Notes
 
 ## Open questions
-- **Is an entry searched if only what follows it is wrong?** It is, since it unpacks whole. So a gzip with other bytes after its last member is `damaged` and may be affected too, and so may a ZIP with bytes after its end.
-- **Are ZIP entries that share their packed bytes malformed?** They're opened like any others, so a bomb of them is `too_large`. But 10,000 entries could each read the same 32 MiB and give nothing. So an entry is `damaged` if it takes the packed bytes that were read, at all depths, past the file's size and 128 MiB. Only entries that overlap can do that.
+- **Whose status does the download of an earlier version have?** Its own, and not that of the asset's current file, since rules 3 and 5 are about the bytes that I get. So a page that has been mended is `clear`, while its earlier version is `affected` and has a warning. Every version of a retired asset is `retired`.
 
 ## Rules that must always hold
 1. When I'm told that a file is embedded at an offset, its bytes really are there, escaped or not, once I unpack what `inside` names.
 2. A copy of a retired file is found wherever it is, even in an archive's entry, and a base64 copy at any alignment.
 3. A file is marked clear only when nothing that it contains or references, through however many other files, is known to be retired.
 4. The plan has every affected file once, and an inner asset comes before its containers, even if it's larger. Only files that hold each other may come in any order.
-5. I can't download an affected or unreadable file without being warned.
+5. I can't download an affected or unreadable file without being warned, even if it's an earlier version.
 6. An upload or a retirement that was acknowledged is kept, and gets searched, even if the server crashes.
 7. Only designers change files, only brand managers retire them, and strangers see nothing.
 8. No file is called clear because an older release's search missed something.
 9. Removing members never leaves the store without an admin.
 10. An archive is never called clear unless all of it was opened and searched.
 11. No archive, however it's crafted, brings the server down or keeps the search from ending.
+12. What I download by a `sha256` is exactly what was uploaded under that name with that digest.
+13. Every version that an asset has had is listed once, and can be downloaded.
 
 ## Other rules
 - A file that has lost some of its stored bytes isn't downloaded or searched in part. Its download fails, and so does a round of the search that needs it.
 - An asset's name has 1 to 255 bytes, with no slash, backslash or control character, and no space at either end. A path with any other name gets 404. Two names can't differ only in ASCII case. They may differ only by `+` for a space, and a reference to one is then a reference to both.
+- A download whose `sha256` is malformed or sent twice gets 400, even if no asset has that name.
+- The warning for an affected earlier version doesn't point to `/assets/:name`, whose findings are the current version's.
 - Departments are free text, compared exactly. Any designer may replace any department's asset, or move it to another.
 - A reference is a name in any ASCII case that isn't part of a longer one, as it is in "new-logo.png" and "logo.png.bak". It means the asset's current version, while a copy stays the version that was copied.
 - A file has one finding for each inner file or name and each kind, even if there are more copies. The next shows once that one has been replaced.
