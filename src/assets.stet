@@ -10,6 +10,7 @@ import ./impact
 import ./report { Report }
 import ./searcher
 import ./state { State, database }
+import ./versions { History }
 import ./warnings
 
 const max_file_bytes = 32 << 20
@@ -17,6 +18,7 @@ const max_file_bytes = 32 << 20
 pub fn add_routes(edit router: http.Router<Text>) {
   router.read("GET /assets", list)
   router.read("GET /assets/:name", show)
+  router.read("GET /assets/:name/versions", list_versions)
   router.with(http.Options { max_body: max_file_bytes, cpu: 10s }, group => {
     group.write("PUT /assets/:name", upload)
     group.read("GET /assets/:name/content", download)
@@ -87,6 +89,10 @@ fn show(_: SignedIn<Text>, request: Request, name: Name) -> Report {
     _ = error.found(state.assets.get(name))
     report.describe(state, impact.assess(state, [name]), name)
   })
+}
+
+fn list_versions(_: SignedIn<Text>, request: Request, name: Name) -> History {
+  database.read(request, state => versions.history(state, name))
 }
 
 fn download(_: SignedIn<Text>, request: Request, name: Name) -> Response {
