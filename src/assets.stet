@@ -111,7 +111,7 @@ fn download_of(state: State, name: Text) -> Response {
   }
 
   asset = error.found(state.assets.get(name))
-  notice = warnings.notice_for(state, name)
+  notice = warnings.notice_for(state, name, asset.digest)
   response = http.user_file_download(
     "application/octet-stream",
     name,

@@ -2,6 +2,7 @@
 // stored, so none can be left behind by an upload or a retirement.
 import graph
 import ./coverage
+import ./labels { Digest }
 import ./problems { Problem }
 import ./search { Target }
 import ./state { State }
@@ -54,6 +55,14 @@ pub spec fn status_of(state: State, name: Text) -> Status {
   if problem_of(state, name) is none { :clear } else { :unreadable }
 }
 
+// The same for one of an asset's versions, which is judged by its own file.
+pub spec fn version_status_of(state: State, name: Text, digest: Digest) -> Status {
+  if is_retired(state, :name(name)) { return :retired }
+  if is_tainted(state, :file(digest)) { return :affected }
+  if not coverage.is_over(state) { return :checking }
+  if state.files.row(digest)?.problem is none { :clear } else { :unreadable }
+}
+
 pub spec fn problem_of(state: State, name: Text) -> Problem? {
   asset = try state.assets.row(name)
   (try state.files.row(asset.digest)).problem
@@ -83,8 +92,8 @@ pub fn retired_asset(state: State, target: Target) -> Text? {
   }
 }
 
-// `reached` is the names that were assessed, and all that they lead to, nearest first. `tainted` is
-// those of them that are retired or lead to something that is.
+// `reached` is the targets that were assessed, and all that they lead to, nearest first. `tainted`
+// is those of them that are retired or lead to something that is.
 pub type Impact { pub readonly reached: Set<Target>, pub readonly tainted: Set<Target> }
 
 spec fn Impact.is_untainted(self, target: Target) -> Bool {
@@ -115,7 +124,13 @@ pub fn assess(state: State, names: [Text]) -> Impact {
   claim result.is_safe(state) and result.is_exact(state)
   claim every name in names { result.reached.has(:name(name)) }
 
-  starts = names.map(name => Target.name(name))
+  assess_targets(state, names.map(name => Target.name(name)))
+}
+
+pub fn assess_targets(state: State, starts: [Target]) -> Impact {
+  claim result.is_safe(state) and result.is_exact(state)
+  claim every start in starts { result.reached.has(start) }
+
   reached = graph.reachable(starts, target => inner_targets(state, target))
   targets = reached.keys()
   retired = targets.filter(target => retired_asset(state, target) is not none)
@@ -195,14 +210,26 @@ pub fn Impact.status(self, state: State, name: Str) -> Status {
 
   if state.retirements.has(name) { return :retired }
   if @tainted.has(:name(name)) { return :affected }
+  untainted_status(state, state.asset(name).digest)
+}
 
+pub fn Impact.version_status(self, state: State, name: Str, digest: Digest) -> Status {
+  require @reached.has(:file(digest))
+  claim if @is_exact(state) { result == version_status_of(state, name, digest) }
+
+  if state.retirements.has(name) { return :retired }
+  if @tainted.has(:file(digest)) { return :affected }
+  untainted_status(state, digest)
+}
+
+fn untainted_status(state: State, digest: Digest) -> Status {
   // It isn't enough that this file's own search is over. A file inside it may yet be affected.
   if not sweep.is_finished(state) { return :checking }
-  if state.problem(name) is none { :clear } else { :unreadable }
+  if state.file(digest).problem is none { :clear } else { :unreadable }
 }
 
 // However long a chain of copies and references from a clear asset is, nothing on it is retired.
-// `assess` is the only way to get an Impact, and it claims `is_safe`.
+// `assess_targets` is the only way to get an Impact, and it claims `is_safe`.
 pub proof fn clear_is_safe(state: State, assessed: Impact, name: Text, chain: [Target]) {
   require assessed.is_safe(state) and assessed.reached.has(:name(name))
   require chain.size > 0 and chain[0] == :name(name)

@@ -220,13 +220,31 @@ fn World.check_statuses(self) {
   tainted = @model.tainted().names
   for name in names {
     status = shelf.status(@state, name)
-    expect (warnings.notice_for(@state, name).warning is none) == (status is :clear)
+    notice = warnings.notice_for(@state, name, digest(@model.current(name)))
+    expect notice.status == status and (notice.warning is none) == (status is :clear)
     match status {
       :retired => expect @model.retired.has(name)
       :affected => expect tainted.has(name) and not @model.retired.has(name)
       :checking => expect not sweep.is_finished(@state) and not @model.retired.has(name)
       :unreadable => expect false
       :clear => expect not tainted.has(name)
+    }
+  }
+}
+
+// Each version is judged by its own text, whatever its asset has had since.
+fn World.check_versions(self) {
+  tainted = @model.tainted().texts
+  for (name, text) in @model.history {
+    notice = warnings.notice_for(@state, name, digest(text))
+    expect (notice.warning is none) == (notice.status is :clear)
+    expect (notice.status is :retired) == @model.retired.has(name)
+    match notice.status {
+      :retired => {}
+      :affected => expect tainted.has(text)
+      :checking => expect not sweep.is_finished(@state)
+      :unreadable => expect false
+      :clear => expect not tainted.has(text)
     }
   }
 }
@@ -404,6 +422,15 @@ test "every status agrees with the model, during the search and after it" (seed:
 
   world.settle()
   world.check_statuses()
+}
+
+test "each version's status agrees with the model, during the search and after it" (seed: u64) {
+  set_time_limit(120s)
+  var world = World.new(seed)
+  for _ in 0..30 { world.step() }
+  world.check_versions()
+  world.settle()
+  world.check_versions()
 }
 
 test "a client finds the bytes where each finding says, and is told of them all" (seed: u64) {

@@ -9,6 +9,7 @@ import ./report
 import ./shelf
 import ./state { State }
 import ./sweep { RoundSize }
+import ./warnings
 
 const names: List<Text> = ["old.html", "one.html", "two.html", "three.html", "four.html"]
 
@@ -159,11 +160,23 @@ fn World.check_asset(self, name: Text, tainted: Set<Bad>) {
     == expected.sorted()
 }
 
+fn World.check_version(self, version: Version, tainted: Set<Bad>) {
+  notice = warnings.notice_for(@state, version.name, labels.digest_of(version.bytes()))
+  if tainted.has(Bad { is_name: false, bytes: version.bytes() }) {
+    expect notice.status == if version.name == names[0] { :retired } else { :affected }
+  } else if version.problems.first() is some(problem) {
+    expect notice.status == :unreadable and notice.warning is some(text) and text.contains(problem)
+  } else {
+    expect notice.status == :clear
+  }
+}
+
 test "each archive's status, problem, findings and place in the plan are the model's" (seed: u64) {
   set_time_limit(120s)
   world = World.new(seed)
   tainted = world.tainted()
   for name in names[1..] { world.check_asset(name, tainted) }
+  for version in world.history { world.check_version(version, tainted) }
 
   steps = plan.make(world.state).steps
   for at, step in steps {

@@ -1,22 +1,23 @@
-// What to tell someone who downloads an asset.
+// What to tell someone who downloads a version of an asset.
 import ./catalog
 import ./impact { Impact, Status }
+import ./labels { Digest }
 import ./state { State }
 
 // The warning goes in a header, so its names are percent-encoded, as they are in a path.
 pub data Notice { status: Status, warning: Text? }
 
-pub fn notice_for(state: State, name: Text) -> Notice {
-  claim result.status == impact.status_of(state, name)
+pub fn notice_for(state: State, name: Text, digest: Digest) -> Notice {
+  claim result.status == impact.version_status_of(state, name, digest)
   claim (result.warning is none) == (result.status is :clear)
 
-  assessed = impact.assess(state, [name])
-  status = assessed.status(state, name)
+  assessed = impact.assess_targets(state, [:file(digest)])
+  status = assessed.version_status(state, name, digest)
   warning: Text? = match status {
     :retired => "This file is retired. Use {replacement(state, name)} instead."
-    :affected => affected_warning(state, assessed, name)
+    :affected => affected_warning(state, assessed, name, digest)
     :checking => "The search for retired assets isn't over, so this file may still have one."
-    :unreadable => unreadable_warning(state, name)
+    :unreadable => unreadable_warning(state, digest)
     :clear => none
   }
 
@@ -24,14 +25,18 @@ pub fn notice_for(state: State, name: Text) -> Notice {
 }
 
 // This names just the nearest retired asset, since clients limit the size of a header.
-fn affected_warning(state: State, assessed: Impact, name: Str) -> Text {
+fn affected_warning(state: State, assessed: Impact, name: Str, digest: Digest) -> Text {
   nearest = assessed.reached.filter_map(target => impact.retired_asset(state, target))[0]
-  "This file still contains or references the retired {nearest.percent_encode()}, "
-    + "which {replacement(state, nearest)} replaces. See /assets/{name.percent_encode()}"
+  warning = "This file still contains or references the retired {nearest.percent_encode()}, "
+    + "which {replacement(state, nearest)} replaces."
+
+  // An asset's findings are those of its current version, so they don't explain an earlier one.
+  if digest != state.asset(name).digest { return warning }
+  "{warning} See /assets/{name.percent_encode()}"
 }
 
-fn unreadable_warning(state: State, name: Str) -> Text {
-  problem = state.problem(name) else panic("an unreadable asset has a problem")
+fn unreadable_warning(state: State, digest: Digest) -> Text {
+  problem = state.file(digest).problem else panic("an unreadable asset has a problem")
   "Some of this archive couldn't be opened ({problem.name}), so it may still have a retired asset."
 }
 

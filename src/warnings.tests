@@ -1,4 +1,5 @@
 import server/scenarios
+import ./labels
 import ./scenes { hire, put_file, put_retirement, start_rebranding, wait_for_search, with_server }
 import ./shelf
 
@@ -31,6 +32,18 @@ test "a retired file's download names its successor, whatever that's called" wit
 test "a file that hasn't been searched yet has a warning too" {
   var state = shelf.rebranding()
   shelf.put(edit state, "late.html", "<OLD LOGO>")
-  notice = notice_for(state, "late.html")
+  notice = notice_for(state, "late.html", state.asset("late.html").digest)
   expect notice.status == :checking and notice.warning is not none
+}
+
+test "an affected version's warning only points to the asset's findings while it's current" {
+  var state = shelf.rebranding()
+  digest = labels.digest_of("<include header.html>")
+  warning = "This file still contains or references the retired logo.png, which new.png replaces."
+  expect notice_for(state, "about.html", digest).warning == "{warning} See /assets/about.html"
+
+  shelf.put(edit state, "about.html", "mended")
+  shelf.settle(edit state)
+  expect shelf.status(state, "about.html") == :clear
+  expect notice_for(state, "about.html", digest) == Notice { status: :affected, warning }
 }
