@@ -5,7 +5,7 @@ import server/http { Request, Response, SignedIn }
 import server/verbs { Verbs }
 import ./access { Designer }
 import ./catalog
-import ./labels { Department, Digest, Name }
+import ./labels { Department, Digest, Name, SentDigest }
 import ./impact
 import ./report { Report }
 import ./searcher
@@ -95,27 +95,37 @@ fn list_versions(_: SignedIn<Text>, request: Request, name: Name) -> History {
   database.read(request, state => versions.history(state, name))
 }
 
-fn download(_: SignedIn<Text>, request: Request, name: Name) -> Response {
-  database.read(request, state => download_of(state, name))
+// An empty `sha256` is refused, since it would otherwise get the current version.
+data Choice { sha256: SentDigest? }
+Choice is http.Query { null_is_none = false }
+
+fn download(_: SignedIn<Text>, request: Request, name: Name, choice: Choice) -> Response {
+  database.read(request, state => download_of(state, name, choice.sha256))
 }
 
-fn download_of(state: State, name: Text) -> Response {
+// With no `chosen` digest, this is the current version.
+fn download_of(state: State, name: Text, chosen: Digest?) -> Response {
   claim before http.user_file_download(_, _, body) {
-    state.assets.row(name) is some(asset) and body == state.bytes(asset.digest)
+    state.assets.row(name) is some(asset)
+      and state.versions.row((name, chosen else asset.digest)) is not none
+      and body == state.bytes(chosen else asset.digest)
   }
 
   claim if succeeds {
     (any Response.header(_, header, _) returned _ {
       identical(header, http.HeaderToSet.of("x-brand-warning"))
-    }) == (impact.status_of(state, name) is not :clear)
+    })
+      == match chosen {
+        some(digest) => impact.version_status_of(state, name, digest) is not :clear
+        none => impact.status_of(state, name) is not :clear
+      }
   }
 
   asset = error.found(state.assets.get(name))
-  notice = warnings.notice_for(state, name, asset.digest)
-  response = http.user_file_download(
-    "application/octet-stream",
-    name,
-    state.read_file(asset.digest),
-  ).header("x-brand-status", notice.status.name)
+  digest = chosen else asset.digest
+  _ = error.found(state.versions.get((name, digest)))
+  notice = warnings.notice_for(state, name, digest)
+  response = http.user_file_download("application/octet-stream", name, state.read_file(digest))
+    .header("x-brand-status", notice.status.name)
   if notice.warning is some(text) { response.header("x-brand-warning", text) } else { response }
 }

@@ -19,6 +19,11 @@ fn is_label(text: Str) -> Bool {
 // The SHA-256 of a file's bytes, in hex.
 pub type Digest = Text
 
+// A digest that a client sends.
+pub type SentDigest = Text
+  where it.size == 64 and it.bytes.all(c => c is '0'..='9' | 'a'..='f'),
+    "must be 64 hex digits in lower case"
+
 pub fn digest_of(bytes: [u8]) -> Digest { codec.hex(sha256.sha256(bytes)) }
 
 expect ["logo.png", "Old Logo (1).png", "é@2x"].all(name => Name.of(name) is not none)
