@@ -18,10 +18,14 @@ const max_file_bytes = 32 << 20
 pub fn add_routes(edit router: http.Router<Text>) {
   router.read("GET /assets", list)
   router.read("GET /assets/:name", show)
-  router.read("GET /assets/:name/versions", list_versions)
   router.with(http.Options { max_body: max_file_bytes, cpu: 10s }, group => {
     group.write("PUT /assets/:name", upload)
     group.read("GET /assets/:name/content", download)
+  })
+
+  // This has no pages, and a version takes up to about 500 bytes, so it gets what the plan does.
+  router.with(http.Options { cpu: 20s, memory: 2_560 << 20 }, group => {
+    group.read("GET /assets/:name/versions", list_versions)
   })
 }
 
