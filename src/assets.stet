@@ -109,6 +109,10 @@ fn download(_: SignedIn<Text>, request: Request, name: Name, choice: Choice) -> 
 
 // With no `chosen` digest, this is the current version.
 fn download_of(state: State, name: Text, chosen: Digest?) -> Response {
+  claim succeeds
+    == (state.assets.row(name) is some(asset)
+      and state.versions.row((name, chosen else asset.digest)) is not none)
+
   claim before http.user_file_download(_, _, body) {
     state.assets.row(name) is some(asset)
       and state.versions.row((name, chosen else asset.digest)) is not none
@@ -128,6 +132,7 @@ fn download_of(state: State, name: Text, chosen: Digest?) -> Response {
   asset = error.found(state.assets.get(name))
   digest = chosen else asset.digest
   _ = error.found(state.versions.get((name, digest)))
+  proof impact.current_version_has_assets_status(state, name, asset.digest)
   notice = warnings.notice_for(state, name, digest)
   response = http.user_file_download("application/octet-stream", name, state.read_file(digest))
     .header("x-brand-status", notice.status.name)

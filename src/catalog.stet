@@ -20,6 +20,13 @@ pub fn upload(edit state: State, new: Upload, now: Moment) -> Asset {
       and (coverage.is_stored(old state, new.digest) or state.bytes(new.digest) == new.bytes)
   }
 
+  // No other name gets these bytes as a version, and a version keeps the time of its first upload.
+  claim if succeeds {
+    state.versions.differs_only_at((old state).versions, (new.name, new.digest))
+      and state.versions.row((new.name, new.digest))
+        == some((old state).versions.row((new.name, new.digest)) else now)
+  }
+
   claim if succeeds and coverage.watches_enough(old state) { coverage.watches_enough(state) }
   claim if succeeds and coverage.is_well_formed(old state) { coverage.is_well_formed(state) }
   claim if succeeds { coverage.grows_from(state, old state) }

@@ -50,6 +50,20 @@ pub proof fn nothing_unopened_is_clear(state: State, name: Text, digest: Text) {
   }
 }
 
+// Nor is a version called clear if either is so of its own file, whichever version is current.
+pub proof fn no_version_is_wrongly_clear(state: State, name: Text, digest: Text, chain: [Target]) {
+  require is_valid(state) and state.versions.row((name, digest)) is not none
+  require is_real_chain(state, chain) and chain[0] == :file(digest)
+  claim if impact.version_status_of(state, name, digest) is :clear {
+    not impact.is_retired(state, chain[chain.size - 1])
+      and coverage.opened(state, digest).problem is none
+  }
+
+  if coverage.is_over(state) and impact.is_retired(state, chain[chain.size - 1]) {
+    is_followed(state, chain)
+  }
+}
+
 // The search works outward from the retired end, and each link makes a target of the next.
 proof fn is_followed(state: State, chain: [Target]) {
   require is_valid(state) and coverage.is_over(state) and is_real_chain(state, chain)

@@ -319,6 +319,16 @@ pub proof fn taint_comes_from_inside(state: State, target: Target) {
   }
 }
 
+pub proof fn current_version_has_assets_status(state: State, name: Text, digest: Digest) {
+  require state.assets.row(name)?.digest == digest
+  claim version_status_of(state, name, digest) == status_of(state, name)
+
+  if is_tainted(state, :file(digest)) { taint_spreads(state, :name(name), :file(digest)) }
+  if is_tainted(state, :name(name)) and not is_retired(state, :name(name)) {
+    taint_comes_from_inside(state, :name(name))
+  }
+}
+
 proof fn chain_taints(state: State, chain: Chain) {
   require is_chain(state, chain.targets)
     and is_retired(state, chain.targets[chain.targets.size - 1])
