@@ -266,8 +266,6 @@ pub proof fn recording_keeps_it_truthful(
   require every other: Digest { other == digest or has_same_record(state, earlier, other) }
   claim is_truthful(state)
 
-  prove is_right(earlier, digest, findings_of(state, digest), 0, searched(state, digest))
-
   stays_right(state, earlier, digest, findings_of(state, digest), 0, searched(state, digest))
   prove every other: Digest {
     if other != digest { has_true_record(state, other) }

@@ -64,10 +64,7 @@ fn add_target(edit state: State, target: Target) -> Bool {
   if is_watched(state, target) { return false }
   number = state.targets.size()
   state.targets.insert(number, target)
-  prove (old state).targets.row(number) is none
-  prove state.targets.differs_only_at((old state).targets, number)
   prove state.targets.count_in(:all) == number + 1
-  prove state.targets.contents().size() == number + 1
   true
 }
 
