@@ -40,7 +40,8 @@ The roles are `staff`, `designer`, `brand_manager` and `admin`, and each may do 
 | `PUT /assets/:name?department=` | designer | Stores the body, of up to 32 MiB, as a new asset or a new version. A new version may leave out the department |
 | `GET /assets?from=&limit=` | staff | Lists assets by name. Pass a page's `next` as `from` |
 | `GET /assets/:name` | staff | Shows an asset's `status`, `findings` and any `problem` |
-| `GET /assets/:name/content` | staff | Downloads it, with `x-brand-status`, and `x-brand-warning` unless it's clear |
+| `GET /assets/:name/versions` | staff | Lists each different file that it has had, as `versions` |
+| `GET /assets/:name/content?sha256=` | staff | Downloads that version, or with no `sha256` the current one. It has `x-brand-status`, and `x-brand-warning` unless it's clear |
 | `PUT /retirements/:name` | brand_manager | Retires an asset, given its `successor` |
 | `DELETE /retirements/:name` | brand_manager | Undoes that |
 | `GET /retirements` | staff | Lists the pairs |
@@ -59,6 +60,10 @@ A finding names a retired or affected `asset` that's directly in the file, and h
 
 If `is_escaped` is true, first undo the escapes from the offset on, once and all kinds together. They're `%XX`, `&#N;`, `&#xN;`, `&amp;`, `&apos;`, `&quot;`, `&lt;`, `&gt;`, `\uXXXX`, `\n`, `\r`, `\t`, `\\`, `\"` and `\/`, and an `=` with an LF or a CRLF straight after it, which is dropped. Of each kind, what needs no unescaping is reported in preference.
 
+**Versions.** Each has its `sha256` and `size`, `is_current`, and `uploaded_at`, which is when those bytes were first uploaded under that name. The newest comes first, and ties are in order of `sha256`, so the current one needn't be first. A download's `sha256` gets 400 unless it's 64 hex digits in lower case, and 404 if that asset never had those bytes. Both routes work for a retired asset. To restore a version, download it and upload it again.
+
+A download's status and warning are those of the version that's downloaded. So an earlier version can be `affected` or `unreadable` while its asset is `clear`, and the reverse. Every version of a retired asset is `retired`.
+
 **Archives.** A file that starts with the bytes `50 4B 03 04` is a ZIP, and one that starts with `1F 8B 08` is a gzip, whatever its name. A ZIP's entries are those in its central directory, stored or deflated. A gzip has one, named `""`, which is all its members joined. Each entry is searched as a file is, except that a copy may fill it, and is opened too if it's an archive. Entries aren't assets, so retiring an archive doesn't retire them.
 
 A finding's `inside` is the names of the entries to open, outermost first, or `[]`, with U+FFFD for what isn't UTF-8. Its `offset`, `skip` and `is_escaped` apply to the innermost entry, unpacked. It's in the first entry that has one, in directory order, and an archive's own bytes come after all its entries.
@@ -69,7 +74,7 @@ If some of an archive can't be opened, its asset has a `problem`, the first that
 - `damaged`: it's cut short or malformed, a size or CRC is wrong, or other bytes follow its end.
 - `too_large`: it has archives over four deep, counting itself, or over 10,000 entries, or over 128 MiB really comes out. Both totals cover all depths, and once one is passed, no more entries are opened.
 
-The entries that unpack whole are still searched. If the asset would have been `clear`, it's `unreadable`, and has to be checked by hand. That lowers `percent_clear`, and its download has a warning, but it isn't a step.
+The entries that unpack whole are still searched, even if what follows them is wrong. So a gzip or a ZIP with other bytes after its end is `damaged`, and may be affected too. If the asset would have been `clear`, it's `unreadable`, and has to be checked by hand. That lowers `percent_clear`, and its download has a warning, but it isn't a step.
 
 A step's `needs_edit` is false if the file only references affected ones, so that mending those clears it. `in_cycle` marks steps that lead to each other, other than through a reference to a retired asset. A step also waits for the step of each `replace_with` in its findings, where that makes no cycle.
 
@@ -78,12 +83,15 @@ A step's `needs_edit` is false if the file only references affected ones, so tha
 - All escapes are undone together. So `src=`, a line break and `Old%20Logo.svg` reads as "srcOld Logo.svg", and is clear. A name that's written plainly there is found.
 - Only ZIP and gzip are opened: not a PDF, an archive in base64, or one that doesn't start its file or entry. A tar in a gzip is searched as bytes. A file that only links to an unreadable archive, or holds it in base64, can be clear.
 - Entries of one ZIP may share a name, and `inside` doesn't say which is meant.
+- ZIP entries that share their packed bytes are opened like any others, so a bomb of them is `too_large`. But an entry is `damaged` if it takes the packed bytes that were read, at all depths, past the file's size plus 128 MiB. Only entries that overlap can do that.
 - A logo that was resized or saved again isn't recognized.
 - If several waits make a cycle only together, the wait for a successor gives way, so a page may be edited twice. Say that home.html links to the retired old.html, which links back, and that the successor new.html mentions old.html. Then new.html waits for home.html. If waits of one strength make a cycle together, none of those is promised.
 - Crafted archives that hold themselves or each other may come in any order in the plan.
 - Pairs that were stored earlier aren't checked again. "Old+Logo.svg" is refused as the successor of "Old Logo.svg", but if an earlier release took it, a page that links to it is affected until another successor is chosen.
 - A chance mention is a reference, so "Team Logo.png" refers to "Logo.png". A letter, a digit, `-` or `_` beside a name makes it a longer one, so `<!--logo.png-->` doesn't.
 - A retirement covers the asset's earlier versions, even one that was a mistake.
+- No route shows an earlier version's findings. Its warning names the nearest retired asset.
+- The first release kept a version's last upload time, so that's the `uploaded_at` of bytes that it was sent twice under one name.
 - No asset or version is deleted, and nobody has a quota.
 - The warning is a header, which a client has to show. The download still succeeds.
 - `if-match` is ignored, so one designer can overwrite another's upload.
@@ -93,6 +101,7 @@ A step's `needs_edit` is false if the file only references affected ones, so tha
 ## What's proved, and what's only tested
 **Proved of the search:**
 - An asset is never called clear if its bytes lead to something retired, through however many stored files and names. That covers exact copies, base64 copies at any alignment, and references, each with or without escapes, in a file or in any entry that was unpacked. Once the search is over, such an asset is called affected, unless it's retired itself. That leaves out what's under Limits, and a copy that would start in the middle of one escape.
+- No version, current or earlier, is called clear if its own bytes lead to something retired in those ways, or if opening it meets a problem.
 - An asset is only called affected if such a chain is really in the bytes. One with no such chain is clear or unreadable once the search is over, unless it's retired.
 - An archive is never called clear if opening it meets a problem. Once the search is over, an asset shows just the problem that opening its file meets, and an unreadable one always has one.
 - Each finding of an asset or a step is true as the client is told it: the bytes of that `sha256`, or that name, are at its `offset`, in an entry that its `inside` names, after its `skip`, and behind escapes if it says so. The `sha256` is that of a version of the `asset` that it names.
@@ -101,7 +110,9 @@ A step's `needs_edit` is false if the file only references affected ones, so tha
 
 **Proved of the replies:**
 - The plan has each affected asset once, and nothing else, and its `unreadable` names just the unreadable ones. It's complete just when the search is over.
-- A download is given the stored bytes of the asset's current file, and a warning header just when the asset isn't clear. A new file reads back as it was uploaded.
+- A download is given the stored bytes of the version that was asked for, or else of the current one, and a warning header just when that version isn't clear. It's refused just if there's no such asset, or the asset has no such version. A new file reads back as it was uploaded.
+- An asset's list has each of its versions once, and nothing else, in the order above. Each has its stored size and time, and just the current one is marked.
+- An upload makes its file a version of that name alone, and leaves the time of a version that's already there.
 - Progress has each department that has an asset, and counts that department's own assets by status. A group is at 100% just when each of its assets is clear or retired.
 - Every route but logging in and the health check needs a login.
 
@@ -112,7 +123,7 @@ A step's `needs_edit` is false if the file only references affected ones, so tha
 
 **Where those proofs stop:**
 - They take `archives.open`'s word for what a file's entries, their names and its problem are. That it unpacks the right bytes, and has a problem whenever it leaves something out, is only tested.
-- What's proved of chains, findings and problems, and the order of successors below, rests on facts about all the stored rows, which are in src/coverage.stet. Those are proved of an empty store, and to be kept by each change. Nothing checks them as the server runs, or in data that an earlier release saved. An upgrade leaves no findings, every count at 0 and every file to be opened, which is only tested, so none of them rests on that release's search.
+- What's proved of chains, findings and problems, that a list of versions has the current one, and the order of successors below, rests on facts about all the stored rows, which are in src/coverage.stet. Those are proved of an empty store, and to be kept by each change. Nothing checks them as the server runs, or in data that an earlier release saved. An upgrade leaves no findings, every count at 0 and every file to be opened, which is only tested, so none of them rests on that release's search.
 - For the change that saves a round, the proof that findings stay true and complete is about `sweep.record`. It supposes that the round was read from an earlier state of the same store. That the job does so is only tested, and another job that wrote findings itself wouldn't be covered.
 - They take the store's word for its tables, and take files with the same SHA-256 to be the same. That an upload's digest is worked out from its body is only tested.
 - They end at the values that are handed to the HTTP library, and say nothing of a call that panics.
@@ -133,14 +144,16 @@ All of that is proved from a numbering of the cycles, which is tested on every c
 - Which entry a finding is in, which problem comes first, and the limit on depth. Random histories of nested archives are compared with a plain model, and there are samples from zlib and Python, cut short and with bits changed.
 - That valid uploads and retirements are accepted, and invalid ones refused.
 - That using `replace_with` rids a page of the retired asset, after any run of pairings.
-- Which asset a finding names if several have had its file, which successor is its `replace_with`, the words of a warning, `x-brand-status`, paging, and percentages below 100.
+- Which asset a finding names if several have had its file, which successor is its `replace_with`, the words of a warning, `x-brand-status`, a download's file name, which `sha256` values get 400, paging, and percentages below 100.
 - Roles, removing a member, getting back in, simultaneous requests, crashes, power failures and a full disk.
 - That an upgrade opens and searches every file again, even across a crash. The tests use stand-ins for the older releases.
-- The built server, with a 32 MiB file of base64 and one of escapes, a chain of 200 pages, a file that has 2,000 names and 2,000 containers, a plan with over a million findings, archives at and over each total, one whose 10,000 entries overlap, and one whose findings are under 70 MB of names.
+- The built server, with a 32 MiB file of base64 and one of escapes, an asset with 2,000 versions, a chain of 200 pages, a file that has 2,000 names and 2,000 containers, a plan with over a million findings, archives at and over each total, one whose 10,000 entries overlap, and one whose findings are under 70 MB of names.
 
 ## Speed
 On four cores, 10,000 files of about 50 KB, of which 1,000 were affected, took a minute to search after a retirement. The plan then took 0.06 s. A clean upload is searched by itself, but an affected one has every file searched for it, which took 4 s there. So does each further level of nesting.
 
 Large files cost more, since each is searched for every affected file. Twelve affected files of 20 MB took 23 s, and twice as many took four times as long. One file of 32 MiB took over two minutes to search for 2,000 small affected ones and their names.
+
+A list of a million versions of one asset took 2 s. It has no pages, and by estimate gets 507 at about five million.
 
 An archive is unpacked again for each round of targets, one archive at a time. One that gives 128 MiB took up to 3 s and 400 MB to search for one logo.
