@@ -99,40 +99,49 @@ A step's `needs_edit` is false if the file only references affected ones, so tha
 - The search has no index (see Speed). The plan has no pages, and gets 507 at about ten million findings. Each finding repeats its entries' names, so with crafted names of 64 KiB, some hundreds of findings can do that to an asset's reply, and some thousands to the plan.
 
 ## What's proved, and what's only tested
+The search works in rounds. Each round looks through some files for some *targets*, which are the retired files and names, and whatever has been found to lead to one.
+
 **Proved of the search:**
-- An asset is never called clear if its bytes lead to something retired, through however many stored files and names. That covers exact copies, base64 copies at any alignment, and references, each with or without escapes, in a file or in any entry that was unpacked. Once the search is over, such an asset is called affected, unless it's retired itself. That leaves out what's under Limits, and a copy that would start in the middle of one escape.
-- No version, current or earlier, is called clear if its own bytes lead to something retired in those ways, or if opening it meets a problem.
+- An asset is never called clear if its bytes lead to something retired, through however many stored files and names. Once the search is over, such an asset is called affected, unless it's retired itself. That covers exact copies, base64 copies at any alignment, and references, with or without escapes, in a file or in any entry that was unpacked.
+- Nor is an earlier version called clear if its own bytes lead to something retired.
 - An asset is only called affected if such a chain is really in the bytes. One with no such chain is clear or unreadable once the search is over, unless it's retired.
-- An archive is never called clear if opening it meets a problem. Once the search is over, an asset shows just the problem that opening its file meets, and an unreadable one always has one.
-- Each finding of an asset or a step is true as the client is told it: the bytes of that `sha256`, or that name, are at its `offset`, in an entry that its `inside` names, after its `skip`, and behind escapes if it says so. The `sha256` is that of a version of the `asset` that it names.
-- A round searches each of its files for every target that it then records, whatever it skips by size and wherever its limits stop it. While there's work left, a round takes at least one file, and one target if there are any.
-- Opening any bytes comes to an end without a panic, short of running out of memory or stack, and keeps no more entries and bytes than the two totals that it's given.
+- No version of an archive is called clear if opening it meets a problem. Once the search is over, an asset shows just the problem that opening its file meets, and an unreadable one always has one.
+- Each finding is true as the client is told it: the bytes of that `sha256`, or that name, are at its `offset`, in an entry that its `inside` names, after its `skip`, and behind escapes if it says so. The `sha256` is that of a version of the `asset` that it names.
+- A file is only recorded as searched for a target if it really was, or is too small to hold it. While there's work left, each round takes on some of it.
+- Opening an archive ends without a panic, whatever its bytes, short of running out of memory or stack. It keeps no more entries and bytes than its two totals allow.
 
 **Proved of the replies:**
 - The plan has each affected asset once, and nothing else, and its `unreadable` names just the unreadable ones. It's complete just when the search is over.
-- A download is given the stored bytes of the version that was asked for, or else of the current one, and a warning header just when that version isn't clear. It's refused just if there's no such asset, or the asset has no such version. A new file reads back as it was uploaded.
-- An asset's list has each of its versions once, and nothing else, in the order above. Each has its stored size and time, and just the current one is marked.
-- An upload makes its file a version of that name alone, and leaves the time of a version that's already there.
+- A download has the stored bytes of the version that was asked for, or else of the current one, and a warning header just when that version isn't clear. It's only refused as not found if there's no such asset or version. A new file reads back as it was uploaded.
+- An asset's list has each of its versions once, and nothing else, newest first. Each has its stored size and time, and just the current one is marked.
+- An upload makes its file a version of that name alone. If it was one already, it keeps its first time.
 - Progress has each department that has an asset, and counts that department's own assets by status. A group is at 100% just when each of its assets is clear or retired.
 - Every route but logging in and the health check needs a login.
 
 **Proved of every route and job, and checked at each change too:**
-- No asset, version, file, stored byte, target, finding or entry's name is removed, and none of the last four is changed.
-- A file's count of targets searched starts at 0, never goes back, and never passes the targets that exist.
-- No member's request changes that count, or a file's findings or problem.
+- No asset, version or file is removed, and a file's bytes never change.
+- The search's records of targets, findings and entries' names are only added to.
+- A new file starts out unsearched. Its search never goes back, or past the targets that exist.
+- No member's request can mark a file as searched, or change its findings or problem.
+
+**Checked each time a plan is made:**
+- A step comes after each step whose current file it has a copy of, at any depth, unless that has a copy of it too.
+- It comes after any other step that its copies and references lead to, unless both are marked `in_cycle`. That leaves out a chain through a reference to a retired asset. A copy counts as one of the asset that its finding names, and of any that has those bytes now.
+- It comes after what a retired asset leads to, and after an asset that once had a file that it copies, unless such waits, copies and references lead back to it.
+- It comes after each `replace_with` in its findings that has a step, unless waits of any kind lead back to it. This rule and the one before it hold through any chain of affected or retired files.
+- It's only marked `in_cycle` if copies and references alone lead from it to another step and back.
+
+These are proved from a numbering of the cycles, which is tested on every call. They cover what has been found so far, so the order may change until the plan is complete.
 
 **Where those proofs stop:**
-- They take `archives.open`'s word for what a file's entries, their names and its problem are. That it unpacks the right bytes, and has a problem whenever it leaves something out, is only tested.
-- What's proved of chains, findings and problems, that a list of versions has the current one, and the order of successors below, rests on facts about all the stored rows, which are in src/coverage.stet. Those are proved of an empty store, and to be kept by each change. Nothing checks them as the server runs, or in data that an earlier release saved. An upgrade leaves no findings, every count at 0 and every file to be opened, which is only tested, so none of them rests on that release's search.
-- For the change that saves a round, the proof that findings stay true and complete is about `sweep.record`. It supposes that the round was read from an earlier state of the same store. That the job does so is only tested, and another job that wrote findings itself wouldn't be covered.
-- They take the store's word for its tables, and take files with the same SHA-256 to be the same. That an upload's digest is worked out from its body is only tested.
-- They end at the values that are handed to the HTTP library, and say nothing of a call that panics.
-
-**Checked each time a plan is made:** a step comes after each step whose current file it has a copy of, at any depth, unless that has a copy of it too. It comes after any other that it leads to as well, unless both are marked `in_cycle`. That leaves out a chain that goes through a reference to a retired asset, and takes a copy to be of the asset that its finding names and of any that has those bytes now.
-
-A step also comes after what a retired asset leads to, and after an asset that once had a file that it copies, unless such waits, copies and references lead back to it. It comes after each `replace_with` in its findings that has a step, unless waits of any kind lead back to it. Both hold through any chain of affected or retired files. A step is only marked `in_cycle` if copies and references alone lead from it to another step and back.
-
-All of that is proved from a numbering of the cycles, which is tested on every call.
+- **It isn't proved that the search ends, and it may not.** A round that finds too much to save is tried forever, and then nothing is clear again (REVIEWS.md, bug 1).
+- **It isn't proved that a request gets its answer.** One may panic, or run out of memory or time. A download, an asset's findings and the list of assets get 507 if they lead to about three million findings, as 1,800 pages that all link to each other do (bug 2).
+- **A file can be clear if its logo is spelled in a way that isn't searched for.** Those are the ways under Limits, a copy that starts in the middle of one escape, and a character that JSON writes as two escapes, such as the emoji `\ud83d\ude80` (bug 3).
+- That an archive is unpacked to the right entries and bytes, and has a problem whenever something is left out, is only tested. The proofs take `archives.open`'s word for it.
+- Reading a request and sending a reply are only tested. That includes passing on the name, `sha256` and body that were sent, and working out an upload's digest.
+- The proofs trust the store, and take files with the same SHA-256 to be the same.
+- Those about chains, findings, problems, successors and a list's current version rest on facts about all the stored rows, in src/coverage.stet. An empty store has those facts, and each change is proved to keep them, but nothing checks them in data that an earlier release saved. That an upgrade drops that release's findings and searches again is only tested.
+- Saving a round is proved to keep the findings true and complete, if `sweep.record` saves it and it was read from the same store. That the search's job works that way is only tested.
 
 **Only checked at each change:**
 - Only designers and above change assets, and only brand managers and above change retirements.
@@ -140,7 +149,7 @@ All of that is proved from a numbering of the cycles, which is tested on every c
 - An admin's change leaves them an admin. That only admins remove members is tested.
 
 **Only tested:**
-- That the search ends, that an asset's findings name all that has to be replaced in it, that a copy that needs no unescaping is preferred, and that following `needs_edit` clears everything. Random histories are compared with a plain model for these. They have escaped copies and names, wrapped and URL-safe base64, small limits and changes during a round, and each finding's JSON is checked against the bytes.
+- That the search ends, apart from bug 1, that an asset's findings name all that has to be replaced in it, that a copy that needs no unescaping is preferred, and that following `needs_edit` clears everything. Random histories are compared with a plain model for these. They have escaped copies and names, wrapped and URL-safe base64, small limits and changes during a round, and each finding's JSON is checked against the bytes.
 - Which entry a finding is in, which problem comes first, and the limit on depth. Random histories of nested archives are compared with a plain model, and there are samples from zlib and Python, cut short and with bits changed.
 - That valid uploads and retirements are accepted, and invalid ones refused.
 - That using `replace_with` rids a page of the retired asset, after any run of pairings.
