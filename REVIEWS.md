@@ -1,7 +1,7 @@
 # Reviews
 
 ## 2027-01-07, at commit 0024c85
-I read all of the program's code, and ran the built server. I found three bugs, none of them in what the last ticket added.
+I read all of the program's code, and ran the built server. I found three bugs.
 
 ### Bugs, worst first
 In 1 and 2, logo.png holds `the old logo`, and its successor new.png holds `the new logo`.
