@@ -110,6 +110,36 @@ test "a second layer of escapes isn't undone" {
   with_server(() => expect report_on(`<img src="Old%2520Logo.svg">`).text_at("status") == "clear")
 }
 
+test "an emoji that JSON writes as a pair of escapes hides neither a name nor a copy" {
+  with_server(() => {
+    ada = log_in("ada")
+    _ = put_file(ada, "logo 🚀.svg", "<svg>🚀</svg>")
+    _ = put_file(ada, "new.png", "the new logo")
+    _ = put_retirement(ada, "logo 🚀.svg", "new.png")
+    for (text, kind, offset) in [
+      (`{"src":"logo \ud83d\ude80.svg"}`, "reference", 8),
+      (`{"src":"logo \uD83D\uDE80.svg"}`, "reference", 8),
+      (`{"i":"<svg>\ud83d\ude80<\/svg>"}`, "exact", 6),
+      (`"\ud83d","logo \ud83d\ude80.svg"`, "reference", 10),
+    ] {
+      _ = put_file(ada, "page", text)
+      wait_for_search(ada)
+      reply = ada.get("/assets/page")
+      expect reply.text_at("status") == "affected" and reply.int_at("findings.size") == 1
+      expect reply.text_at("findings.0.asset") == "logo 🚀.svg"
+      expect reply.text_at("findings.0.kind") == kind
+      expect reply.int_at("findings.0.offset") == offset
+      expect reply.json_at("findings.0.is_escaped") == "true"
+    }
+
+    for halves in [`\ude80\ud83d`, `\ud83d \ude80`, `\\ud83d\\ude80`] {
+      _ = put_file(ada, "page", "\"logo {halves}.svg\"")
+      wait_for_search(ada)
+      expect status_of(ada, "page") == "clear"
+    }
+  })
+}
+
 test "a later upload is searched too, and a reinstated logo affects nothing" {
   with_server(() => {
     ada = start_rebranding()
