@@ -78,7 +78,10 @@ spec fn leading_escape(text: [u8]) -> Escape? {
       byte = try text[1..3].parse_digits(16)
       if 0 <= byte < 256 { Escape { size: 3, meaning: [u8(byte)] } } else { none }
     }
-    ['\\', 'u', _, _, _, _, ..] => character_escape(6, text[2..6].parse_digits(16))
+    ['\\', 'u', _, _, _, _, ..] => match paired_code(text) {
+      some(code) => character_escape(12, code)
+      none => character_escape(6, text[2..6].parse_digits(16))
+    }
     ['&', '#', mark, ..] => {
       end = try text[..min(text.size, 12)].find(';')
       if mark is 'x' | 'X' {
@@ -102,6 +105,14 @@ spec fn leading_escape(text: [u8]) -> Escape? {
     ['&', 'q', 'u', 'o', 't', ';', ..] => Escape { size: 6, meaning: ['"'] }
     else => none
   }
+}
+
+// JSON writes a character above U+FFFF as its two halves in UTF-16, as in "\ud83d\ude80".
+spec fn paired_code(text: [u8]) -> Int? {
+  if text is not ['\\', 'u', _, _, _, _, '\\', 'u', _, _, _, _, ..] { return none }
+  (high, low) = (try text[2..6].parse_digits(16), try text[8..12].parse_digits(16))
+  if not (0xd800 <= high <= 0xdbff and 0xdc00 <= low <= 0xdfff) { return none }
+  (high - 0xd800) * 1_024 + (low - 0xdc00) + 65_536
 }
 
 spec fn character_escape(size: Int, number: Int?) -> Escape? {

@@ -21,13 +21,14 @@ test "what only looks like an escape is left alone" {
   expect undo(text) is none
 }
 
-type Piece = letter | percent | entity | wide | stray | wrap
+type Piece = letter | percent | entity | wide | pair | stray | wrap
 
 table spell(piece: Piece) -> (Str, Str) {
   :letter  => ("z", "z")
   :percent => ("%41", "A")
   :entity  => ("&#10;", "\n")
   :wide    => (`\u00e9`, "é")
+  :pair    => (`\ud83d\ude80`, "🚀")
   :stray   => ("%", "%")
   :wrap    => ("=\r\n", "")
 }
@@ -48,12 +49,37 @@ test "any bytes can be read" (text: List<u8>) {
   if undo(text) is some(plain) { expect original_offset(text, plain.size) == text.size }
 }
 
-test "every character reads back from each way of escaping it" (character: Char) {
-  (text, code) = ("{character}", Int(character))
-  in_url = text.bytes.map(byte => "%{Int(byte).hex(2)}").join("")
-  for escaped in [in_url, "&#{code};", "&#x{code.hex(8)};"] {
-    expect undo(escaped) == some(copy text.bytes)
+// Writes a character as JSON does: one escape for each of its units in UTF-16.
+fn in_json(code: Int) -> Text {
+  units: List<Int> = if code <= 0xffff {
+    [code]
+  } else {
+    [0xd7c0 + (code >> 10), 0xdc00 + (code & 0x3ff)]
   }
 
-  if code <= 0xffff { expect undo(`\u` + code.hex(4)) == some(copy text.bytes) }
+  units.map(unit => `\u` + unit.hex(4)).join("")
+}
+
+fn expect_reads_back(character: Char) {
+  (text, code) = ("{character}", Int(character))
+  in_url = text.bytes.map(byte => "%{Int(byte).hex(2)}").join("")
+  in_capitals = in_json(code).upper_ascii().replace("U", "u")
+  for escaped in [in_url, "&#{code};", "&#x{code.hex(8)};", in_json(code), in_capitals] {
+    expect undo(escaped) == some(copy text.bytes)
+  }
+}
+
+test "every character reads back from each way of escaping it" (character: Char) {
+  expect_reads_back(character)
+}
+
+test "so do those at each end of the ranges that JSON writes differently" {
+  expect_reads_back(each('\u{d7ff}', '\u{e000}', '\u{ffff}', '\u{10000}', '\u{10ffff}'))
+}
+
+test "half of a pair is left alone, and doesn't hide what follows it" {
+  expect undo(each(`\ude80\ud83d`, `\ud83d \ude80`, `\ud83d\ude8`, `\ud83d\Ude80`)) is none
+  expect undo(`\ud83d\u0041`) == some(copy `\ud83dA`.bytes)
+  expect undo(`\ud83d\ue000`) == some(copy "\\ud83d\u{e000}".bytes)
+  expect undo(`\ud83d\ud83d\ude80\ude80`) == some(copy `\ud83d🚀\ude80`.bytes)
 }
