@@ -135,7 +135,7 @@ fn escape_at_start(text: [u8]) -> Escape? {
     byte = try text.slice(1, 3)?.parse_digits(16)
     Escape { size: 3, meaning: [u8(byte)] }
   } else if text.starts_with("\\u") {
-    numbered(6, try text.slice(2, 6), 16)
+    surrogate_pair(text) else numbered(6, try text.slice(2, 6), 16)
   } else if text.starts_with("&#") {
     end = try text.first_items(max_entity_size).find(';')
     is_hex = text[2] is 'x' | 'X'
@@ -149,6 +149,16 @@ fn escape_at_start(text: [u8]) -> Escape? {
 fn numbered(size: Int, digits: [u8], radix: Int) -> Escape? {
   character = try Char.of(try u32.of(try digits.parse_digits(radix)))
   Escape { size, meaning: "{character}".into_bytes() }
+}
+
+// The text starts with "\u".
+fn surrogate_pair(text: [u8]) -> Escape? {
+  high = try text.slice(2, 6)?.parse_digits(16)
+  if high is not 0xd800..=0xdbff or not text[6..].starts_with("\\u") { return none }
+  low = try text.slice(8, 12)?.parse_digits(16)
+  if low is not 0xdc00..=0xdfff { return none }
+  character = Char(u32(0x1_0000 + (high - 0xd800) * 0x400 + (low - 0xdc00)))
+  Escape { size: 12, meaning: "{character}".into_bytes() }
 }
 
 // Returns the offset of the first escape at or after `from`, and the escape.

@@ -41,10 +41,25 @@ pub fn File.stage(self) -> Int {
 // An earlier release's search saw through less, so its count and its findings are dropped as the
 // store opens. Whenever the search changes, raise this version and rename the table of findings.
 pub File is store.Row {
-  version = 3
-  fn upgrade(take old: FileV2) -> File {
-    _ = old.searched
+  version = 4
+  fn upgrade(take old: FileV3) -> File {
+    _ = (old.searched, old.needs_opening, old.problem)
     File { size: old.size, searched: 0, needs_opening: true }
+  }
+}
+
+data FileV3 {
+  size: Size,
+  searched: Size = 0,
+  needs_opening: Bool = false,
+  problem: Problem? = none,
+}
+
+pub FileV3 is store.Row {
+  version = 3
+  fn upgrade(take old: FileV2) -> FileV3 {
+    _ = old.searched
+    FileV3 { size: old.size, searched: 0, needs_opening: true }
   }
 }
 
@@ -107,8 +122,8 @@ pub type State {
 }
 
 pub State is store.Tables {
-  findings as "findings_3"
-  removed = ["findings", "findings_2"]
+  findings as "findings_4"
+  removed = ["findings", "findings_2", "findings_3"]
 }
 
 pub fn State.asset(self, name: Str) -> Asset {
