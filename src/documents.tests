@@ -65,6 +65,16 @@ test "the bytes of an entry's name that aren't UTF-8 show as U+FFFD" {
   })
 }
 
+test "an entry's name is cut at 1,024 bytes, even in the middle of a character" {
+  (letters, ending) = each((1_023, "\u{fffd}"), (1_022, "é"))
+  with_retired_logo(ada => {
+    start = "a".repeat(letters)
+    add(ada, "b.zip", zipped([item("{start}é", "OLD LOGO")]))
+    expect findings_of(ada, "b.zip") == ["logo.svg exact 0 [\"{start}{ending}\"]"]
+    expect not ada.get("/assets/b.zip").contains("problem")
+  })
+}
+
 test "retiring an archive doesn't retire its entries" {
   with_retired_logo(ada => {
     styles = item("styles.xml", "<styles/>")

@@ -136,6 +136,15 @@ test "after an upgrade, a file with an escaped emoji is never clear, and gets fo
   })
 }
 
+test "after an upgrade, a stored archive's long names are cut" {
+  with_old_release(() => {
+    start(["BUILD=new"])
+    ada = log_in("ada")
+    wait_for_search(ada)
+    expect ada.get("/assets/a.zip").text_at("findings.0.inside.0") == entry_name[..1_024]
+  })
+}
+
 test "whatever fails during an upgrade, an escaped emoji is found" {
   set_time_limit(5m)
   with_old_release(() => {
