@@ -46,10 +46,12 @@ spec fn Cause.tells(self, finding: Finding) -> Bool {
     }
 }
 
-// Whether these are the names that the file's entries with these numbers really have.
+// Whether these are the names that the file's entries with these numbers really have, up to 1,024
+// bytes of each.
 spec fn are_names_of(state: State, digest: Digest, numbers: [Int], names: [Text]) -> Bool {
   names.size == numbers.size and every i, number in numbers {
-    coverage.opened(state, digest).names.get(number) is some(name) and names[i] == name.utf8_lossy()
+    coverage.opened(state, digest).names.get(number) is some(name)
+      and names[i] == name.first_items(1_024).utf8_lossy()
   }
 }
 
