@@ -188,6 +188,11 @@ pub spec fn has_true_record(state: State, digest: Digest) -> Bool {
     }
 }
 
+// What's stored of the name of the file's entry with this number.
+spec fn kept_name(state: State, digest: Digest, number: Int) -> [u8]? {
+  (try opened(state, digest).names.get(number)).first_items(1_024)
+}
+
 // Whether the problem and the entries' names that are stored are what opening the file gives.
 pub spec fn has_true_opening(state: State, digest: Digest) -> Bool {
   (if state.files.row(digest) is some(file) and not file.needs_opening {
@@ -195,7 +200,7 @@ pub spec fn has_true_opening(state: State, digest: Digest) -> Bool {
   })
     and every number: Int {
       if state.entry_names.row((digest, number)) is some(name) {
-        is_stored(state, digest) and opened(state, digest).names.get(number) == some(name)
+        is_stored(state, digest) and kept_name(state, digest, number) == some(name)
       }
     }
 }
@@ -208,7 +213,7 @@ pub spec fn opens_as(
   names: [(Int, List<u8>)],
 ) -> Bool {
   problem == opened(state, digest).problem
-    and every (number, name) in names { opened(state, digest).names.get(number) == some(name) }
+    and every (number, name) in names { kept_name(state, digest, number) == some(name) }
 }
 
 // A new file only goes unopened if it isn't an archive.

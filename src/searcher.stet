@@ -9,7 +9,7 @@ import server/rules
 import server/saved_state { Tx }
 import server/store
 import ./state { State, database }
-import ./sweep { Outcome, RoundSize }
+import ./sweep { Outcome }
 
 data Rounds {}
 Rounds is jobs.Queue { name = "search_rounds" }
@@ -48,19 +48,8 @@ pub fn add_worker(edit router: http.Router<Text>) {
   router.background(() => Rounds {}.run(database, :exact, run_round, save_round, options))
 }
 
-// A change may write 64 MiB, and a round that can't be saved would be tried forever. A target has
-// at most two findings in a file, each inside four names of 64 KiB. So 32 targets take 16 MiB of
-// names in a round's last file, and those before it have less than its limit of 16 MiB.
-const max_name_bytes = 32 << 20
-const small_round = RoundSize { targets: 32 }
-
 fn run_round(_job: jobs.Job<Text>) -> Outcome {
-  outcome = search(RoundSize {})
-  if outcome.name_bytes() <= max_name_bytes { outcome } else { search(small_round) }
-}
-
-fn search(limit: RoundSize) -> Outcome {
-  round = store.read_state(database.state(), state => Frozen.of(sweep.next_round(state, limit)))
+  round = store.read_state(database.state(), state => Frozen.of(sweep.next_round(state)))
   cores.compute(() => round.search()) else fail error.other("the search was interrupted")
 }
 

@@ -117,13 +117,15 @@ pub type State {
   pub targets: store.Table<Int, Target, store.InMemory, TargetIndexes> = store.Table(),
   pub findings: store.Table<Digest, List<Finding>> = store.Table(),
 
-  // The name of each entry that a finding is inside, by its archive's digest and its number.
+  // The name of each entry that a finding is inside, by its archive's digest and its number. A long
+  // one is cut.
   pub entry_names: store.Table<(Digest, Int), List<u8>, store.OnDisk> = store.Table(),
 }
 
 pub State is store.Tables {
   findings as "findings_4"
-  removed = ["findings", "findings_2", "findings_3"]
+  entry_names as "entry_names_2"
+  removed = ["findings", "findings_2", "findings_3", "entry_names"]
 }
 
 pub fn State.asset(self, name: Str) -> Asset {

@@ -184,6 +184,9 @@ pub fn next_round(state: State, limit: RoundSize = RoundSize {}) -> Round {
   Round { files, wanted, from, to, max_unpacked: limit.bytes, source: proof_only(state) }
 }
 
+// An entry's name may take 64 KiB, and a reply repeats it for each finding that's inside.
+const max_name_bytes = 1_024
+
 // What was found in one file, and the names of the entries that it's inside, by their numbers.
 data Searched {
   digest: Digest,
@@ -208,8 +211,6 @@ pub type Outcome {
   claim every file in @files {
     coverage.opens_as(@source, file.digest, file.problem, file.names)
   }
-
-pub fn Outcome.name_bytes(self) -> Int { @files.sum(file => file.name_bytes()) }
 
 // One archive is open at a time. The files that this doesn't get to are left for the next round.
 pub fn Round.search(self) -> Outcome {
@@ -248,7 +249,7 @@ fn Round.search_file(self, index: Size, opened: Opened) -> Searched {
   Searched {
     digest,
     found,
-    names: numbers.map(number => (number, opened.names[number])),
+    names: numbers.map(number => (number, copy opened.names[number].first_items(max_name_bytes))),
     problem: opened.problem,
   }
 }

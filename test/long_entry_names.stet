@@ -18,7 +18,8 @@ fn with_long_names(contents: [List<u8>]) -> List<u8> {
   packing.with_directory(entries, records, contents.size)
 }
 
-// Each finding is under three names of its own, and one change to the store can't hold them all.
+// Each finding is under three names of its own, and one change to the store couldn't hold them
+// whole.
 fn check_long_names(api: web.Client) {
   var texts = List<Text>()
   for i in 0..125 {
@@ -37,7 +38,7 @@ fn check_long_names(api: web.Client) {
     else panic("it's a step")
   findings = step.at("findings").items()
   check(findings.count() > texts.size, "it has each page's copies and name")
-  check(findings.all(it => it.at("inside").item(3).text().size == 0xffff), "the names are whole")
+  check(findings.all(it => it.at("inside").item(3).text().size == 1_024), "the names are cut")
 }
 
 fn main() {
