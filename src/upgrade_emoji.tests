@@ -1,6 +1,8 @@
 // Starts the server on data that was saved by the last release that missed an emoji in JSON.
 import cores
+import error
 import server/http
+import server/jobs
 import server/members
 import server/rules
 import server/saved_state { Tx }
@@ -89,9 +91,34 @@ fn add_old_rows(edit stored: OldState) {
   }
 }
 
+data OldRounds {}
+OldRounds is jobs.Queue { name = "search_rounds" }
+
+// Leaves the search unfinished, with a job whose every try fails.
+fn stall(edit stored: OldState, edit tx: Tx) {
+  for digest in stored.files.all().keys() {
+    _ = stored.files.update(digest, file => { file.searched = 2 })
+  }
+
+  OldRounds {}.add(edit tx, "search", "")
+}
+
+fn add_old_routes(edit router: http.Router<Text>) {
+  options = jobs.Options { waits: [1s, 5s, 30s], give_up: :not_ever }
+  router.health("/healthz", () => true)
+  router.background(() => {
+    OldRounds {}.run_calls(old_database, :exact, _ => fail error.other("too large"), options)
+  })
+}
+
 fn old_main() {
   with saved_state.Store = saved_state_disk.open(old_database) {
-    old_database.change(rules.no_caller(), (stored, _) => add_old_rows(edit stored))
+    is_stuck = Env.get("SEARCH") == "stuck"
+    old_database.change(rules.no_caller(), (stored, tx) => {
+      add_old_rows(edit stored)
+      if is_stuck { stall(edit stored, edit tx) }
+    })
+
     cores.each(1, _ => {
       http.serve(
         "127.0.0.1",
@@ -99,7 +126,7 @@ fn old_main() {
         http.Config {},
         request => members.identify_caller(request, old_database.members()),
         http.coded_errors,
-        router => router.health("/healthz", () => true),
+        add_old_routes,
         store: old_database.upkeep(),
       )
     })
@@ -113,8 +140,9 @@ fn either_build() -> u8 {
 }
 
 // The scene begins on the old release, and `start(["BUILD=new"])` upgrades it.
-fn with_old_release(scene: fn()) {
-  settings: [Str] = ["BUILD=old", "ADMIN_NAME=ada", "ADMIN_PASSWORD=ada password"]
+fn with_old_release(search: Str, scene: fn()) {
+  choice = "SEARCH={search}"
+  settings: [Str] = ["BUILD=old", choice, "ADMIN_NAME=ada", "ADMIN_PASSWORD=ada password"]
   scenarios.run(either_build, settings: settings, scene)
 }
 
@@ -129,15 +157,23 @@ fn expect_searched_again(client: TestClient) {
 }
 
 test "after an upgrade, a file with an escaped emoji is never clear, and gets found unasked" {
-  with_old_release(() => {
+  with_old_release("over", () => {
     scenarios.set_disk_fault(:slow(200ms))  // So the first answers come during the search.
     start(["BUILD=new"])
     expect_searched_again(log_in("ada"))
   })
 }
 
+test "after an upgrade, a search that was stuck ends by itself" {
+  with_old_release("stuck", () => {
+    scenarios.wait(1h)
+    start(["BUILD=new"])
+    expect_searched_again(log_in("ada"))
+  })
+}
+
 test "after an upgrade, a stored archive's long names are cut" {
-  with_old_release(() => {
+  with_old_release("over", () => {
     start(["BUILD=new"])
     ada = log_in("ada")
     wait_for_search(ada)
@@ -147,7 +183,7 @@ test "after an upgrade, a stored archive's long names are cut" {
 
 test "whatever fails during an upgrade, an escaped emoji is found" {
   set_time_limit(5m)
-  with_old_release(() => {
+  with_old_release("over", () => {
     simulate(() => {
       start(["BUILD=new"])
       scenarios.wait(2s)

@@ -1,0 +1,40 @@
+// Checks that the built server's search ends when its findings are too many for one change to hold.
+// slow/many_exports.stet does the same with ordinary files.
+import codec
+import exec
+import json
+import ./common/steps { add, check, finished_plan, log_in, retire_logo, start, upload }
+
+const version_count = 5_000
+const file_count = 120
+
+fn main() {
+  server = start()
+  api = log_in()
+  add(api, "new.png", "new")
+
+  // Each version of the logo is two bytes, which keeps the search quick.
+  var versions = List<u8>()
+  for i in 0..version_count {
+    version = [u8(128 + i / 128), u8(128 + i % 128)]
+    check(upload(api, "logo.png", version) is some(200 | 201), "a version is stored")
+    versions.extend(version)
+  }
+
+  retire_logo(api)
+  _ = finished_plan(api)
+  for i in 0..file_count {
+    add(api, "{i}.bin", concat([codec.base64(versions), versions, "{i}"]))
+  }
+
+  steps = finished_plan(api).at("steps").items()
+  check(steps.count() == file_count, "each file is affected")
+  check(
+    steps.all(step => step.at("findings").items().count() >= 2 * version_count),
+    "each has a copy of every version, exact and in base64",
+  )
+
+  successor = json.parse(api.get("/assets/new.png").body)
+  check(successor.at("status").text() == "clear", "the new logo is clear")
+  _ = exec.stop(server, :term, 10s)
+}
