@@ -104,6 +104,10 @@ pub RetirementIndexes is store.Indexes<Text, Retirement> {
   }
 }
 
+// A change writes the whole of each row that it touches, and the row stays in memory. So one that
+// grew with its file's findings would stop the search in the end.
+pub type FewFindings = List<Finding> where it.size < 32
+
 pub type State {
   pub assets: store.Table<Text, Asset, store.InMemory, AssetIndexes> = store.Table(),
   pub files: store.Table<Digest, File, store.InMemory, FileIndexes> = store.Table(),
@@ -115,7 +119,7 @@ pub type State {
 
   // What to search for, numbered from 0, and what has been found in each file. See sweep.stet.
   pub targets: store.Table<Int, Target, store.InMemory, TargetIndexes> = store.Table(),
-  pub findings: store.Table<Digest, List<Finding>> = store.Table(),
+  pub findings: store.Table<Digest, FewFindings> = store.Table(),
 
   // The name of each entry that a finding is inside, by its archive's digest and its number. A long
   // one is cut.
