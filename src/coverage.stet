@@ -39,7 +39,7 @@ spec fn watches_retired(state: State) -> Bool {
 // A file in which something has been found is a target.
 spec fn watches_containers(state: State) -> Bool {
   every digest: Digest {
-    if state.findings.row(digest) is not none { is_target(state, :file(digest)) }
+    if not findings_of(state, digest).is_empty() { is_target(state, :file(digest)) }
   }
 }
 
@@ -118,7 +118,7 @@ pub proof fn a_new_server_starts_right() {
 pub proof fn an_unsearched_store_is_truthful(state: State) {
   require every digest: Digest {
     searched(state, digest) == 0
-      and state.findings.row(digest) is none
+      and findings_of(state, digest).is_empty()
       and state.files.row(digest)?.needs_opening != false
       and every number: Int { state.entry_names.row((digest, number)) is none }
   }
@@ -170,9 +170,7 @@ pub spec fn is_right(state: State, digest: Digest, found: [Finding], from: Int, 
     }
 }
 
-pub spec fn findings_of(state: State, digest: Digest) -> [Finding] {
-  state.findings.row(digest) else []
-}
+pub spec fn findings_of(state: State, digest: Digest) -> [Finding] { state.findings.of(digest) }
 
 // Whether each file's findings are right for all the targets that it's recorded as searched for.
 pub spec fn is_truthful(state: State) -> Bool {
@@ -184,7 +182,7 @@ pub spec fn has_true_record(state: State, digest: Digest) -> Bool {
     and if is_stored(state, digest) {
       is_right(state, digest, findings_of(state, digest), 0, searched(state, digest))
     } else {
-      state.findings.row(digest) is none
+      findings_of(state, digest).is_empty()
     }
 }
 
@@ -232,7 +230,7 @@ spec fn has_same_opening(state: State, earlier: State, digest: Digest) -> Bool {
 
 pub spec fn has_same_record(state: State, earlier: State, digest: Digest) -> Bool {
   searched(state, digest) == searched(earlier, digest)
-    and state.findings.row(digest) == earlier.findings.row(digest)
+    and findings_of(state, digest) == findings_of(earlier, digest)
     and has_same_opening(state, earlier, digest)
 }
 

@@ -16,8 +16,7 @@ pub type Status = retired | affected | checking | unreadable | clear
 pub spec fn leads_to(state: State, outer: Target, inner: Target) -> Bool {
   match outer {
     :name(name) => state.assets.row(name) is some(asset) and inner == :file(asset.digest)
-    :file(digest) =>
-      state.findings.row(digest) is some(found) and found.any(it => it.target == inner)
+    :file(digest) => state.findings.of(digest).any(it => it.target == inner)
   }
 }
 

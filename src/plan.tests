@@ -148,7 +148,7 @@ fn add_crafted_copy(edit state: State, outer: Str, inner: Str) {
   digest = state.asset(outer).digest
   target = Target.file(state.asset(inner).digest)
   finding = Finding { target, form: :exact, offset: 0, inside: [0] }
-  state.findings.put(digest, state.findings_in(digest) + [finding])
+  state.findings.add(digest, [finding])
 }
 
 test "archives that hold themselves or each other are steps, and come before their containers" {

@@ -3,6 +3,7 @@ import server/saved_state { Tx }
 import server/store
 import ./access { Role }
 import ./contents { Contents }
+import ./findings { Findings }
 import ./problems { Problem }
 import ./search { Finding, Target }
 import ./labels { Department, Digest, Name }
@@ -104,10 +105,6 @@ pub RetirementIndexes is store.Indexes<Text, Retirement> {
   }
 }
 
-// A change writes the whole of each row that it touches, and the row stays in memory. So one that
-// grew with its file's findings would stop the search in the end.
-pub type FewFindings = List<Finding> where it.size < 32
-
 pub type State {
   pub assets: store.Table<Text, Asset, store.InMemory, AssetIndexes> = store.Table(),
   pub files: store.Table<Digest, File, store.InMemory, FileIndexes> = store.Table(),
@@ -119,7 +116,7 @@ pub type State {
 
   // What to search for, numbered from 0, and what has been found in each file. See sweep.stet.
   pub targets: store.Table<Int, Target, store.InMemory, TargetIndexes> = store.Table(),
-  pub findings: store.Table<Digest, FewFindings> = store.Table(),
+  pub findings: Findings = Findings.new(),
 
   // The name of each entry that a finding is inside, by its archive's digest and its number. A long
   // one is cut.
@@ -166,8 +163,7 @@ pub fn State.first_holder(self, digest: Str) -> Text {
   name
 }
 
-// A file has no row until something is found in it.
-pub fn State.findings_in(self, digest: Str) -> List<Finding> { @findings.get(digest) else [] }
+pub fn State.findings_in(self, digest: Str) -> List<Finding> { @findings.get(digest) }
 
 pub fn State.entry_name(self, digest: Digest, number: Int) -> List<u8> {
   claim @entry_names.row((digest, number)) == some(result)
@@ -237,10 +233,7 @@ pub State is saved_state.Stored {
     kept_targets_stay = tx.keeps_rule("a target is never changed", targets_stay)
     proved require kept_targets_stay
 
-    findings_stay = findings.all_changes(before.findings, (_, was, now) => {
-      now is some(found) and found.starts_with(was else [])
-    })
-
+    findings_stay = findings.has_only_grown(before.findings)
     kept_findings_stay = tx.keeps_rule("no finding is dropped", findings_stay)
     proved require kept_findings_stay
 
@@ -261,7 +254,7 @@ pub State is saved_state.Stored {
     // The search's job is made for no user.
     by_search = tx.user_id == ""
       or (files.all_old_rows(before.files, _ => false)
-        and findings.all_changes(before.findings, (_, _, _) => false)
+        and findings.is_unchanged(before.findings)
         and entry_names.all_changes(before.entry_names, (_, _, _) => false))
     kept_by_search = tx.keeps_rule("no request records a search", by_search)
     proved require kept_by_search

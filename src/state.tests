@@ -2,6 +2,7 @@
 // would notice if a rule were weakened or removed.
 import server/members
 import ./contents
+import ./findings
 
 // Begins a change by the member of this name, or by no one if it's empty.
 fn change_by(name: Str, role: Role) -> Tx {
@@ -23,7 +24,7 @@ fn broken_by(user: Str, role: Role, make_edit: fn(edit State), wakes: Bool = tru
   before.files.put("00", File { size: 3, searched: 1 })
   before.targets.insert(0, :name("a"))
   before.targets.insert(1, :name("b"))
-  before.findings.put("00", [mention("a")])
+  before.findings.add("00", [mention("a")])
   before.entry_names.insert(("00", 0), "a.xml".bytes)
   var after = copy before, tx = change_by(user, role)
   make_edit(edit after)
@@ -94,12 +95,13 @@ test "stored bytes are never changed" {
 }
 
 test "no finding is dropped" {
-  expect broken_by_search(state => state.findings.put("00", [mention("a"), mention("b")])) is none
+  expect broken_by_search(state => state.findings.add("00", [mention("b")])) is none
   expect broken_by_search(state => match each(0..4) {
-    0 => state.findings.remove("00")
-    1 => state.findings.put("00", [])
-    2 => state.findings.put("00", [mention("b")])
-    else => state.findings.put("00", [Finding { ..mention("a"), offset: 1 }])
+    0 => findings.overwrite(edit state.findings, "00", none)
+    1 => findings.overwrite(edit state.findings, "00", some([]))
+    2 => findings.overwrite(edit state.findings, "00", some([mention("b")]))
+    else =>
+      findings.overwrite(edit state.findings, "00", some([Finding { ..mention("a"), offset: 1 }]))
   }) == "no finding is dropped"
 }
 
@@ -128,7 +130,7 @@ test "no request records a search" {
   expect broken_by("ada", :admin, state => match each(0..3) {
     0 => state.files.put("00", File { size: 3, searched: 2 })
     1 => state.entry_names.insert(("00", 1), "b.xml".bytes)
-    else => state.findings.put("00", [mention("a"), mention("b")])
+    else => state.findings.add("00", [mention("b")])
   }) == "no request records a search"
 }
 

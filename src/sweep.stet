@@ -274,7 +274,7 @@ pub fn record(edit state: State, outcome: Outcome) {
     state.files.put(digest, File { ..file, searched: outcome.to, needs_opening: false, problem })
     add_names(edit state, digest, names)
     if not found.is_empty() {
-      state.findings.put(digest, state.findings_in(digest) + found)
+      state.findings.add(digest, found)
       watch(edit state, :file(digest))
     }
 

@@ -2,8 +2,9 @@
 // slow/many_exports.stet does the same with ordinary files.
 import codec
 import exec
-import json
-import ./common/steps { add, check, finished_plan, log_in, retire_logo, start, upload }
+import ./common/steps {
+  add, check, finished_progress, get_large, log_in, retire_logo, start, upload,
+}
 
 const version_count = 5_000
 const file_count = 120
@@ -11,7 +12,7 @@ const file_count = 120
 fn main() {
   server = start()
   api = log_in()
-  add(api, "new.png", "new")
+  add(api, "new.png", "!")
 
   // Each version of the logo is two bytes, which keeps the search quick.
   var versions = List<u8>()
@@ -22,19 +23,18 @@ fn main() {
   }
 
   retire_logo(api)
-  _ = finished_plan(api)
+  _ = finished_progress(api)
   for i in 0..file_count {
-    add(api, "{i}.bin", concat([codec.base64(versions), versions, "{i}"]))
+    add(api, "{i}.bin", concat([codec.base64(versions), versions, "{i}."]))
   }
 
-  steps = finished_plan(api).at("steps").items()
-  check(steps.count() == file_count, "each file is affected")
-  check(
-    steps.all(step => step.at("findings").items().count() >= 2 * version_count),
-    "each has a copy of every version, exact and in base64",
-  )
+  counts = finished_progress(api)
+  check(counts.at("total").at("affected").int() == file_count, "each file is affected")
+  check(counts.at("total").at("clear").int() == 1, "the new logo is clear")
+  for i in 0..file_count {
+    findings = get_large(api, "/assets/{i}.bin").at("findings").items().count()
+    check(findings == 2 * version_count, "each has every version, both exact and in base64")
+  }
 
-  successor = json.parse(api.get("/assets/new.png").body)
-  check(successor.at("status").text() == "clear", "the new logo is clear")
   _ = exec.stop(server, :term, 10s)
 }

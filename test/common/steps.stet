@@ -37,16 +37,23 @@ pub fn add(api: web.Client, name: Str, bytes: [u8]) {
   check(upload(api, name, bytes) == 201, "a new asset is stored")
 }
 
-pub fn finished_plan(api: web.Client) -> json.Doc {
-  for _ in 0..600 {
-    if json.parse(api.get("/progress").body).at("is_complete").bool() {
-      return json.parse(api.request("/plan", web.Request { max_body: 1 << 30, timeout: 1m }).body)
-    }
+pub fn get_large(api: web.Client, path: Url) -> json.Doc {
+  json.parse(api.request(path, web.Request { max_body: 1 << 30, timeout: 1m }).body)
+}
 
+pub fn finished_progress(api: web.Client) -> json.Doc {
+  for _ in 0..600 {
+    progress = json.parse(api.get("/progress").body)
+    if progress.at("is_complete").bool() { return progress }
     _ = tasks.sleep(200ms)
   }
 
   panic("the search didn't finish")
+}
+
+pub fn finished_plan(api: web.Client) -> json.Doc {
+  _ = finished_progress(api)
+  get_large(api, "/plan")
 }
 
 pub fn log_in() -> web.Client {
