@@ -1,7 +1,7 @@
 // Checks that the built server's search ends when a hundred files each have 10,000 findings.
 import exec
 import json
-import /test/common/steps { add, check, finished_plan, log_in, retire_logo, start }
+import /test/common/steps { add, check, finished_plan, listed, log_in, retire_logo, start }
 
 const item_count = 10_000
 const export_count = 120
@@ -24,5 +24,7 @@ fn main() {
   check(successor.at("status").text() == "clear", "the new logo is clear")
   export = json.parse(api.get("/assets/export-7.csv").body)
   check(export.at("findings").items().count() == item_count + 1, "an export has all its findings")
+  all = names + ["logo.png", "new.png"]
+  check(listed(api).map(((name, _)) => name) == all.sorted(), "the list has each asset once")
   _ = exec.stop(server, :term, 10s)
 }

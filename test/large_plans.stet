@@ -1,7 +1,8 @@
-// Checks that the built server can make plans with thousands of steps and a million findings.
+// Checks that the built server can make plans with thousands of steps and a million findings, and
+// list those findings.
 import exec
 import web
-import ./common/steps { check, finished_plan, log_in, retire_logo, start, upload }
+import ./common/steps { check, finished_plan, listed, log_in, retire_logo, start, upload }
 
 const crowd_size = 2_000
 const site_size = 1_200
@@ -33,6 +34,9 @@ fn check_linked_site(api: web.Client) {
   steps = plan.at("steps").items().filter(step => step.at("name").text().starts_with("product-"))
   check(steps.size == site_size, "the plan has each page of the site")
   check(steps.all(step => step.at("findings").items().count() == site_size), "it has each link")
+
+  in_list = listed(api, 500).filter(((name, _)) => name.starts_with("product-"))
+  check(in_list == pages.sorted().map(page => (page, site_size)), "so does the list of assets")
 }
 
 fn main() {

@@ -56,6 +56,22 @@ pub fn finished_plan(api: web.Client) -> json.Doc {
   get_large(api, "/plan")
 }
 
+// Follows `next` through the list of assets, and returns each one's name and count of findings.
+pub fn listed(api: web.Client, limit: Int? = none) -> List<(Text, Int)> {
+  var assets = List<(Text, Int)>(), from = ""
+  loop {
+    page = get_large(api, match limit {
+      some(most) => "/assets?from={from}&limit={most}"
+      none => "/assets?from={from}"
+    })
+
+    items = page.at("assets").items()
+    check(1 <= items.count() <= (limit else 100), "a page has an asset, and no more than its limit")
+    assets.append(items.map(it => (it.at("name").text(), it.at("findings").items().count())))
+    from = page.at("next").opt_text() else return assets
+  }
+}
+
 pub fn log_in() -> web.Client {
   url = settings.url("URL") else panic("URL isn't set")
   var api = web.Client { site: web.site(url) }
