@@ -1,6 +1,9 @@
+import random
+import tasks
 import server/scenarios
 import ./labels
 import ./scenes { hire, put_file, put_retirement, start_rebranding, wait_for_search, with_server }
+import ./search { Finding, Target }
 import ./shelf
 
 test "a download is warned about until the file inside it is mended" with scenarios {
@@ -46,4 +49,45 @@ test "an affected version's warning only points to the asset's findings while it
   shelf.settle(edit state)
   expect shelf.status(state, "about.html") == :clear
   expect notice_for(state, "about.html", digest) == Notice { status: :affected, warning }
+}
+
+// Returns a store of 80 pages with two versions each. A version is recorded as having most of the
+// other versions and names, and the logo is in just one.
+fn crowded_store(edit rng: random.Rng) -> State {
+  var state = State {}
+  shelf.put(edit state, "logo.png", "OLD LOGO")
+  shelf.put(edit state, "new.png", "NEW LOGO")
+  var digests = List<Digest>(), targets = List<Target>()
+  for i in 0..160 {
+    (name, text) = ("{i / 2}.html", "version {i}")
+    shelf.put(edit state, name, text)
+    digests.push(labels.digest_of(text))
+    targets.push(:file(labels.digest_of(text)))
+    targets.push_unique(:name(name))
+  }
+
+  for digest in digests {
+    inners = targets.filter(_ => rng.below(4) > 0)
+    state.findings.add(digest, inners.map(target => Finding { target, form: :exact, offset: 0 }))
+  }
+
+  logo = Finding { target: :name("logo.png"), form: :reference, offset: 0 }
+  state.findings.add(digests[rng.below(digests.size)], [logo])
+  state
+}
+
+// No plan covers an earlier version, so a download can't count on having room where a plan does.
+test "a warning takes memory for each file and name, and not for each finding" (
+  seed: u64,
+  is_retired: Bool,
+) {
+  set_time_limit(120s)
+  var rng = random.new(seed), store = crowded_store(edit rng)
+  if is_retired { shelf.retire(edit store, "logo.png", "new.png") }
+  (state, i) = (Frozen.of(store), rng.below(160))
+  notice = tasks.isolated(limits: tasks.Limits { memory: 512 << 10 }, () => {
+    notice_for(state, "{i / 2}.html", labels.digest_of("version {i}"))
+  })
+
+  expect notice.status == if is_retired { :affected } else { :clear }
 }
