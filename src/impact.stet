@@ -123,13 +123,7 @@ pub fn assess(state: State, names: [Text]) -> Impact {
   claim result.is_safe(state) and result.is_exact(state)
   claim every name in names { result.reached.has(:name(name)) }
 
-  assess_targets(state, names.map(name => Target.name(name)))
-}
-
-pub fn assess_targets(state: State, starts: [Target]) -> Impact {
-  claim result.is_safe(state) and result.is_exact(state)
-  claim every start in starts { result.reached.has(start) }
-
+  starts = names.map(name => Target.name(name))
   reached = graph.reachable(starts, target => inner_targets(state, target))
   targets = reached.keys()
   retired = targets.filter(target => retired_asset(state, target) is not none)
@@ -212,12 +206,31 @@ pub fn Impact.status(self, state: State, name: Str) -> Status {
   untainted_status(state, state.asset(name).digest)
 }
 
-pub fn Impact.version_status(self, state: State, name: Str, digest: Digest) -> Status {
-  require @reached.has(:file(digest))
-  claim if @is_exact(state) { result == version_status_of(state, name, digest) }
+// Returns the nearest retired asset that this target is or leads to. Unlike `assess`, it stops
+// there, and keeps no links, of which there may be millions.
+pub fn nearest_retired(state: State, start: Target) -> Text? {
+  claim (result is not none) == is_tainted(state, start)
+
+  var queue: List<Target> = [start], seen = Set.of([start]), done = 0
+  while done < queue.size {
+    if retired_asset(state, queue[done]) is some(name) { return name }
+    for inner in inner_targets(state, queue[done]) {
+      if seen.add(inner) { queue.push(inner) }
+    }
+
+    done += 1
+  }
+
+  none
+}
+
+// `nearest` is what `nearest_retired` returns for the version's file.
+pub fn version_status(state: State, name: Str, digest: Digest, nearest: Text?) -> Status {
+  proved require (nearest is not none) == is_tainted(state, :file(digest))
+  claim result == version_status_of(state, name, digest)
 
   if state.retirements.has(name) { return :retired }
-  if @tainted.has(:file(digest)) { return :affected }
+  if nearest is not none { return :affected }
   untainted_status(state, digest)
 }
 
@@ -228,7 +241,7 @@ fn untainted_status(state: State, digest: Digest) -> Status {
 }
 
 // However long a chain of copies and references from a clear asset is, nothing on it is retired.
-// `assess_targets` is the only way to get an Impact, and it claims `is_safe`.
+// `assess` is the only way to get an Impact, and it claims `is_safe`.
 pub proof fn clear_is_safe(state: State, assessed: Impact, name: Text, chain: [Target]) {
   require assessed.is_safe(state) and assessed.reached.has(:name(name))
   require chain.size > 0 and chain[0] == :name(name)

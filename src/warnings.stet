@@ -1,6 +1,6 @@
 // What to tell someone who downloads a version of an asset.
 import ./catalog
-import ./impact { Impact, Status }
+import ./impact { Status }
 import ./labels { Digest }
 import ./state { State }
 
@@ -11,11 +11,11 @@ pub fn notice_for(state: State, name: Text, digest: Digest) -> Notice {
   claim result.status == impact.version_status_of(state, name, digest)
   claim (result.warning is none) == (result.status is :clear)
 
-  assessed = impact.assess_targets(state, [:file(digest)])
-  status = assessed.version_status(state, name, digest)
+  nearest = impact.nearest_retired(state, :file(digest))
+  status = impact.version_status(state, name, digest, nearest)
   warning: Text? = match status {
     :retired => "This file is retired. Use {replacement(state, name)} instead."
-    :affected => affected_warning(state, assessed, name, digest)
+    :affected => affected_warning(state, name, digest, nearest else panic("it leads to one"))
     :checking => "The search for retired assets isn't over, so this file may still have one."
     :unreadable => unreadable_warning(state, digest)
     :clear => none
@@ -25,8 +25,7 @@ pub fn notice_for(state: State, name: Text, digest: Digest) -> Notice {
 }
 
 // This names just the nearest retired asset, since clients limit the size of a header.
-fn affected_warning(state: State, assessed: Impact, name: Str, digest: Digest) -> Text {
-  nearest = assessed.reached.filter_map(target => impact.retired_asset(state, target))[0]
+fn affected_warning(state: State, name: Str, digest: Digest, nearest: Str) -> Text {
   warning = "This file still contains or references the retired {nearest.percent_encode()}, "
     + "which {replacement(state, nearest)} replaces."
 
