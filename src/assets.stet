@@ -7,6 +7,7 @@ import ./access { Designer }
 import ./catalog
 import ./labels { Department, Digest, Name, SentDigest }
 import ./impact
+import ./overview
 import ./report { Report }
 import ./searcher
 import ./state { State, database }
@@ -16,15 +17,16 @@ import ./warnings
 const max_file_bytes = 32 << 20
 
 pub fn add_routes(edit router: http.Router<Text>) {
-  router.read("GET /assets", list)
-  router.read("GET /assets/:name", show)
   router.with(http.Options { max_body: max_file_bytes, cpu: 10s }, group => {
     group.write("PUT /assets/:name", upload)
-    group.read("GET /assets/:name/content", download)
   })
 
-  // This has no pages, and a version takes up to about 500 bytes, so it gets what the plan does.
-  router.with(http.Options { cpu: 20s, memory: 2_560 << 20 }, group => {
+  router.with(overview.large_reads, group => {
+    group.read("GET /assets", list)
+    group.read("GET /assets/:name", show)
+    group.read("GET /assets/:name/content", download)
+
+    // This follows no findings, but has no pages, and a version takes up to about 500 bytes.
     group.read("GET /assets/:name/versions", list_versions)
   })
 }
@@ -79,13 +81,25 @@ data Paging is http.Query { from: Text = "", limit: PageSize = 100 }
 data Listing { assets: List<Report>, next: Text? }
 Listing is Json { writes_null = true }
 
+// A page ends early once its assets' findings take this much memory.
+const max_page_bytes = 32 << 20
+
 fn list(_: SignedIn<Text>, request: Request, paging: Paging) -> Listing {
-  database.read(request, state => {
-    page = state.assets.all().page<Text>(paging.from, paging.limit, (name, _) => name)
-    assessed = impact.assess(state, page.items)
-    reports = page.items.map(name => report.describe(state, assessed, name))
-    Listing { assets: reports, next: page.next }
-  })
+  database.read(request, state => page_of(state, paging, max_page_bytes))
+}
+
+fn page_of(state: State, paging: Paging, max_bytes: Int) -> Listing {
+  // A full page also describes the asset that comes next, to learn that there is one.
+  names = state.assets.all().page<Text>(paging.from, paging.limit + 1, (name, _) => name).items
+  assessed = impact.assess(state, names)
+  page = state.assets.all().page<Report>(
+    paging.from,
+    paging.limit,
+    (name, _) => report.describe(state, assessed, name),
+    max_bytes,
+  )
+
+  Listing { assets: page.items, next: page.next }
 }
 
 fn show(_: SignedIn<Text>, request: Request, name: Name) -> Report {

@@ -1,6 +1,7 @@
 import server/scenarios { Reply, TestClient, anonymous, power_loss, start }
 import ./scenes { log_in, put_file, put_retirement, start_rebranding, status_of }
 import ./scenes { hire, wait_for_search, with_server }
+import ./shelf
 
 with scenarios
 
@@ -163,6 +164,53 @@ test "assets are listed by name, in pages" {
     rest = ada.get("/assets?limit=4&from={first.text_at("next")}")
     expect rest.int_at("assets.size") == 2 and rest.json_at("next") == "null"
   })
+}
+
+// Page 0 has the logo's name, and each later one has the names of as many others as it's given.
+fn linked_pages(link_counts: [u8]) -> State {
+  var state = State {}
+  shelf.put(edit state, "logo.png", "OLD LOGO")
+  shelf.put(edit state, "new.png", "NEW LOGO")
+  shelf.put(edit state, "0.html", "logo.png")
+  for i, count in link_counts {
+    links = List.filled_by(Int(count) % (i + 2), inner => "{inner}.html")
+    shelf.put(edit state, "{i + 1}.html", "<{i} {links.join(" ")}>")
+  }
+
+  shelf.retire(edit state, "logo.png", "new.png")
+  shelf.settle(edit state)
+  state
+}
+
+test "however little room a page has, the pages give each asset once, with all its findings" (
+  link_counts: [u8; 12],
+  limit: PageSize,
+  max_bytes: u16,
+) {
+  state = linked_pages(link_counts)
+  var listed = List<Report>(), from = ""
+  loop {
+    page = page_of(state, Paging { from, limit }, max_bytes)
+    expect 1 <= page.assets.size <= limit
+
+    // A finding takes over 100 bytes, and only a page's last asset may take it past its room.
+    expect page.assets[..page.assets.size - 1].sum(it => it.findings.size) * 100 <= max_bytes
+    listed.extend(page.assets)
+    from = page.next else break
+  }
+
+  names = state.assets.all().keys()
+  expect listed == names.map(name => report.describe(state, impact.assess(state, [name]), name))
+}
+
+test "a page is as long as its limit if its findings are small, however long the names are" {
+  var state = State {}
+  for i in 0..502 {
+    shelf.put(edit state, "{i}".pad_end(255, 'x'), "", "d".repeat(255))
+  }
+
+  page = page_of(state, Paging { limit: 500 }, max_page_bytes)
+  expect page.assets.size == 500 and page.next is not none
 }
 
 // Returns a designer, once new.svg is stored.

@@ -5,9 +5,12 @@ import ./plan { Plan }
 import ./progress { Progress }
 import ./state { database }
 
+// These are for each route that follows findings, since one asset may lead to all the others. A
+// plan does the most, and takes about 300 bytes for each finding.
+pub const large_reads = http.Options { cpu: 20s, memory: 2_560 << 20 }
+
 pub fn add_routes(edit router: http.Router<Text>) {
-  // These go through every asset, and a plan takes about 300 bytes for each finding.
-  router.with(http.Options { cpu: 20s, memory: 2_560 << 20 }, group => {
+  router.with(large_reads, group => {
     group.read("GET /plan", show_plan)
     group.read("GET /progress", show_progress)
   })
