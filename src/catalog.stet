@@ -13,11 +13,11 @@ pub data Upload { name: Str, department: Department?, digest: Digest, bytes: [u8
 
 // Adds an asset, or gives one a new version. With no department, it stays in the one that it has.
 pub fn upload(edit state: State, new: Upload, now: Moment) -> Asset {
-  // A download gives these bytes from now on, unless other bytes already had their digest.
+  // A download gives these bytes from now on, even if the file was stored already.
   claim if succeeds {
     state.assets.row(new.name)?.digest == new.digest
       and state.versions.row((new.name, new.digest)) is not none
-      and (coverage.is_stored(old state, new.digest) or state.bytes(new.digest) == new.bytes)
+      and state.bytes(new.digest) == new.bytes
   }
 
   // No other name gets these bytes as a version, and a version keeps the time of its first upload.
