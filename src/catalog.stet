@@ -46,6 +46,15 @@ pub fn upload(edit state: State, new: Upload, now: Moment) -> Asset {
     needs_opening = archives.is_archive(new.bytes)
     state.files.insert(new.digest, File { size: new.bytes.size, needs_opening })
     state.contents.add(new.digest, new.bytes)
+  } else if state.read_file(new.digest) != new.bytes {
+    // Stored bytes are never written again, so they're read back in case the disk has damaged them.
+    // The store notices most damage itself, and fails the change in the same way.
+    fail error.new_with_cause(
+      500,
+      "a stored file has other bytes than its digest's",
+      :damaged,
+      code: "damaged",
+    )
   }
 
   state.assets.put(new.name, asset)
