@@ -2,6 +2,7 @@
 import error
 import json { Json }
 import server/http { Request, Response, SignedIn }
+import server/store
 import server/verbs { Verbs }
 import ./access { Designer }
 import ./catalog
@@ -118,11 +119,18 @@ data Choice { sha256: SentDigest? }
 Choice is http.Query { null_is_none = false }
 
 fn download(_: SignedIn<Text>, request: Request, name: Name, choice: Choice) -> Response {
-  database.read(request, state => download_of(state, name, choice.sha256))
+  // `database.read` would end the request at a damaged row, with no failure to catch.
+  store.read_state(database.state(), state => download_of(state, name, choice.sha256)) catch e {
+    if e.cause is not :damaged { fail e }
+
+    // The damage may be in the findings that the file leads to, and not in its own bytes.
+    database.read(request, state => download_of(state, name, choice.sha256, is_checked: false))
+  }
 }
 
-// With no `chosen` digest, this is the current version.
-fn download_of(state: State, name: Text, chosen: Digest?) -> Response {
+// With no `chosen` digest, this is the current version. Unless `is_checked`, it reads no findings,
+// and warns of that.
+fn download_of(state: State, name: Text, chosen: Digest?, is_checked: Bool = true) -> Response {
   claim succeeds
     == (state.assets.row(name) is some(asset)
       and state.versions.row((name, chosen else asset.digest)) is not none)
@@ -138,6 +146,7 @@ fn download_of(state: State, name: Text, chosen: Digest?) -> Response {
       identical(header, http.HeaderToSet.of("x-brand-warning"))
     })
       == match chosen {
+        _ if not is_checked => true
         some(digest) => impact.version_status_of(state, name, digest) is not :clear
         none => impact.status_of(state, name) is not :clear
       }
@@ -147,7 +156,7 @@ fn download_of(state: State, name: Text, chosen: Digest?) -> Response {
   digest = chosen else asset.digest
   _ = error.found(state.versions.get((name, digest)))
   proof impact.current_version_has_assets_status(state, name, asset.digest)
-  notice = warnings.notice_for(state, name, digest)
+  notice = if is_checked { warnings.notice_for(state, name, digest) } else { warnings.unchecked() }
   response = http.user_file_download("application/octet-stream", name, state.read_file(digest))
     .header("x-brand-status", notice.status.name)
   if notice.warning is some(text) { response.header("x-brand-warning", text) } else { response }

@@ -57,7 +57,10 @@ fn expect_kept_or_refused(client: TestClient, name: Str, bytes: [u8]) {
     scenarios.wait(5s)  // What the search finds in it mustn't spoil its download.
     download = client.get("/assets/{name}/content")
     expect download.status() == 200 and download.bytes() == bytes
-    if bytes.contains(".html") { expect download.header("x-brand-warning") != "" }
+    if bytes.contains(".html") {
+      expect download.header("x-brand-status") is "affected" | "checking"
+      expect download.header("x-brand-warning") != ""
+    }
   } else {
     expect reply.status() == 500 and reply.text_at("error") == "damaged"
     expect described(client, name) == before

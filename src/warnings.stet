@@ -24,6 +24,12 @@ pub fn notice_for(state: State, name: Text, digest: Digest) -> Notice {
   Notice { status, warning }
 }
 
+// For a version whose findings can't be read.
+pub fn unchecked() -> Notice {
+  warning = "The store is damaged, so this file couldn't be checked for retired assets."
+  Notice { status: :checking, warning }
+}
+
 // This names just the nearest retired asset, since clients limit the size of a header.
 fn affected_warning(state: State, name: Str, digest: Digest, nearest: Str) -> Text {
   warning = "This file still contains or references the retired {nearest.percent_encode()}, "
