@@ -239,9 +239,7 @@ pub proof fn record_stays_true(state: State, earlier: State, digest: Digest) {
   require has_true_record(earlier, digest) and has_same_record(state, earlier, digest)
   claim has_true_record(state, digest)
 
-  if is_stored(earlier, digest) {
-    stays_right(state, earlier, digest, findings_of(state, digest), 0, searched(state, digest))
-  }
+  stored_bytes_stay(state, earlier)
 }
 
 // This covers every change but the one that saves a round, which has `sweep.record`'s claim.
@@ -269,7 +267,8 @@ pub proof fn recording_keeps_it_truthful(
   require every other: Digest { other == digest or has_same_record(state, earlier, other) }
   claim is_truthful(state)
 
-  stays_right(state, earlier, digest, findings_of(state, digest), 0, searched(state, digest))
+  stored_bytes_stay(state, earlier)
+  prove is_right(state, digest, findings_of(state, digest), 0, searched(state, digest))
   prove every other: Digest {
     if other != digest { has_true_record(state, other) }
   } by {
@@ -290,15 +289,19 @@ pub proof fn stays_right(
   require is_right(earlier, digest, found, from, to)
   claim is_right(state, digest, found, from, to)
 
-  // Whether a search is right depends only on the bytes of stored files, and those haven't changed.
-  prove every stored: Digest {
+  stored_bytes_stay(state, earlier)
+}
+
+// Whether a search is right depends only on the bytes of stored files, and those don't change.
+proof fn stored_bytes_stay(state: State, earlier: State) {
+  require grows_from(state, earlier)
+  claim every stored: Digest {
     if is_stored(earlier, stored) {
       is_stored(state, stored)
         and state.bytes(stored) == earlier.bytes(stored)
         and opened(state, stored) == opened(earlier, stored)
     }
   } by {
-    // The prover can do without this, but takes half a minute longer.
     bytes_stay(state, earlier, stored)
   }
 }

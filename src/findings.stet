@@ -23,6 +23,8 @@ pub Findings is store.Tables
 pub fn Findings.new() -> Findings { Findings {} }
 
 pub spec fn Findings.of(self, digest: Text) -> [Finding] {
+  opaque
+
   latest = @latest.row(digest) else return []
   @in_batches(digest, latest.batch_count) + latest.found
 }

@@ -123,11 +123,9 @@ pub fn assess(state: State, names: [Text]) -> Impact {
   claim result.is_safe(state) and result.is_exact(state)
   claim every name in names { result.reached.has(:name(name)) }
 
-  starts = names.map(name => Target.name(name))
-  reached = graph.reachable(starts, target => inner_targets(state, target))
+  (reached, outers) = explore(state, names.map(name => Target.name(name)))
   targets = reached.keys()
   retired = targets.filter(target => retired_asset(state, target) is not none)
-  outers = reversed_links(state, targets)
   tainted = graph.reachable(retired, target => outers.get(target) else [])
 
   prove every target in targets {
@@ -165,22 +163,43 @@ spec fn has_link(outers: Map<Target, List<Target>>, outer: Target, inner: Target
   outers.get(inner) is some(listed) and listed.has(outer)
 }
 
-// Returns, for each target that one of these leads to, those of them that do.
-fn reversed_links(state: State, targets: [Target]) -> Map<Target, List<Target>> {
-  claim every outer in targets {
-    every inner: Target {
-      if leads_to(state, outer, inner) { has_link(result, outer, inner) }
-    }
+// Returns `starts` and all that they lead to, nearest first. It also returns, for each target that
+// one of those leads to, the ones that do.
+fn explore(state: State, starts: [Target]) -> (Set<Target>, Map<Target, List<Target>>) {
+  claim every start in starts { result.0.has(start) }
+  claim every outer: Target, inner: Target {
+    has_link(result.1, outer, inner) == (result.0.has(outer) and leads_to(state, outer, inner))
   }
 
   claim every outer: Target, inner: Target {
-    if has_link(result, outer, inner) { targets.has(outer) and leads_to(state, outer, inner) }
+    if has_link(result.1, outer, inner) { result.0.has(inner) }
   }
 
-  var outers = Map<Target, List<Target>>()
-  for target in targets { add_links(edit outers, target, inner_targets(state, target)) }
+  var reached = Set.of(starts), outers = Map<Target, List<Target>>(), done = 0
+  while done < reached.size {
+    invariant 0 <= done <= reached.size and every start in starts { reached.has(start) }
+    invariant every outer: Target, inner: Target {
+      if has_link(outers, outer, inner) {
+        reached.has(outer) and reached.has(inner) and leads_to(state, outer, inner)
+      }
+    }
 
-  outers
+    invariant every at in 0..done {
+      every inner: Target {
+        if leads_to(state, reached.key_at(at), inner) {
+          has_link(outers, reached.key_at(at), inner)
+        }
+      }
+    }
+
+    outer = copy reached.key_at(done)
+    inners = inner_targets(state, outer)
+    add_links(edit outers, outer, inners)
+    reached.extend(inners)
+    done += 1
+  }
+
+  (reached, outers)
 }
 
 fn add_links(edit outers: Map<Target, List<Target>>, target: Target, inners: [Target]) {
@@ -211,17 +230,40 @@ pub fn Impact.status(self, state: State, name: Str) -> Status {
 pub fn nearest_retired(state: State, start: Target) -> Text? {
   claim (result is not none) == is_tainted(state, start)
 
-  var queue: List<Target> = [start], seen = Set.of([start]), done = 0
-  while done < queue.size {
-    if retired_asset(state, queue[done]) is some(name) { return name }
-    for inner in inner_targets(state, queue[done]) {
-      if seen.add(inner) { queue.push(inner) }
+  var reached = Set.of([start]), done = 0
+  while done < reached.size {
+    invariant 0 <= done <= reached.size and reached.has(start)
+    invariant every target: Target {
+      if reached.has(target) and is_tainted(state, target) { is_tainted(state, start) }
     }
 
+    invariant every at in 0..done { is_passed(state, reached, reached.key_at(at)) }
+
+    outer = copy reached.key_at(done)
+    if retired_asset(state, outer) is some(name) {
+      proof retired_is_tainted(state, outer)
+      return name
+    }
+
+    prove every inner: Target {
+      if leads_to(state, outer, inner) and is_tainted(state, inner) { is_tainted(state, outer) }
+    } by {
+      taint_spreads(state, outer, inner)
+    }
+
+    reached.extend(inner_targets(state, outer))
     done += 1
   }
 
+  proof untainted_has_no_chain(state, Impact { reached, tainted: Set() }, start)
   none
+}
+
+// Whether the target isn't retired, and all that it leads to has been reached.
+spec fn is_passed(state: State, reached: Set<Target>, target: Target) -> Bool {
+  not is_retired(state, target) and every inner: Target {
+    if leads_to(state, target, inner) { reached.has(inner) }
+  }
 }
 
 // `nearest` is what `nearest_retired` returns for the version's file.

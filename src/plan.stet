@@ -300,11 +300,11 @@ fn rank_nodes(state: State, nodes: [Node], weights: Map<Digest, Int>) -> Map<Nod
   claim every strength: Strength { has_true_levels(state, strength, result) }
 
   numbers = number_each(nodes)
-  copies = links(numbers, nodes.map(node => copied_in(state, node)))
-  references = links(numbers, nodes.map(node => named_in(state, node)))
-  hints = links(numbers, nodes.map(node => hints_for(state, node)))
   replacements = report.replacements(state)
-  wishes = links(numbers, nodes.map(node => successors_for(state, replacements, node)))
+  copies = links(state, replacements, nodes, numbers, :copied)
+  references = links(state, replacements, nodes, numbers, :reference)
+  hints = links(state, replacements, nodes, numbers, :hint)
+  wishes = links(state, replacements, nodes, numbers, :successor)
   ranks = order.ranks(
     nodes.map(node => weight_of(state, weights, node)),
     copies,
@@ -360,21 +360,50 @@ fn number_each(nodes: [Node]) -> Map<Node, Int> {
   numbers
 }
 
+type LinkKind = copied | reference | hint | successor
+
+spec fn is_link_of_kind(state: State, kind: LinkKind, outer: Node, inner: Node) -> Bool {
+  match kind {
+    :copied => is_copy_link(state, outer, inner)
+    :reference => is_reference_link(state, outer, inner)
+    :hint => is_hint(state, outer, inner)
+    :successor => is_successor_link(state, outer, inner)
+  }
+}
+
 // Links each node to those of its inner ones that are numbered too.
-fn links(numbers: Map<Node, Int>, inners: [List<Node>]) -> List<Link> {
-  claim every outer, nodes in inners {
-    every inner in nodes {
-      if numbers.get(inner) is some(number) { result.has((outer, number)) }
+fn links(
+  state: State,
+  replacements: Map<Target, Text>,
+  nodes: [Node],
+  numbers: Map<Node, Int>,
+  kind: LinkKind,
+) -> List<Link> {
+  proved require report.are_replacements(state, replacements)
+  claim every from, outer in nodes {
+    every inner: Node {
+      if numbers.get(inner) is some(to) and is_link_of_kind(state, kind, outer, inner) {
+        result.has((from, to))
+      }
     }
   }
 
   claim every link in result {
-    inners.get(link.0) is some(nodes) and any inner in nodes { numbers.get(inner) == some(link.1) }
+    nodes.get(link.0) is some(outer) and any inner: Node {
+      numbers.get(inner) == some(link.1) and is_link_of_kind(state, kind, outer, inner)
+    }
   }
 
   var found = List<Link>()
-  for outer, nodes in inners {
-    found.append(nodes.filter_map(inner => (outer, try numbers.get(inner))))
+  for from, outer in nodes {
+    inners = match kind {
+      :copied => copied_in(state, outer)
+      :reference => named_in(state, outer)
+      :hint => hints_for(state, outer)
+      :successor => successors_for(state, replacements, outer)
+    }
+
+    found.append(inners.filter_map(inner => (from, try numbers.get(inner))))
   }
 
   found
