@@ -6,8 +6,8 @@ import ./progress { Progress }
 import ./state { database }
 
 // These are for each route that follows findings, since one asset may lead to all the others. A
-// plan does the most, and takes about 300 bytes for each finding.
-pub const large_reads = http.Options { cpu: 20s, memory: 2_560 << 20 }
+// plan does the most, and takes about 300 bytes and 2 µs for each finding.
+pub const large_reads = http.Options { cpu: 30s, memory: 2_560 << 20 }
 
 pub fn add_routes(edit router: http.Router<Text>) {
   router.with(large_reads, group => {
