@@ -1,7 +1,7 @@
 # Notes
 
 ## Open questions
-- **Whose status does the download of an earlier version have?** Its own, and not that of the asset's current file, since rules 3 and 5 are about the bytes that I get. So a page that has been mended is `clear`, while its earlier version is `affected` and has a warning. Every version of a retired asset is `retired`.
+None.
 
 ## Rules that must always hold
 1. When I'm told that a file is embedded at an offset, its bytes really are there, escaped or not, once I unpack what `inside` names.
@@ -9,7 +9,7 @@
 3. A file is marked clear only when nothing that it contains or references, through however many other files, is known to be retired.
 4. The plan has every affected file once, and an inner asset comes before its containers, even if it's larger. Only files that hold each other may come in any order.
 5. I can't download an affected or unreadable file without being warned, even if it's an earlier version.
-6. An upload or a retirement that was acknowledged is kept, and gets searched, even if the server crashes.
+6. An upload or a retirement that was acknowledged is kept, and gets searched, however much is found and even if the server crashes.
 7. Only designers change files, only brand managers retire them, and strangers see nothing.
 8. No file is called clear because an older release's search missed something.
 9. Removing members never leaves the store without an admin.
@@ -17,9 +17,11 @@
 11. No archive, however it's crafted, brings the server down or keeps the search from ending.
 12. What I download by a `sha256` is exactly what was uploaded under that name with that digest.
 13. Every version that an asset has had is listed once, and can be downloaded.
+14. An upload is only acknowledged if I can then download it.
 
 ## Other rules
-- A file that has lost some of its stored bytes isn't downloaded or searched in part. Its download fails, and so does a round of the search that needs it.
+- A file that has lost some of its stored bytes isn't downloaded or searched in part.
+- Wherever the plan can be had, so can each download, each asset's findings and each page of the list.
 - An asset's name has 1 to 255 bytes, with no slash, backslash or control character, and no space at either end. A path with any other name gets 404. Two names can't differ only in ASCII case. They may differ only by `+` for a space, and a reference to one is then a reference to both.
 - A download whose `sha256` is malformed or sent twice gets 400, even if no asset has that name.
 - The warning for an affected earlier version doesn't point to `/assets/:name`, whose findings are the current version's.

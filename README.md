@@ -25,7 +25,15 @@ It listens on 127.0.0.1:8080 and keeps its data in data/, unless you set HOST, P
 
 **If you're locked out.** Any admin can remove any other, so a stolen login can remove the rest. To get back in, restart the server with a new ADMIN_PASSWORD, and an ADMIN_NAME that no member has and that it has never been started with. Log in as that admin, remove the stolen account and any that it added, and add the others again. A name that was used before doesn't bring its account back.
 
+**Memory.** Give the server at least 1 GB. With 512 MB, one archive within the limits stops the search for the whole store, until it's restarted with more. With 1 GB, that archive was searched. A store with millions of findings needs more for its plan (see Speed).
+
 **Upgrading.** On data from a release whose search saw through less, the server drops that release's findings, and opens and searches every file again by itself. Until that's over, whatever isn't retired or affected is `checking`. The older release won't start on the data afterward, so take a backup first if you may go back.
+
+**If the disk damages the data.** A file whose stored bytes are damaged gets 500 `damaged` when it's downloaded. So does an upload of the same bytes, under any name, and that changes nothing. A search that needs the file can't go on, so nothing is `clear` after the next retirement or upgrade. If findings are damaged, replies that need them get 500 `damaged`, but a download still succeeds, as `checking` and with a warning. If the store's own records are damaged, the server exits with code 4 and doesn't start.
+
+The server doesn't repair damage, and a damaged store may stop taking changes, so recover at once:
+- To take a backup, stop the server and copy the whole DATA folder. To recover, stop the server, put that copy in place of the folder, and start it. Then repeat what was done since the backup.
+- With no backup, download each version that you can, and note `GET /retirements` and each asset's department. Start a server on an empty DATA folder. Upload each asset's versions, with the current one last and your own good copies for the damaged ones. Then add the retirements and the members again.
 
 ## Routes
 The roles are `staff`, `designer`, `brand_manager` and `admin`, and each may do all that those before it may.
@@ -38,7 +46,7 @@ The roles are `staff`, `designer`, `brand_manager` and `admin`, and each may do 
 | `POST /members` | admin | Adds an account, from `name`, `password` and `role` |
 | `DELETE /members/:name` | admin | Removes anyone but the caller, even an admin, and ends their sessions |
 | `PUT /assets/:name?department=` | designer | Stores the body, of up to 32 MiB, as a new asset or a new version. A new version may leave out the department |
-| `GET /assets?from=&limit=` | staff | Lists assets by name. Pass a page's `next` as `from` |
+| `GET /assets?from=&limit=` | staff | Lists assets by name. Pass a page's `next` as `from`. If their findings are large, a page has fewer than `limit`, but at least one |
 | `GET /assets/:name` | staff | Shows an asset's `status`, `findings` and any `problem` |
 | `GET /assets/:name/versions` | staff | Lists each different file that it has had, as `versions` |
 | `GET /assets/:name/content?sha256=` | staff | Downloads that version, or with no `sha256` the current one. It has `x-brand-status`, and `x-brand-warning` unless it's clear |
@@ -58,7 +66,7 @@ A finding names a retired or affected `asset` that's directly in the file, and h
 - `base64`: the same, once you decode from there on and drop `skip` bytes. Characters that aren't base64 digits, such as line breaks, are passed over.
 - `reference`: the asset's name, in any ASCII case, and with `+` and a space taken as the same.
 
-If `is_escaped` is true, first undo the escapes from the offset on, once and all kinds together. They're `%XX`, `&#N;`, `&#xN;`, `&amp;`, `&apos;`, `&quot;`, `&lt;`, `&gt;`, `\uXXXX`, `\n`, `\r`, `\t`, `\\`, `\"` and `\/`, and an `=` with an LF or a CRLF straight after it, which is dropped. Of each kind, what needs no unescaping is reported in preference.
+If `is_escaped` is true, first undo the escapes from the offset on, once and all kinds together. They're `%XX`, `&#N;`, `&#xN;`, `&amp;`, `&apos;`, `&quot;`, `&lt;`, `&gt;`, `\uXXXX`, `\n`, `\r`, `\t`, `\\`, `\"` and `\/`, and an `=` with an LF or a CRLF straight after it, which is dropped. A `\uXXXX` from D800 to DBFF, with one from DC00 to DFFF straight after it, is one escape for the character that the pair stands for, so `\ud83d\ude80` is 🚀. Half of a pair stays as it's written. Of each kind, what needs no unescaping is reported in preference.
 
 **Versions.** Each has its `sha256` and `size`, `is_current`, and `uploaded_at`, which is when those bytes were first uploaded under that name. The newest comes first, and ties are in order of `sha256`, so the current one needn't be first. A download's `sha256` gets 400 unless it's 64 hex digits in lower case, and 404 if that asset never had those bytes. Both routes work for a retired asset. To restore a version, download it and upload it again.
 
@@ -66,7 +74,7 @@ A download's status and warning are those of the version that's downloaded. So a
 
 **Archives.** A file that starts with the bytes `50 4B 03 04` is a ZIP, and one that starts with `1F 8B 08` is a gzip, whatever its name. A ZIP's entries are those in its central directory, stored or deflated. A gzip has one, named `""`, which is all its members joined. Each entry is searched as a file is, except that a copy may fill it, and is opened too if it's an archive. Entries aren't assets, so retiring an archive doesn't retire them.
 
-A finding's `inside` is the names of the entries to open, outermost first, or `[]`, with U+FFFD for what isn't UTF-8. Its `offset`, `skip` and `is_escaped` apply to the innermost entry, unpacked. It's in the first entry that has one, in directory order, and an archive's own bytes come after all its entries.
+A finding's `inside` is the names of the entries to open, outermost first, or `[]`. A name of over 1,024 bytes is given as its first 1,024, and then U+FFFD is put for what isn't UTF-8. Its `offset`, `skip` and `is_escaped` apply to the innermost entry, unpacked. It's in the first entry that has one, in directory order, and an archive's own bytes come after all its entries.
 
 If some of an archive can't be opened, its asset has a `problem`, the first that was met at any depth:
 - `encrypted`: an entry needs a password.
@@ -79,24 +87,27 @@ The entries that unpack whole are still searched, even if what follows them is w
 A step's `needs_edit` is false if the file only references affected ones, so that mending those clears it. `in_cycle` marks steps that lead to each other, other than through a reference to a retired asset. A step also waits for the step of each `replace_with` in its findings, where that makes no cycle.
 
 ## Limits
-- No other spelling is searched for: not a second layer of escapes, `=XX`, UTF-16, separate accents, joined strings or a name inside base64. An escaped copy may be missed if the original has escapes of its own. Such files are called clear.
+- No other spelling is searched for: not a second layer of escapes, `=XX`, UTF-16, separate accents, joined strings, a name inside base64, other named entities such as `&eacute;`, another case of a letter outside ASCII, a copy with `+` for its spaces, hex, or a copy without its last newline. An escaped copy may be missed if the original has escapes of its own. Such files are called clear.
 - All escapes are undone together. So `src=`, a line break and `Old%20Logo.svg` reads as "srcOld Logo.svg", and is clear. A name that's written plainly there is found.
-- Only ZIP and gzip are opened: not a PDF, an archive in base64, or one that doesn't start its file or entry. A tar in a gzip is searched as bytes. A file that only links to an unreadable archive, or holds it in base64, can be clear.
-- Entries of one ZIP may share a name, and `inside` doesn't say which is meant.
+- Only ZIP and gzip are opened: not a PDF, an archive in base64, or one that doesn't start its file or entry. Nor is an entry that a ZIP's directory leaves out. A tar in a gzip is searched as bytes. A file that only links to an unreadable archive, or holds it in base64, can be clear.
+- Entries of one ZIP may share a name, or its first 1,024 bytes, and `inside` doesn't say which is meant.
 - ZIP entries that share their packed bytes are opened like any others, so a bomb of them is `too_large`. But an entry is `damaged` if it takes the packed bytes that were read, at all depths, past the file's size plus 128 MiB. Only entries that overlap can do that.
 - A logo that was resized or saved again isn't recognized.
 - If several waits make a cycle only together, the wait for a successor gives way, so a page may be edited twice. Say that home.html links to the retired old.html, which links back, and that the successor new.html mentions old.html. Then new.html waits for home.html. If waits of one strength make a cycle together, none of those is promised.
 - Crafted archives that hold themselves or each other may come in any order in the plan.
 - Pairs that were stored earlier aren't checked again. "Old+Logo.svg" is refused as the successor of "Old Logo.svg", but if an earlier release took it, a page that links to it is affected until another successor is chosen.
-- A chance mention is a reference, so "Team Logo.png" refers to "Logo.png". A letter, a digit, `-` or `_` beside a name makes it a longer one, so `<!--logo.png-->` doesn't.
+- A chance mention is a reference, so "Team Logo.png" refers to "Logo.png". An ASCII letter or digit, `-` or `_` beside a name makes it a longer one, so `<!--logo.png-->` doesn't. No other letter or digit counts, so 新ロゴ.png reads as a reference to ロゴ.png.
 - A retirement covers the asset's earlier versions, even one that was a mistake.
 - No route shows an earlier version's findings. Its warning names the nearest retired asset.
 - The first release kept a version's last upload time, so that's the `uploaded_at` of bytes that it was sent twice under one name.
 - No asset or version is deleted, and nobody has a quota.
 - The warning is a header, which a client has to show. The download still succeeds.
-- `if-match` is ignored, so one designer can overwrite another's upload.
+- `if-match` and `if-none-match` are ignored, so one designer can overwrite another's upload.
+- Unknown parameters are ignored, so a download with a misspelled `sha256` gets the current version.
+- An upload with no body makes an empty version, even if it only meant to change the department.
 - No route changes a role. Remove the member, and add them again.
-- The search has no index (see Speed). The plan has no pages, and gets 507 at about ten million findings. Each finding repeats its entries' names, so with crafted names of 64 KiB, some hundreds of findings can do that to an asset's reply, and some thousands to the plan.
+- The search has no index (see Speed). The plan has no pages, and gets 507 at about ten million findings. Each finding repeats its entries' names, so it takes fewer if those are long.
+- A plan that takes over 30 s gets 504, as with 15,000 assets that are the logo and 15,000 that hold it.
 
 ## What's proved, and what's only tested
 The search works in rounds. Each round looks through some files for some *targets*, which are the retired files and names, and whatever has been found to lead to one.
@@ -106,13 +117,14 @@ The search works in rounds. Each round looks through some files for some *target
 - Nor is an earlier version called clear if its own bytes lead to something retired.
 - An asset is only called affected if such a chain is really in the bytes. One with no such chain is clear or unreadable once the search is over, unless it's retired.
 - No version of an archive is called clear if opening it meets a problem. Once the search is over, an asset shows just the problem that opening its file meets, and an unreadable one always has one.
-- Each finding is true as the client is told it: the bytes of that `sha256`, or that name, are at its `offset`, in an entry that its `inside` names, after its `skip`, and behind escapes if it says so. The `sha256` is that of a version of the `asset` that it names.
+- Each finding is true as the client is told it: the bytes of that `sha256`, or that name, are at its `offset`, in an entry that its `inside` names, up to 1,024 bytes of each name, after its `skip`, and behind escapes if it says so. The `sha256` is that of a version of the `asset` that it names.
 - A file is only recorded as searched for a target if it really was, or is too small to hold it. While there's work left, each round takes on some of it.
 - Opening an archive ends without a panic, whatever its bytes, short of running out of memory or stack. It keeps no more entries and bytes than its two totals allow.
 
 **Proved of the replies:**
 - The plan has each affected asset once, and nothing else, and its `unreadable` names just the unreadable ones. It's complete just when the search is over.
-- A download has the stored bytes of the version that was asked for, or else of the current one, and a warning header just when that version isn't clear. It's only refused as not found if there's no such asset or version. A new file reads back as it was uploaded.
+- A download has the stored bytes of the version that was asked for, or else of the current one, and a warning header just when that version isn't clear, or its findings couldn't be read. It's only refused as not found if there's no such asset or version.
+- Once an upload succeeds, its asset's stored bytes are those that were sent. If that file was stored already, this is checked on each upload, by reading it back.
 - An asset's list has each of its versions once, and nothing else, newest first. Each has its stored size and time, and just the current one is marked.
 - An upload makes its file a version of that name alone. If it was one already, it keeps its first time.
 - Progress has each department that has an asset, and counts that department's own assets by status. A group is at 100% just when each of its assets is clear or retired.
@@ -134,12 +146,12 @@ The search works in rounds. Each round looks through some files for some *target
 These are proved from a numbering of the cycles, which is tested on every call. They cover what has been found so far, so the order may change until the plan is complete.
 
 **Where those proofs stop:**
-- **It isn't proved that the search ends, and it may not.** A round that finds too much to save is tried forever, and then nothing is clear again (REVIEWS.md, bug 1).
-- **It isn't proved that a request gets its answer.** One may panic, or run out of memory or time. A download, an asset's findings and the list of assets get 507 if they lead to about three million findings, as 1,800 pages that all link to each other do (bug 2).
-- **A file can be clear if its logo is spelled in a way that isn't searched for.** Those are the ways under Limits, a copy that starts in the middle of one escape, and a character that JSON writes as two escapes, such as the emoji `\ud83d\ude80` (bug 3).
+- **It isn't proved that the search ends.** A round that runs out of memory or meets damaged data is tried forever, and nothing is clear meanwhile.
+- **It isn't proved that a request gets its answer.** One may panic, or run out of memory or time.
+- **A file can be clear if its logo is spelled in a way that isn't searched for.** Those are the ways under Limits, and a copy that starts in the middle of one escape.
 - That an archive is unpacked to the right entries and bytes, and has a problem whenever something is left out, is only tested. The proofs take `archives.open`'s word for it.
 - Reading a request and sending a reply are only tested. That includes passing on the name, `sha256` and body that were sent, and working out an upload's digest.
-- The proofs trust the store, and take files with the same SHA-256 to be the same.
+- The proofs trust the store, and take files with the same SHA-256 to be the same. What happens when the disk is damaged is only tested.
 - Those about chains, findings, problems, successors and a list's current version rest on facts about all the stored rows, in src/coverage.stet. An empty store has those facts, and each change is proved to keep them, but nothing checks them in data that an earlier release saved. That an upgrade drops that release's findings and searches again is only tested.
 - Saving a round is proved to keep the findings true and complete, if `sweep.record` saves it and it was read from the same store. That the search's job works that way is only tested.
 
@@ -149,19 +161,22 @@ These are proved from a numbering of the cycles, which is tested on every call. 
 - An admin's change leaves them an admin. That only admins remove members is tested.
 
 **Only tested:**
-- That the search ends, apart from bug 1, that an asset's findings name all that has to be replaced in it, that a copy that needs no unescaping is preferred, and that following `needs_edit` clears everything. Random histories are compared with a plain model for these. They have escaped copies and names, wrapped and URL-safe base64, small limits and changes during a round, and each finding's JSON is checked against the bytes.
+- That the search ends, that an asset's findings name all that has to be replaced in it, that a copy that needs no unescaping is preferred, and that following `needs_edit` clears everything. Random histories are compared with a plain model for these. They have escaped copies and names, wrapped and URL-safe base64, small limits and changes during a round, and each finding's JSON is checked against the bytes.
 - Which entry a finding is in, which problem comes first, and the limit on depth. Random histories of nested archives are compared with a plain model, and there are samples from zlib and Python, cut short and with bits changed.
 - That valid uploads and retirements are accepted, and invalid ones refused.
 - That using `replace_with` rids a page of the retired asset, after any run of pairings.
 - Which asset a finding names if several have had its file, which successor is its `replace_with`, the words of a warning, `x-brand-status`, a download's file name, which `sha256` values get 400, paging, and percentages below 100.
-- Roles, removing a member, getting back in, simultaneous requests, crashes, power failures and a full disk.
+- Roles, removing a member, getting back in, simultaneous requests, crashes, power failures, a full disk, and damage all over the store's tables.
 - That an upgrade opens and searches every file again, even across a crash. The tests use stand-ins for the older releases.
-- The built server, with a 32 MiB file of base64 and one of escapes, an asset with 2,000 versions, a chain of 200 pages, a file that has 2,000 names and 2,000 containers, a plan with over a million findings, archives at and over each total, one whose 10,000 entries overlap, and one whose findings are under 70 MB of names.
+- The built server, with a 32 MiB file of base64 and one of escapes, an asset with 2,000 versions, a chain of 200 pages, a file that has 2,000 names and 2,000 containers, a plan with over a million findings, archives at and over each total, one whose 10,000 entries overlap, ones whose entries have the longest names, over 64 MiB of findings, and a bit changed on the disk.
+- The scripts in slow/ run 120 files with 10,000 findings each, 1,800 pages that all link to each other, and 2,500 versions that hold each other. They take minutes, so `stet test` leaves them out.
 
 ## Speed
 On four cores, 10,000 files of about 50 KB, of which 1,000 were affected, took a minute to search after a retirement. The plan then took 0.06 s. A clean upload is searched by itself, but an affected one has every file searched for it, which took 4 s there. So does each further level of nesting.
 
 Large files cost more, since each is searched for every affected file. Twelve affected files of 20 MB took 23 s, and twice as many took four times as long. One file of 32 MiB took over two minutes to search for 2,000 small affected ones and their names.
+
+On a site of 1,800 pages that all link to each other, which has 3.2 million findings, the plan took about 4 s, and an asset's findings or a page of the list about 1 s. With ten million findings, those took over 20 s and 5 s, and the server took 3 GB.
 
 A list of a million versions of one asset took 2 s. It has no pages, and by estimate gets 507 at about five million.
 
