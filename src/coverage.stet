@@ -302,6 +302,7 @@ proof fn stored_bytes_stay(state: State, earlier: State) {
         and opened(state, stored) == opened(earlier, stored)
     }
   } by {
+    // The prover can do without this, but takes longer.
     bytes_stay(state, earlier, stored)
   }
 }

@@ -40,7 +40,6 @@ pub fn watch(edit state: State, target: Target) {
     }
 
     for done, name in names {
-      invariant coverage.only_adds_targets(state, old state)
       invariant every other: Target {
         coverage.is_target(state, other)
           == (other == target
@@ -266,6 +265,8 @@ pub fn record(edit state: State, outcome: Outcome) {
   for Searched { digest, found, names, problem } in outcome.files {
     invariant coverage.grows_from(state, old state)
     invariant if coverage.is_well_formed(old state) { coverage.is_well_formed(state) }
+
+    // The store is truthful again after each file, and the rest of the outcome still applies to it.
     invariant if outcome.may_follow(old state) { outcome.may_follow(state) }
 
     spec before = state
@@ -283,7 +284,6 @@ pub fn record(edit state: State, outcome: Outcome) {
       coverage.bytes_stay(before, outcome.source, digest)
       coverage.bytes_stay(state, before, digest)
       coverage.recording_keeps_it_truthful(state, before, digest, found)
-      coverage.growth_adds_up(outcome.source, before, state)
     }
   }
 }
