@@ -1,26 +1,18 @@
 # Notes
 
-## Open questions
-None.
-
 ## Rules that must always hold
 1. When I'm told that a file is embedded at an offset, its bytes really are there, escaped or not, once I unpack what `inside` names.
 2. A copy of a retired file is found wherever it is, even in an archive's entry, and a base64 copy at any alignment.
-3. A file is marked clear only when nothing that it contains or references, through however many other files, is known to be retired.
+3. A file is called clear only when nothing that it contains or references, through however many other files, is known to be retired. It's never clear because an older release's search missed something, and an archive is never clear unless all of it was opened and searched.
 4. The plan has every affected file once, and an inner asset comes before its containers, even if it's larger. Only files that hold each other may come in any order.
 5. I can't download an affected or unreadable file without being warned, even if it's an earlier version.
-6. An upload or a retirement that was acknowledged is kept, and gets searched, however much is found and even if the server crashes.
-7. Only designers change files, only brand managers retire them, and strangers see nothing.
-8. No file is called clear because an older release's search missed something.
-9. Removing members never leaves the store without an admin.
-10. An archive is never called clear unless all of it was opened and searched.
-11. No archive, however it's crafted, brings the server down or keeps the search from ending.
-12. What I download by a `sha256` is exactly what was uploaded under that name with that digest.
-13. Every version that an asset has had is listed once, and can be downloaded.
-14. An upload is only acknowledged if I can then download it.
+6. An upload or a retirement that was acknowledged is kept, even if the server crashes. An upload is only acknowledged if I can then download it, and every version that an asset has had is listed once and can be downloaded.
+7. What was acknowledged gets searched, however much is found and even if the server crashes. No archive, however it's crafted, brings the server down or keeps the search from ending.
+8. What I download by a `sha256` is exactly what was uploaded under that name with that digest. A file that has lost some of its stored bytes isn't downloaded or searched in part.
+9. Only designers change files, only brand managers retire them, and strangers see nothing.
+10. Removing members never leaves the store without an admin.
 
 ## Other rules
-- A file that has lost some of its stored bytes isn't downloaded or searched in part.
 - Wherever the plan can be had, so can each download, each asset's findings and each page of the list.
 - An asset's name has 1 to 255 bytes, with no slash, backslash or control character, and no space at either end. A path with any other name gets 404. Two names can't differ only in ASCII case. They may differ only by `+` for a space, and a reference to one is then a reference to both.
 - A download whose `sha256` is malformed or sent twice gets 400, even if no asset has that name.
@@ -43,7 +35,6 @@ None.
 - If a successor is retired later, `replace_with` follows on to its own successor.
 - When it's chosen, a successor can't be retired already. Nor can it have the bytes of any version of an asset that it would replace, even through an earlier retirement, or a name that reads as a reference to one.
 - If several assets have had a copied file, its finding names one that's retired, or else one that has it now, or else the first that had it.
-- A step waits for what a retired asset leads to, and for any other asset that once had a file that it has a copy of, only where that makes no cycle. It waits for a `replace_with` only where that makes no cycle with those waits either.
 - If assets lead to each other, no order suits every link. A copy then counts for more than a reference, and a copy of a current version comes before its container, unless it holds that too.
 - `percent_clear` leaves out retired assets, and is rounded down.
 - A removed member's uploads and retirements stay.
