@@ -1,6 +1,6 @@
 import server/scenarios { Reply, TestClient, anonymous, power_loss, start }
-import ./scenes { log_in, put_file, put_retirement, start_rebranding, status_of }
-import ./scenes { hire, wait_for_search, with_server }
+import ./scenes { Logos, hire, log_in, put_and_search, put_file, start_rebranding, status_of }
+import ./scenes { wait_for_search, with_retired_logo, with_server }
 import ./shelf
 
 with scenarios
@@ -66,15 +66,16 @@ test "an asset shows what was found in it, where, and what to use instead" {
   })
 }
 
-// Retires "Old Logo.svg", and returns what's said of a file with this text once it's searched.
-fn report_on(text: Str) -> Reply {
-  ada = log_in("ada")
-  _ = put_file(ada, "Old Logo.svg", `<svg id="old"/>`)
-  _ = put_file(ada, "new.svg", `<svg id="new"/>`)
-  _ = put_retirement(ada, "Old Logo.svg", "new.svg")
-  _ = put_file(ada, "page", text)
-  wait_for_search(ada, "new.svg")
-  ada.get("/assets/page")
+// The old one's name and text both have characters that get escaped.
+const svg_logos = Logos {
+  old: ("Old Logo.svg", `<svg id="old"/>`),
+  new: ("new.svg", `<svg id="new"/>`),
+}
+
+// Returns what's said of a file with this text once it's searched.
+fn report_on(client: TestClient, text: Str) -> Reply {
+  put_and_search(client, "page", text)
+  client.get("/assets/page")
 }
 
 fn expect_old_logo(reply: Reply, kind: Str, offset: Int, is_escaped: Bool) {
@@ -92,40 +93,38 @@ test "a logo that's escaped in a stylesheet, JSON or XML is an exact copy" {
     (`<v>&lt;svg id="old"/&gt;</v>`, 3),
   )
 
-  with_server(() => expect_old_logo(report_on(text), "exact", offset, is_escaped: true))
+  with_retired_logo(svg_logos, ada => {
+    expect_old_logo(report_on(ada, text), "exact", offset, is_escaped: true)
+  })
 }
 
 test "a link with a plus for a space is a reference" {
-  with_server(() => {
-    expect_old_logo(report_on(`<img src="Old+Logo.svg">`), "reference", 10, is_escaped: false)
+  with_retired_logo(svg_logos, ada => {
+    expect_old_logo(report_on(ada, `<img src="Old+Logo.svg">`), "reference", 10, is_escaped: false)
   })
 }
 
 test "a name that a mail wraps over two lines is a reference" {
-  with_server(() => {
-    expect_old_logo(report_on("src=3D\"Old Lo=\r\ngo.svg\""), "reference", 7, is_escaped: true)
+  with_retired_logo(svg_logos, ada => {
+    expect_old_logo(report_on(ada, "src=3D\"Old Lo=\r\ngo.svg\""), "reference", 7, is_escaped: true)
   })
 }
 
 test "a second layer of escapes isn't undone" {
-  with_server(() => expect report_on(`<img src="Old%2520Logo.svg">`).text_at("status") == "clear")
+  with_retired_logo(svg_logos, ada => {
+    expect report_on(ada, `<img src="Old%2520Logo.svg">`).text_at("status") == "clear"
+  })
 }
 
 test "an emoji that JSON writes as a pair of escapes hides neither a name nor a copy" {
-  with_server(() => {
-    ada = log_in("ada")
-    _ = put_file(ada, "logo 🚀.svg", "<svg>🚀</svg>")
-    _ = put_file(ada, "new.png", "the new logo")
-    _ = put_retirement(ada, "logo 🚀.svg", "new.png")
+  with_retired_logo(Logos { old: ("logo 🚀.svg", "<svg>🚀</svg>") }, ada => {
     for (text, kind, offset) in [
       (`{"src":"logo \ud83d\ude80.svg"}`, "reference", 8),
       (`{"src":"logo \uD83D\uDE80.svg"}`, "reference", 8),
       (`{"i":"<svg>\ud83d\ude80<\/svg>"}`, "exact", 6),
       (`"\ud83d","logo \ud83d\ude80.svg"`, "reference", 10),
     ] {
-      _ = put_file(ada, "page", text)
-      wait_for_search(ada)
-      reply = ada.get("/assets/page")
+      reply = report_on(ada, text)
       expect reply.text_at("status") == "affected" and reply.int_at("findings.size") == 1
       expect reply.text_at("findings.0.asset") == "logo 🚀.svg"
       expect reply.text_at("findings.0.kind") == kind
@@ -134,9 +133,7 @@ test "an emoji that JSON writes as a pair of escapes hides neither a name nor a 
     }
 
     for halves in [`\ude80\ud83d`, `\ud83d \ude80`, `\\ud83d\\ude80`] {
-      _ = put_file(ada, "page", "\"logo {halves}.svg\"")
-      wait_for_search(ada)
-      expect status_of(ada, "page") == "clear"
+      expect report_on(ada, "\"logo {halves}.svg\"").text_at("status") == "clear"
     }
   })
 }

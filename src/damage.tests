@@ -3,7 +3,7 @@ import codec
 import random
 import sim
 import server/scenarios { TestClient, kill, start }
-import ./scenes { log_in, put_file, put_retirement, wait_for_search, with_server }
+import ./scenes { add_logos, log_in, put_file, retire_logo, wait_for_search, with_server }
 
 with scenarios
 
@@ -20,9 +20,9 @@ fn fill_store(client: TestClient) -> List<(Text, List<u8>)> {
   var files = List.filled_by(3, i => ("{i}.jpg", noise(edit rng, 3_000)))
   files.push(("index.html", copy pages.join(" ").bytes))
   for (name, bytes) in files { _ = put_file(client, name, bytes) }
-  for page in pages + ["logo.png"] { _ = put_file(client, page, "OLD LOGO") }
-  _ = put_file(client, "new.png", "NEW LOGO")
-  _ = put_retirement(client, "logo.png", "new.png")
+  for page in pages { _ = put_file(client, page, "OLD LOGO") }
+  add_logos(client)
+  retire_logo(client)
   wait_for_search(client)
   _ = put_file(client, "filler", List.filled(1 << 20, u8(0)))
   wait_for_search(client)

@@ -4,8 +4,8 @@ import tasks
 import server/access_test { Customer }
 import server/request_search
 import server/scenarios { TestClient, kill, start }
-import ./scenes { add_site, hire, log_in, put_file, put_retirement, status_of }
-import ./scenes { wait_for_search, with_server }
+import ./scenes { add_logos, add_site, hire, log_in, put_file, put_retirement, retire_logo }
+import ./scenes { status_of, wait_for_search, with_server }
 
 with scenarios
 
@@ -17,11 +17,6 @@ fn act_together(client: TestClient) -> List<scenarios.Reply> {
     2 => put_file(client, "outer.html", "<include inner.html>")
     else => client.get("/assets/inner.html/content")
   })
-}
-
-fn add_logos(client: TestClient) {
-  _ = put_file(client, "logo.png", "OLD LOGO")
-  _ = put_file(client, "new.png", "NEW LOGO")
 }
 
 test "uploads and a retirement that come together are all searched" {
@@ -77,7 +72,7 @@ test "an affected file is never clear once its logo is retired, even across a cr
     ada = log_in("ada")
     add_site(ada)
     simulate(only: [], () => {
-      expect put_retirement(ada, "logo.png", "new.png").status() == 204
+      retire_logo(ada)
       expect ada.get("/assets/about.html/content").header("x-brand-warning") != ""
       kill()
       start([])

@@ -4,14 +4,14 @@ import ./scenes { hire, log_in, put_file, put_retirement, with_server }
 
 with scenarios
 
-fn add_logos(client: TestClient) {
+fn add_pictures(client: TestClient) {
   for name in ["a.png", "b.png", "c.png"] { _ = put_file(client, name, "picture {name[..1]}") }
 }
 
 test "only a brand manager retires an asset, which can't change until they reinstate it" {
   with_server(() => {
     (dee, max) = (hire("dee", "designer"), hire("max", "brand_manager"))
-    add_logos(dee)
+    add_pictures(dee)
     expect put_retirement(dee, "a.png", "b.png").status() == 403
     expect put_retirement(max, "a.png", "b.png").status() == 204
     expect dee.get("/retirements").text_at("retirements.0.successor") == "b.png"
@@ -27,7 +27,7 @@ test "only a brand manager retires an asset, which can't change until they reins
 test "a successor that's retired in turn leads to its own" {
   with_server(() => {
     ada = log_in("ada")
-    add_logos(ada)
+    add_pictures(ada)
     _ = put_retirement(ada, "a.png", "b.png")
     _ = put_retirement(ada, "b.png", "c.png")
     expect ada.get("/retirements").text_at("retirements.0.replace_with") == "c.png"
@@ -38,7 +38,7 @@ test "a successor that's retired in turn leads to its own" {
 test "a successor has to exist, and be possible to tell from what it replaces" {
   with_server(() => {
     ada = log_in("ada")
-    add_logos(ada)
+    add_pictures(ada)
     _ = put_file(ada, "a.png", "picture c")
     _ = put_file(ada, "a.png", "retouched")
     _ = put_file(ada, "New a.png", "new")
@@ -54,7 +54,7 @@ test "a successor has to exist, and be possible to tell from what it replaces" {
 test "a successor has to suit the assets that it replaces through an earlier retirement too" {
   with_server(() => {
     ada = log_in("ada")
-    add_logos(ada)
+    add_pictures(ada)
     (successor, bytes, refusal) = each(
       ("New a.png", "new", "similar_name"),
       ("New%20a.png", "new", "similar_name"),
@@ -73,7 +73,7 @@ test "a successor has to suit the assets that it replaces through an earlier ret
 test "when two assets are paired with each other at once, only one is retired" {
   with_server(() => {
     ada = log_in("ada")
-    add_logos(ada)
+    add_pictures(ada)
     names = ["a.png", "b.png"]
     statuses = simulate(only: [], () => {
       tasks.map_index(2, i => put_retirement(ada, names[i], names[1 - i]).status())

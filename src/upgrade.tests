@@ -133,7 +133,7 @@ fn expect_warnings(client: TestClient) {
 
 // Nothing that the old search found is told twice, or told if it's no longer so.
 fn expect_searched_again(client: TestClient) {
-  wait_for_search(client, "new.svg")
+  wait_for_search(client)
   for name in affected {
     report = client.get("/assets/{name}")
     expect report.text_at("status") == "affected" and report.int_at("findings.size") == 1

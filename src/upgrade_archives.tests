@@ -116,7 +116,7 @@ fn with_old_release(retired: Str, scene: fn()) {
 fn expect_opened(client: TestClient) {
   expect status_of(client, "letter.docx") is "checking" | "affected"
   expect status_of(client, "a.zip") is "checking" | "unreadable"
-  wait_for_search(client, "new.svg")
+  wait_for_search(client)
   expect client.get("/assets/letter.docx").int_at("findings.size") == 2
   expect status_of(client, "letter.docx") == "affected"
     and status_of(client, "a.zip") == "unreadable"
@@ -138,8 +138,9 @@ test "an upgrade opens the stored archives even if nothing is retired" {
   with_old_release("nothing", () => {
     start(["BUILD=new"])
     ada = log_in("ada")
-    wait_for_search(ada, "new.svg")
+    wait_for_search(ada)
     expect status_of(ada, "a.zip") == "unreadable" and status_of(ada, "letter.docx") == "clear"
+    expect status_of(ada, "new.svg") == "clear"
   })
 }
 

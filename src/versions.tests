@@ -4,7 +4,8 @@ import server/scenarios { Reply, TestClient, anonymous, kill, start }
 import /test/common/packing { item, zipped }
 import ./catalog { Upload }
 import ./labels
-import ./scenes { hire, log_in, put_file, put_retirement, status_of, wait_for_search, with_server }
+import ./scenes { add_logos, hire, log_in, put_file, retire_logo, status_of }
+import ./scenes { wait_for_search, with_server }
 
 const one = "7692c3ad3540bb803c020b3aee66cd8887123234ea0c6e7143c0add73ff431ed"
 const two = "3fc4ccfe745870e2c0d99f71f30ff0656c8dedd41cc1d7d3d376b0dbe685e2f3"
@@ -94,20 +95,20 @@ test "a digest that isn't 64 hex digits in lower case is refused" with scenarios
 test "a finding's digest downloads that version of the retired asset" with scenarios {
   with_server(() => {
     ada = log_in("ada")
-    put_each(ada, "logo.svg", ["OLDER LOGO", "OLD LOGO"])
-    put_each(ada, "new.svg", ["NEW"])
-    expect put_retirement(ada, "logo.svg", "new.svg").status() == 204
+    put_each(ada, "logo.png", ["OLDER LOGO", "OLD LOGO"])
+    put_each(ada, "new.png", ["NEW"])
+    retire_logo(ada)
     put_each(ada, "page.html", ["<p>OLDER LOGO</p>"])
-    wait_for_search(ada, "new.svg")
+    wait_for_search(ada)
 
     page = ada.get("/assets/page.html")
-    expect page.text_at("findings.0.asset") == "logo.svg"
+    expect page.text_at("findings.0.asset") == "logo.png"
     expect page.text_at("findings.0.kind") == "exact" and page.int_at("findings.0.offset") == 3
     expect page.text_at("findings.0.sha256") == older_logo
-    logo = download(ada, "logo.svg", older_logo)
+    logo = download(ada, "logo.png", older_logo)
     expect logo.body == "OLDER LOGO" and logo.header("x-brand-status") == "retired"
-    expect logo.header("x-brand-warning").contains("Use new.svg instead")
-    expect listed(ada, "logo.svg").map(it => it.1) == [8, 10]
+    expect logo.header("x-brand-warning").contains("Use new.png instead")
+    expect listed(ada, "logo.png").map(it => it.1) == [8, 10]
   })
 }
 
@@ -142,12 +143,11 @@ test "a download is warned about by its own bytes, whichever version is current"
 
   with_server(() => {
     ada = log_in("ada")
-    put_each(ada, "logo.png", ["OLD LOGO"])
-    put_each(ada, "new.png", ["NEW"])
+    add_logos(ada)
 
     // The first round of checks is of files that were replaced before anything was retired.
     for (bytes, _) in pages { _ = put_file(ada, "page", bytes) }
-    expect put_retirement(ada, "logo.png", "new.png").status() == 204
+    retire_logo(ada)
     for (current, current_status) in reverse pages {
       _ = put_file(ada, "page", current)
       wait_for_search(ada)
