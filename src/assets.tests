@@ -166,15 +166,14 @@ test "assets are listed by name, in pages" {
 // Page 0 has the logo's name, and each later one has the names of as many others as it's given.
 fn linked_pages(link_counts: [u8]) -> State {
   var state = State {}
-  shelf.put(edit state, "logo.png", "OLD LOGO")
-  shelf.put(edit state, "new.png", "NEW LOGO")
+  shelf.add_logos(edit state)
   shelf.put(edit state, "0.html", "logo.png")
   for i, count in link_counts {
     links = List.filled_by(Int(count) % (i + 2), inner => "{inner}.html")
     shelf.put(edit state, "{i + 1}.html", "<{i} {links.join(" ")}>")
   }
 
-  shelf.retire(edit state, "logo.png", "new.png")
+  shelf.retire_logo(edit state)
   shelf.settle(edit state)
   state
 }

@@ -1,5 +1,5 @@
 import codec
-import ./shelf { put, rebranding, retire, settle, status }
+import ./shelf { add_logos, put, rebranding, retire_logo, settle, status }
 
 test "a file is affected through a chain of copies and references" {
   state = rebranding()
@@ -21,12 +21,11 @@ test "mending a file clears what references it, but not what holds a copy of it"
 
 test "a copy of a version that was replaced before the retirement is still followed" {
   var state = State {}
-  put(edit state, "logo.png", "OLD LOGO")
-  put(edit state, "new.png", "NEW LOGO")
+  add_logos(edit state)
   put(edit state, "part.html", "<img src=logo.png>")
   put(edit state, "mail.eml", codec.base64("<img src=logo.png>"))
   put(edit state, "part.html", "<img src=new.png>")
-  retire(edit state, "logo.png", "new.png")
+  retire_logo(edit state)
   settle(edit state)
   expect status(state, "part.html") == :clear and status(state, "mail.eml") == :affected
 }
@@ -61,7 +60,7 @@ test "a retired file under another name is affected, unless it's empty" {
   }
 
   put(edit state, "new.png", "NEW")
-  retire(edit state, "logo.png", "new.png")
+  retire_logo(edit state)
   settle(edit state)
   expect status(state, "spare.png") == :affected and status(state, "blank") == :clear
 }

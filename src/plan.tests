@@ -2,7 +2,7 @@ import codec
 import tasks
 import /test/common/packing { gzipped, item, zipped }
 import ./search { Finding }
-import ./shelf { put, rebranding, retire, settle }
+import ./shelf { put, rebranding, retire, retired_logo, settle }
 
 fn names_in(plan: Plan) -> List<Text> { plan.steps.map(step => step.name) }
 
@@ -31,16 +31,8 @@ test "an embedded file comes before its container, even if it references that" {
     == ["z.html", "a.html"]
 }
 
-fn with_retired_logo() -> State {
-  var state = State {}
-  put(edit state, "logo.png", "OLD LOGO")
-  put(edit state, "new.png", "NEW LOGO")
-  retire(edit state, "logo.png", "new.png")
-  state
-}
-
 test "pages that began as copies of one template aren't inside each other" {
-  var state = with_retired_logo()
+  var state = retired_logo()
   template = "<img src=logo.png>"
   for name in ["template.html", "about.html", "contact.html"] { put(edit state, name, template) }
   put(edit state, "about.html", "{template}<include contact.html>")
@@ -69,7 +61,7 @@ test "a retired page's own links don't put a container before what it includes" 
 }
 
 test "a step waits for an asset that once had a file that it copies" {
-  var state = with_retired_logo()
+  var state = retired_logo()
   for name in ["a.html", "c.html"] { put(edit state, name, "<i>OLD LOGO</i>") }
   put(edit state, "b.html", "Dear <i>OLD LOGO</i>")
   put(edit state, "c.html", "<u>OLD LOGO</u>")
@@ -96,7 +88,7 @@ test "a step waits for the successor that it's told to use, unless that holds it
 }
 
 test "a step waits for the last successor, however it holds the retired file" {
-  var state = with_retired_logo()
+  var state = retired_logo()
   page = each("a.html", "z.html")
   put(edit state, page, each("OLD LOGO", "<OLD LOGO>", codec.base64("OLD LOGO"), "logo.png"))
   put(edit state, "newest.png", "It replaces new.png, and is larger than any of the pages.")
@@ -106,7 +98,7 @@ test "a step waits for the last successor, however it holds the retired file" {
 }
 
 test "a wait for a successor gives way to one for an asset that once had a copied file" {
-  var state = with_retired_logo()
+  var state = retired_logo()
   for name in ["a.html", "c.html"] { put(edit state, name, "<i>OLD LOGO</i>") }
   put(edit state, "b.html", "Dear <i>OLD LOGO</i>")
   put(edit state, "c.html", "<u>OLD LOGO</u>")
@@ -118,7 +110,7 @@ test "a wait for a successor gives way to one for an asset that once had a copie
 }
 
 test "a page comes before a smaller archive that holds it, even if it links to that" {
-  var state = with_retired_logo()
+  var state = retired_logo()
   page = `OLD LOGO <a href="a.zip">` + " ".repeat(5_000)
   archive = zipped([item("p.html", page)])
   expect archive.size < 300
@@ -133,7 +125,7 @@ test "a page comes before a smaller archive that holds it, even if it links to t
 }
 
 test "a page comes before a smaller archive that holds it, even if it holds an earlier version" {
-  var state = with_retired_logo()
+  var state = retired_logo()
   earlier = gzipped("logo.png")
   page = codec.base64(earlier) + " ".repeat(5_000)
   put(edit state, "a.gz", earlier)
@@ -152,7 +144,7 @@ fn add_crafted_copy(edit state: State, outer: Str, inner: Str) {
 }
 
 test "archives that hold themselves or each other are steps, and come before their containers" {
-  var state = with_retired_logo()
+  var state = retired_logo()
   for name in ["b.gz", "c.gz"] { put(edit state, name, gzipped("{name[..1]}, logo.png")) }
   put(edit state, "a.txt", codec.base64(gzipped("b, logo.png")))
   settle(edit state)
@@ -166,7 +158,7 @@ test "archives that hold themselves or each other are steps, and come before the
 }
 
 test "a retired archive that holds itself is one finding under another name" {
-  var state = with_retired_logo()
+  var state = retired_logo()
   for name in ["old.gz", "same.gz"] { put(edit state, name, gzipped("logo.png")) }
   retire(edit state, "old.gz", "new.png")
   settle(edit state)
@@ -180,7 +172,7 @@ type Sharing = current | earlier | retired
 test "a plan takes memory in proportion to its steps, however many assets have had a file" {
   sharing = each(Sharing.all)
   shared = if sharing is :retired { "OLD LOGO" } else { "<img src=logo.png>" }
-  var state = with_retired_logo()
+  var state = retired_logo()
   for i in 0..400 {
     put(edit state, "footer-{i}.html", shared)
     if sharing is :earlier { put(edit state, "footer-{i}.html", "(logo.png)") }

@@ -28,17 +28,31 @@ pub fn status(state: State, name: Text) -> Status {
   impact.assess(state, [name]).status(state, name)
 }
 
+pub fn add_logos(edit state: State) {
+  put(edit state, "logo.png", "OLD LOGO")
+  put(edit state, "new.png", "NEW LOGO")
+}
+
+pub fn retire_logo(edit state: State) { retire(edit state, "logo.png", "new.png") }
+
+// Returns a store that has just a retired logo and its successor, and hasn't been searched.
+pub fn retired_logo() -> State {
+  var state = State {}
+  add_logos(edit state)
+  retire_logo(edit state)
+  state
+}
+
 // A retired logo is in a badge, which is in a header, which a page references.
 pub fn rebranding() -> State {
   badge = "<svg>{codec.base64("OLD LOGO")}</svg>"
   var state = State {}
-  put(edit state, "logo.png", "OLD LOGO")
-  put(edit state, "new.png", "NEW LOGO")
+  add_logos(edit state)
   put(edit state, "badge.svg", badge)
   put(edit state, "header.html", "<header>{codec.base64(badge)}</header>", "Web")
   put(edit state, "about.html", "<include header.html>", "Web")
   put(edit state, "prices.txt", "Everything is free.", "Sales")
-  retire(edit state, "logo.png", "new.png")
+  retire_logo(edit state)
   settle(edit state)
   state
 }

@@ -1,7 +1,7 @@
 import codec
 import /test/common/packing { gzipped }
 import ./labels
-import ./shelf { put, retire, settle }
+import ./shelf { add_logos, put, retire, retire_logo, retired_logo, settle }
 
 fn found_in(state: State, name: Str) -> List<Target> {
   state.findings_in(state.asset(name).digest).map(finding => finding.target)
@@ -16,11 +16,10 @@ test "a search follows a retired file outward, in rounds of any size" {
   put(edit state, "page.html", "<include header.html>")
   put(edit state, "header.html", header)
   put(edit state, "badge.svg", badge)
-  put(edit state, "logo.png", "OLD LOGO")
-  put(edit state, "new.png", "NEW LOGO")
+  add_logos(edit state)
   expect is_finished(state)
 
-  retire(edit state, "logo.png", "new.png")
+  retire_logo(edit state)
   expect not is_finished(state)
   settle(edit state, RoundSize {
     files: each(1, 100),
@@ -35,11 +34,7 @@ test "a search follows a retired file outward, in rounds of any size" {
 }
 
 test "a file that's uploaded during a round gets its own turn" {
-  var state = State {}
-  put(edit state, "logo.png", "OLD LOGO")
-  put(edit state, "new.png", "NEW LOGO")
-  retire(edit state, "logo.png", "new.png")
-
+  var state = retired_logo()
   round = next_round(state)
   put(edit state, "late.html", "<OLD LOGO>")
   record(edit state, round.search())
@@ -51,9 +46,8 @@ test "a file that's uploaded during a round gets its own turn" {
 test "a new name for a watched file is watched too" {
   var state = State {}
   put(edit state, "page.html", "<img src=spare.png>")
-  put(edit state, "logo.png", "OLD LOGO")
-  put(edit state, "new.png", "NEW LOGO")
-  retire(edit state, "logo.png", "new.png")
+  add_logos(edit state)
+  retire_logo(edit state)
   settle(edit state)
 
   put(edit state, "spare.png", "OLD LOGO")

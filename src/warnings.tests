@@ -55,8 +55,7 @@ test "an affected version's warning only points to the asset's findings while it
 // other versions and names, and the logo is in just one.
 fn crowded_store(edit rng: random.Rng) -> State {
   var state = State {}
-  shelf.put(edit state, "logo.png", "OLD LOGO")
-  shelf.put(edit state, "new.png", "NEW LOGO")
+  shelf.add_logos(edit state)
   var digests = List<Digest>(), targets = List<Target>()
   for i in 0..160 {
     (name, text) = ("{i / 2}.html", "version {i}")
@@ -83,7 +82,7 @@ test "a warning takes memory for each file and name, and not for each finding" (
 ) {
   set_time_limit(120s)
   var rng = random.new(seed), store = crowded_store(edit rng)
-  if is_retired { shelf.retire(edit store, "logo.png", "new.png") }
+  if is_retired { shelf.retire_logo(edit store) }
   (state, i) = (Frozen.of(store), rng.below(160))
   notice = tasks.isolated(limits: tasks.Limits { memory: 512 << 10 }, () => {
     notice_for(state, "{i / 2}.html", labels.digest_of("version {i}"))
