@@ -54,6 +54,14 @@ test "a member replaces the password that the admin gave them" {
   })
 }
 
+test "logging out ends just that session" {
+  with_server(() => {
+    (first, second) = (hire("sam", "staff"), scenes.log_in("sam"))
+    expect second.post("/logout", "").status() == 204
+    expect second.get("/plan").status() == 401 and first.get("/plan").status() == 200
+  })
+}
+
 test "an admin removes another, whose sessions end at once, but not themselves" {
   with_server(() => {
     (bo, ada) = (hire("bo", "admin"), scenes.log_in("ada"))

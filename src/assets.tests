@@ -17,6 +17,23 @@ test "an upload adds an asset, and another replaces it in the same department" {
   })
 }
 
+test "an upload with no body makes an empty version, and if-none-match doesn't stop the next" {
+  with_retired_logo(ada => {
+    digest = put_file(ada, "note.txt", "one", "Web").text_at("sha256")
+    expect put_file(ada, "note.txt", "", "Sales").status() == 200
+    wait_for_search(ada)
+    emptied = ada.get("/assets/note.txt/content")
+    expect emptied.status() == 200 and emptied.body == ""
+    expect ada.get("/assets/note.txt/content?sha256={digest}").body == "one"
+    departments = json.parse(ada.get("/progress").body).at("departments").items()
+    expect departments.map(row => row.at("department").text()) == ["Brand", "Sales"]
+
+    careful = ada.with_header("if-none-match", "*")
+    expect careful.call_with_bytes("PUT", "/assets/note.txt", "two").status() == 200
+    expect ada.get("/assets/note.txt/content").body == "two"
+  })
+}
+
 test "an upload needs a login, a department and a name of its own" {
   with_server(() => {
     ada = log_in("ada")

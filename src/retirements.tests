@@ -1,6 +1,7 @@
 import tasks
 import server/scenarios { TestClient }
-import ./scenes { hire, log_in, put_file, put_retirement, with_server }
+import ./scenes { findings_of, hire, log_in, put_and_search, put_file, put_retirement }
+import ./scenes { with_retired_logo, with_server }
 
 with scenarios
 
@@ -89,5 +90,18 @@ test "a successor's name can't differ only by a plus for a space" {
     _ = put_file(ada, "a b.png", "old")
     expect put_file(ada, "a+b.png", "new").status() == 201
     expect put_retirement(ada, "a b.png", "a+b.png").text_at("error") == "similar_name"
+  })
+}
+
+test "a letter outside ASCII doesn't make a name a longer one" {
+  with_retired_logo(ada => {
+    put_and_search(ada, "ロゴ.png", "one")
+    put_and_search(ada, "新ロゴ.png", "two")
+    refused = put_retirement(ada, "ロゴ.png", "新ロゴ.png")
+    expect refused.status() == 409 and refused.text_at("error") == "similar_name"
+
+    expect put_retirement(ada, "ロゴ.png", "new.png").status() == 204
+    put_and_search(ada, "page.html", `<img src="新ロゴ.png">`)
+    expect findings_of(ada, "page.html") == ["ロゴ.png reference 13 []"]
   })
 }

@@ -2,7 +2,8 @@ import random
 import tasks
 import server/scenarios
 import ./labels
-import ./scenes { hire, put_file, put_retirement, start_rebranding, wait_for_search, with_server }
+import ./scenes { hire, put_and_search, put_file, put_retirement, start_rebranding }
+import ./scenes { wait_for_search, with_retired_logo, with_server }
 import ./search { Finding, Target }
 import ./shelf
 
@@ -29,6 +30,25 @@ test "a retired file's download names its successor, whatever that's called" wit
     logo = ada.get("/assets/logo.png/content")
     expect logo.header("x-brand-status") == "retired"
     expect logo.header("x-brand-warning").contains("Use Neues%20Zeichen%20%C3%BC.png instead")
+  })
+}
+
+test "a warning names the nearest retired asset" with scenarios {
+  with_retired_logo(ada => {
+    put_and_search(ada, "seal.png", "OLD SEAL")
+    put_and_search(ada, "crest.png", "NEW SEAL")
+    expect put_retirement(ada, "seal.png", "crest.png").status() == 204
+    put_and_search(ada, "head.html", "<h1>OLD LOGO</h1>")
+    put_and_search(ada, "page.html", "head.html seal.png")
+    expect ada.get("/assets/page.html/content").header("x-brand-warning")
+      == "This file still contains or references the retired seal.png, which crest.png replaces."
+        + " See /assets/page.html"
+
+    expect ada.delete("/retirements/seal.png").status() == 204
+    wait_for_search(ada)
+    expect ada.get("/assets/page.html/content").header("x-brand-warning")
+      == "This file still contains or references the retired logo.png, which new.png replaces."
+        + " See /assets/page.html"
   })
 }
 
