@@ -46,9 +46,7 @@ pub fn weigh(state: State, files: Set<Digest>) -> Map<Digest, Int> {
   claim are_weights(state, result)
 
   digests = files.keys()
-  var numbers = Map<Digest, Int>()
-  for number, digest in digests { numbers[digest] = number }
-  prove are_numbers(digests, numbers)
+  numbers = order.number_each(digests)
   links = copies(state, digests, numbers)
   weights = order.weights_from(digests.map(digest => state.file(digest).size), links)
   var by_digest = Map<Digest, Int>()
@@ -66,15 +64,6 @@ pub fn weigh(state: State, files: Set<Digest>) -> Map<Digest, Int> {
   by_digest
 }
 
-spec fn are_numbers(digests: [Digest], numbers: Map<Digest, Int>) -> Bool {
-  every digest: Digest {
-    match numbers.get(digest) {
-      some(number) => digests.get(number) == some(digest)
-      none => not digests.has(digest)
-    }
-  }
-}
-
 spec fn are_copies(state: State, digests: [Digest], links: [Link]) -> Bool {
   every link in links {
     digests.get(link.0) is some(outer)
@@ -85,7 +74,7 @@ spec fn are_copies(state: State, digests: [Digest], links: [Link]) -> Bool {
 
 // Links each file to those of the others that it has a copy of.
 fn copies(state: State, digests: [Digest], numbers: Map<Digest, Int>) -> List<Link> {
-  proved require are_numbers(digests, numbers)
+  proved require order.are_numbers(digests, numbers)
   claim are_copies(state, digests, result)
   claim every from, outer in digests {
     every inner: Digest {

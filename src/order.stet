@@ -10,10 +10,38 @@ import graph { Graph }
 // A link from an outer node to an inner one.
 pub type Link = (Int, Int)
 
-// Nodes have the same group if their copies and references make a cycle. Its first number counts
-// hints and wishes as links too. Its second orders the nodes of a cycle that only a wish closes,
-// and its third those of one that only a hint does.
-pub type Group = (Int, Int, Int)
+// Gives each item its position as a number, by which links can refer to it.
+pub fn number_each<T: Key + Copy>(items: [T]) -> Map<T, Int> {
+  claim are_numbers(items, result)
+
+  var numbers = Map<T, Int>()
+  for number, item in items { numbers[item] = number }
+  numbers
+}
+
+pub spec fn are_numbers<T: Key>(items: [T], numbers: Map<T, Int>) -> Bool {
+  every item: T {
+    match numbers.get(item) {
+      some(number) => items.get(number) == some(item)
+      none => not items.has(item)
+    }
+  }
+}
+
+// Nodes have the same group if their copies and references make a cycle. Each field numbers the
+// cycles that some of the links make, and groups are compared by their fields in this order.
+pub data Group {
+  // This counts every link.
+  with_successors: Int,
+
+  // This leaves out the successors, so it orders a cycle that only a successor closes.
+  with_hints: Int,
+
+  // This counts just copies and references, so it orders a cycle that only a hint closes.
+  firm: Int,
+}
+
+pub Group is Ordered
 
 // Nodes are in order of their ranks.
 pub data Rank { group: Group, copy_group: Int, weight: Int }
@@ -21,13 +49,14 @@ pub data Rank { group: Group, copy_group: Int, weight: Int }
 pub fn Rank.key(self) -> (Group, Int, Int) { (@group, @copy_group, @weight) }
 
 // Returns a rank for each node, given each one's weight. A hint is a link that gives way in a
-// cycle, so it can't cost a copy or a reference its place. A wish gives way to a hint too.
+// cycle, so it can't cost a copy or a reference its place. A link to a successor gives way to a
+// hint too.
 pub fn ranks(
   weights: [Int],
   copies: [Link],
   references: [Link],
   hints: [Link] = [],
-  wishes: [Link] = [],
+  successors: [Link] = [],
 ) -> List<Rank> {
   claim result.size == weights.size
   claim every link in copies + references { result[link.1].group <= result[link.0].group }
@@ -37,17 +66,24 @@ pub fn ranks(
     if weights[link.1] < weights[link.0] { result[link.1].key() < result[link.0].key() }
   }
 
-  claim numbers_cycles(result.map(rank => rank.group.0), copies + references + hints + wishes)
-  claim numbers_cycles(result.map(rank => rank.group.1), copies + references + hints)
-  claim numbers_cycles(result.map(rank => rank.group.2), copies + references)
+  claim numbers_cycles(
+    result.map(rank => rank.group.with_successors),
+    copies + references + hints + successors,
+  )
+  claim numbers_cycles(result.map(rank => rank.group.with_hints), copies + references + hints)
+  claim numbers_cycles(result.map(rank => rank.group.firm), copies + references)
 
-  with_wishes = cycle_numbers(weights.size, copies + references + hints + wishes)
+  with_successors = cycle_numbers(weights.size, copies + references + hints + successors)
   with_hints = cycle_numbers(weights.size, copies + references + hints)
-  groups = cycle_numbers(weights.size, copies + references)
+  firm = cycle_numbers(weights.size, copies + references)
   copy_groups = cycle_numbers(weights.size, copies)
   List.filled_by(weights.size, node => {
     Rank {
-      group: (with_wishes[node], with_hints[node], groups[node]),
+      group: Group {
+        with_successors: with_successors[node],
+        with_hints: with_hints[node],
+        firm: firm[node],
+      },
       copy_group: copy_groups[node],
       weight: weights[node],
     }

@@ -34,7 +34,7 @@ test "a hint in a cycle still counts for a node outside that cycle" {
   expect ranked[inner].group < ranked[outer].group
 }
 
-test "a wish is followed, unless it would make a cycle with a link or a hint" {
+test "a link to a successor is followed, unless it would make a cycle with a reference or a hint" {
   (outer, inner) = each((0, 1), (1, 0))
   ranked = match each(0..3) {
     0 => ranks([0; 2], [], [], [], [(outer, inner)])

@@ -130,10 +130,10 @@ spec fn is_step(state: State, name: Text) -> Bool {
 // Whether a chain of copies leads from one asset's current file to the other's.
 spec fn embeds(state: State, outer: Text, inner: Text) -> Bool {
   opaque
-  any chain: Chain { is_copy_chain(state, chain.targets, outer, inner) }
+  any chain: Chain { is_embedding(state, chain.targets, outer, inner) }
 }
 
-spec fn is_copy_chain(state: State, chain: [Target], outer: Text, inner: Text) -> Bool {
+spec fn is_embedding(state: State, chain: [Target], outer: Text, inner: Text) -> Bool {
   impact.is_chain(state, chain)
     and chain.size > 1
     and (every target in chain { target is :file(_) })
@@ -299,18 +299,18 @@ fn rank_nodes(state: State, nodes: [Node], weights: Map<Digest, Int>) -> Map<Nod
 
   claim every strength: Strength { has_true_levels(state, strength, result) }
 
-  numbers = number_each(nodes)
+  numbers = order.number_each(nodes)
   replacements = report.replacements(state)
   copies = links(state, replacements, nodes, numbers, :copied)
   references = links(state, replacements, nodes, numbers, :reference)
   hints = links(state, replacements, nodes, numbers, :hint)
-  wishes = links(state, replacements, nodes, numbers, :successor)
+  successors = links(state, replacements, nodes, numbers, :successor)
   ranks = order.ranks(
     nodes.map(node => weight_of(state, weights, node)),
     copies,
     references,
     hints,
-    wishes,
+    successors,
   )
   prove every outer: Node, inner: Node {
     if numbers.get(outer) is some(from) and numbers.get(inner) is some(to) {
@@ -321,7 +321,7 @@ fn rank_nodes(state: State, nodes: [Node], weights: Map<Digest, Int>) -> Map<Nod
 
   prove are_links(state, :firm, nodes, numbers, copies + references)
   prove are_links(state, :hint, nodes, numbers, copies + references + hints)
-  spec all_links = copies + references + hints + wishes
+  spec all_links = copies + references + hints + successors
   prove are_links(state, :successor, nodes, numbers, all_links)
 
   var by_node = Map<Node, Rank>()
@@ -345,19 +345,6 @@ spec fn follows_node_links(state: State, ranks: Map<Node, Rank>) -> Bool {
         }
     }
   }
-}
-
-fn number_each(nodes: [Node]) -> Map<Node, Int> {
-  claim every node: Node {
-    match result.get(node) {
-      some(number) => nodes.get(number) == some(node)
-      none => not nodes.has(node)
-    }
-  }
-
-  var numbers = Map<Node, Int>()
-  for number, node in nodes { numbers[node] = number }
-  numbers
 }
 
 type LinkKind = copied | reference | hint | successor

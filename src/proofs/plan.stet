@@ -24,7 +24,7 @@ proof fn steps_are_ranked(state: State, assessed: Impact, ranks: Map<Target, Ran
     prove every chain: Chain {
       if is_step(state, outer)
           and is_step(state, inner)
-          and is_copy_chain(state, chain.targets, outer, inner)
+          and is_embedding(state, chain.targets, outer, inner)
           and ranks.get(:name(outer)) is some(later)
           and ranks.get(:name(inner)) is some(earlier) {
         is_before(state, earlier, later, outer, inner)
@@ -85,7 +85,7 @@ proof fn copy_ranks_first(
   require is_ranking(state, assessed, ranks)
   require is_step(state, outer)
     and is_step(state, inner)
-    and is_copy_chain(state, chain, outer, inner)
+    and is_embedding(state, chain, outer, inner)
   require ranks.has(:name(outer)) and ranks.has(:name(inner))
   claim is_before(state, ranks[:name(inner)], ranks[:name(outer)], outer, inner)
 
@@ -154,7 +154,7 @@ proof fn weights_fall_along(
 
 // If the inner file holds the outer one, then either they're one file or there's a chain back.
 proof fn embedding_goes_back(state: State, chain: Chain, outer: Text, inner: Text) {
-  require is_copy_chain(state, chain.targets, outer, inner)
+  require is_embedding(state, chain.targets, outer, inner)
   require nesting.holds(state, file_in(state, :name(inner)), file_in(state, :name(outer)))
   claim embeds(state, inner, outer)
 }

@@ -4,16 +4,16 @@ part of plan
 // The number in a rank's group that counts the waits of this strength and all stronger ones.
 spec fn level(rank: Rank, strength: Strength) -> Int {
   match strength {
-    :successor => rank.group.0
-    :hint => rank.group.1
-    :firm => rank.group.2
+    :successor => rank.group.with_successors
+    :hint => rank.group.with_hints
+    :firm => rank.group.firm
   }
 }
 
 // A wait counts at its own level, and at each one that's compared before that.
 spec fn is_no_later(earlier: Rank, later: Rank, strength: Strength) -> Bool {
-  earlier.group.0 <= later.group.0
-    and (strength is :successor or earlier.group.1 <= later.group.1)
+  earlier.group.with_successors <= later.group.with_successors
+    and (strength is :successor or earlier.group.with_hints <= later.group.with_hints)
     and level(earlier, strength) <= level(later, strength)
 }
 
