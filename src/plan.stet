@@ -12,6 +12,7 @@ import ./report { Cause, Report }
 import ./search { Target }
 import ./state { State }
 import ./sweep
+import ./waits { Node, Route, Strength, depends_on, embeds, wait_for_each_other, waits_for }
 
 // An asset doesn't need an edit if it only references affected assets, since mending those clears
 // it. `in_cycle` means that it and another step's asset lead to each other.
@@ -127,83 +128,6 @@ spec fn is_step(state: State, name: Text) -> Bool {
   state.assets.row(name) is not none and impact.status_of(state, name) is :affected
 }
 
-// Whether a chain of copies leads from one asset's current file to the other's.
-spec fn embeds(state: State, outer: Text, inner: Text) -> Bool {
-  opaque
-  any chain: Chain { is_embedding(state, chain.targets, outer, inner) }
-}
-
-spec fn is_embedding(state: State, chain: [Target], outer: Text, inner: Text) -> Bool {
-  impact.is_chain(state, chain)
-    and chain.size > 1
-    and (every target in chain { target is :file(_) })
-    and impact.leads_to(state, :name(outer), chain[0])
-    and impact.leads_to(state, :name(inner), chain[chain.size - 1])
-}
-
-// Whether a chain of copies and references leads from one asset to the other's name, or to a copy
-// of it that has to be replaced, without going through a retired name.
-spec fn depends_on(state: State, outer: Text, inner: Text) -> Bool {
-  opaque
-  any chain: Chain { is_dependency(state, chain.targets, outer, inner) }
-}
-
-spec fn is_dependency(state: State, chain: [Target], outer: Text, inner: Text) -> Bool {
-  impact.is_chain(state, chain)
-    and (every target in chain { not is_retired_name(state, target) })
-    and chain[0] == :name(outer)
-    and (chain[chain.size - 1] == :name(inner)
-      or has_copy_of(state, chain[chain.size - 1], :name(inner)))
-}
-
-// Copies and references are firm. A weaker wait gives way in a cycle.
-type Strength = firm | hint | successor
-
-spec data Route { nodes: List<Node> }
-
-// Whether a chain of waits leads from one asset to the other, with none weaker than `strength`.
-spec fn waits_for(state: State, strength: Strength, outer: Text, inner: Text) -> Bool {
-  is_led_to(state, strength, :itself(:name(outer)), :itself(:name(inner)))
-}
-
-spec fn wait_for_each_other(state: State, one: Text, other: Text) -> Bool {
-  waits_for(state, :firm, one, other) and waits_for(state, :firm, other, one)
-}
-
-spec fn is_led_to(state: State, strength: Strength, outer: Node, inner: Node) -> Bool {
-  opaque
-  any route: Route { is_route(state, strength, route.nodes, outer, inner) }
-}
-
-spec fn is_route(
-  state: State,
-  strength: Strength,
-  route: [Node],
-  outer: Node,
-  inner: Node,
-) -> Bool {
-  route.size > 0
-    and route[0] == outer
-    and route[route.size - 1] == inner
-    and every i in 1..route.size {
-      is_link(state, strength, route[i - 1], route[i]) and is_tainted_node(state, route[i])
-    }
-}
-
-spec fn is_link(state: State, strength: Strength, outer: Node, inner: Node) -> Bool {
-  is_copy_link(state, outer, inner)
-    or is_reference_link(state, outer, inner)
-    or (strength is not :firm and is_hint(state, outer, inner))
-    or (strength is :successor and is_successor_link(state, outer, inner))
-}
-
-spec fn is_tainted_node(state: State, node: Node) -> Bool {
-  match node {
-    :itself(target) => impact.is_tainted(state, target)
-    :copy_of(digest) => impact.is_tainted(state, :file(digest))
-  }
-}
-
 fn by_rank(names: [Text], ranks: Map<Target, Rank>) -> List<(Text, Rank)> {
   proved require every j in 0..names.size {
     every i in 0..j { names[i] != names[j] }
@@ -240,11 +164,6 @@ fn step_for(take asset: Report, in_cycle: Bool) -> Step {
   needs_edit = findings.any(cause => cause.kind is not :reference or cause.replace_with is not none)
   Step { name, department, needs_edit, in_cycle, findings }
 }
-
-// What's ranked. That's files as well as names, since a chain may go through a version that no
-// asset has now. A file's containers reach its assets through one `copy_of`, since there may be
-// thousands of each, and so millions of pairs.
-type Node = itself(Target) | copy_of(Digest)
 
 fn rank_tainted(state: State, assessed: Impact) -> Map<Target, Rank> {
   proved require assessed.is_exact(state) and reaches_each_asset(state, assessed)
@@ -288,7 +207,7 @@ fn copies_of(targets: [Target]) -> List<Node> {
 }
 
 fn rank_nodes(state: State, nodes: [Node], weights: Map<Digest, Int>) -> Map<Node, Rank> {
-  proved require every node in nodes { is_tainted_node(state, node) }
+  proved require every node in nodes { waits.is_tainted_node(state, node) }
   claim every node: Node { result.has(node) == nodes.has(node) }
   claim follows_node_links(state, result)
   claim every target: Target {
@@ -314,8 +233,8 @@ fn rank_nodes(state: State, nodes: [Node], weights: Map<Digest, Int>) -> Map<Nod
   )
   prove every outer: Node, inner: Node {
     if numbers.get(outer) is some(from) and numbers.get(inner) is some(to) {
-      (if is_copy_link(state, outer, inner) { copies.has((from, to)) })
-        and if is_reference_link(state, outer, inner) { references.has((from, to)) }
+      (if waits.is_copy_link(state, outer, inner) { copies.has((from, to)) })
+        and if waits.is_reference_link(state, outer, inner) { references.has((from, to)) }
     }
   }
 
@@ -339,8 +258,8 @@ fn rank_nodes(state: State, nodes: [Node], weights: Map<Digest, Int>) -> Map<Nod
 spec fn follows_node_links(state: State, ranks: Map<Node, Rank>) -> Bool {
   every outer: Node, inner: Node {
     if ranks.get(outer) is some(later) and ranks.get(inner) is some(earlier) {
-      (if is_reference_link(state, outer, inner) { earlier.group <= later.group })
-        and if is_copy_link(state, outer, inner) {
+      (if waits.is_reference_link(state, outer, inner) { earlier.group <= later.group })
+        and if waits.is_copy_link(state, outer, inner) {
           earlier.group <= later.group and earlier.copy_group <= later.copy_group
         }
     }
@@ -351,10 +270,10 @@ type LinkKind = copied | reference | hint | successor
 
 spec fn is_link_of_kind(state: State, kind: LinkKind, outer: Node, inner: Node) -> Bool {
   match kind {
-    :copied => is_copy_link(state, outer, inner)
-    :reference => is_reference_link(state, outer, inner)
-    :hint => is_hint(state, outer, inner)
-    :successor => is_successor_link(state, outer, inner)
+    :copied => waits.is_copy_link(state, outer, inner)
+    :reference => waits.is_reference_link(state, outer, inner)
+    :hint => waits.is_hint(state, outer, inner)
+    :successor => waits.is_successor_link(state, outer, inner)
   }
 }
 
@@ -396,14 +315,10 @@ fn links(
   found
 }
 
-spec fn is_reference_link(state: State, outer: Node, inner: Node) -> Bool {
-  outer is :itself(file)
-    and inner is :itself(:name(name))
-    and impact.leads_to(state, file, :name(name))
-}
-
 fn named_in(state: State, outer: Node) -> List<Node> {
-  claim every inner: Node { result.has(inner) == is_reference_link(state, outer, inner) }
+  claim every inner: Node {
+    result.has(inner) == waits.is_reference_link(state, outer, inner)
+  }
 
   :itself(target) = outer else return []
   impact.inner_targets(state, target)
@@ -411,27 +326,9 @@ fn named_in(state: State, outer: Node) -> List<Node> {
     .map(name => Node.itself(name))
 }
 
-spec fn is_copy_link(state: State, outer: Node, inner: Node) -> Bool {
-  match (outer, inner) {
-    (:itself(:name(name)), :itself(file)) =>
-      impact.leads_to(state, :name(name), file) and not is_retired_name(state, :name(name))
-    (:itself(:file(container)), :copy_of(digest)) =>
-      impact.leads_to(state, :file(container), :file(digest))
-    (:copy_of(digest), :itself(:file(copied))) => copied == digest
-    (:copy_of(digest), :itself(:name(name))) => is_source(state, name, digest)
-    else => false
-  }
-}
-
-// Whether the asset has this file now, or is the one that a finding of the file names.
-spec fn is_source(state: State, name: Text, digest: Text) -> Bool {
-  impact.leads_to(state, :name(name), :file(digest))
-    or name == report.asset_of(state, :file(digest))
-}
-
 // A copy of any version of an asset has to be replaced by the mended one, so that goes first.
 fn copied_in(state: State, outer: Node) -> List<Node> {
-  claim every inner: Node { result.has(inner) == is_copy_link(state, outer, inner) }
+  claim every inner: Node { result.has(inner) == waits.is_copy_link(state, outer, inner) }
 
   match outer {
     :itself(:name(name)) if state.retirements.has(name) => []
@@ -447,20 +344,10 @@ fn copied_in(state: State, outer: Node) -> List<Node> {
   }
 }
 
-// A retired name leads to its file, and a copy to each asset that has ever had that file.
-spec fn is_hint(state: State, outer: Node, inner: Node) -> Bool {
-  match (outer, inner) {
-    (:itself(name), :itself(file)) =>
-      is_retired_name(state, name) and impact.leads_to(state, name, file)
-    (:copy_of(digest), :itself(:name(name))) => state.versions.row((name, digest)) is not none
-    else => false
-  }
-}
-
 // Returns what had better come first, though it needn't. A reference to a retired asset is replaced
 // whatever that asset holds, and an asset that once had a copied file may never have been copied.
 fn hints_for(state: State, outer: Node) -> List<Node> {
-  claim every inner: Node { result.has(inner) == is_hint(state, outer, inner) }
+  claim every inner: Node { result.has(inner) == waits.is_hint(state, outer, inner) }
 
   match outer {
     :itself(:name(name)) if state.retirements.has(name) => [
@@ -471,25 +358,17 @@ fn hints_for(state: State, outer: Node) -> List<Node> {
   }
 }
 
-spec fn is_successor_link(state: State, outer: Node, inner: Node) -> Bool {
-  outer is :itself(:name(name))
-    and inner is :itself(:name(successor))
-    and report.needs_successor(state, name, successor)
-}
-
 // Only an asset waits for a successor. Nobody edits a retired file or an earlier version, so a wait
 // of theirs could only make a false cycle.
 fn successors_for(state: State, replacements: Map<Target, Text>, outer: Node) -> List<Node> {
   proved require report.are_replacements(state, replacements)
-  claim every inner: Node { result.has(inner) == is_successor_link(state, outer, inner) }
+  claim every inner: Node {
+    result.has(inner) == waits.is_successor_link(state, outer, inner)
+  }
 
   :itself(:name(name)) = outer else return []
   report.needed_successors(state, replacements, name)
     .map(successor => Node.itself(:name(successor)))
-}
-
-spec fn is_retired_name(state: State, target: Target) -> Bool {
-  target is :name(_) and impact.is_retired(state, target)
 }
 
 // Whether no link leads to a later group, and no copy to a later copy group, except from a retired
@@ -498,9 +377,9 @@ spec fn follows_links(state: State, ranks: Map<Target, Rank>) -> Bool {
   every outer: Target, inner: Target {
     if ranks.get(outer) is some(later)
         and ranks.get(inner) is some(earlier)
-        and not is_retired_name(state, outer) {
+        and not waits.is_retired_name(state, outer) {
       (if impact.leads_to(state, outer, inner) { earlier.group <= later.group })
-        and if has_copy_of(state, outer, inner) {
+        and if waits.has_copy_of(state, outer, inner) {
           earlier.group <= later.group and earlier.copy_group <= later.copy_group
         }
     }
@@ -520,17 +399,6 @@ spec fn follows_nesting(state: State, ranks: Map<Target, Rank>) -> Bool {
         :file(container) => earlier.weight < later.weight
           or (earlier.weight == later.weight and nesting.holds(state, copied, container))
       }
-    }
-  }
-}
-
-spec fn has_copy_of(state: State, outer: Target, inner: Target) -> Bool {
-  match inner {
-    :file(_) => impact.leads_to(state, outer, inner) and impact.is_tainted(state, inner)
-    :name(name) => outer is :file(_) and any digest: Text {
-      impact.leads_to(state, outer, :file(digest))
-        and impact.is_tainted(state, :file(digest))
-        and is_source(state, name, digest)
     }
   }
 }

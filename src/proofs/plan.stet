@@ -12,7 +12,7 @@ proof fn steps_are_ranked(state: State, assessed: Impact, ranks: Map<Target, Ran
   require is_ranking(state, assessed, ranks)
   claim every outer: Text, inner: Text { is_ranked_right(state, ranks, outer, inner) } by {
     prove every chain: Chain {
-      if is_dependency(state, chain.targets, outer, inner)
+      if waits.is_dependency(state, chain.targets, outer, inner)
           and ranks.get(:name(outer)) is some(later)
           and ranks.get(:name(inner)) is some(earlier) {
         earlier.group <= later.group
@@ -24,7 +24,7 @@ proof fn steps_are_ranked(state: State, assessed: Impact, ranks: Map<Target, Ran
     prove every chain: Chain {
       if is_step(state, outer)
           and is_step(state, inner)
-          and is_embedding(state, chain.targets, outer, inner)
+          and waits.is_embedding(state, chain.targets, outer, inner)
           and ranks.get(:name(outer)) is some(later)
           and ranks.get(:name(inner)) is some(earlier) {
         is_before(state, earlier, later, outer, inner)
@@ -58,7 +58,7 @@ proof fn dependency_ranks_no_later(
   outer: Text,
   inner: Text,
 ) {
-  require is_ranking(state, assessed, ranks) and is_dependency(state, chain, outer, inner)
+  require is_ranking(state, assessed, ranks) and waits.is_dependency(state, chain, outer, inner)
   require ranks.has(:name(outer)) and ranks.has(:name(inner))
   claim ranks[:name(inner)].group <= ranks[:name(outer)].group
 
@@ -85,7 +85,7 @@ proof fn copy_ranks_first(
   require is_ranking(state, assessed, ranks)
   require is_step(state, outer)
     and is_step(state, inner)
-    and is_embedding(state, chain, outer, inner)
+    and waits.is_embedding(state, chain, outer, inner)
   require ranks.has(:name(outer)) and ranks.has(:name(inner))
   claim is_before(state, ranks[:name(inner)], ranks[:name(outer)], outer, inner)
 
@@ -93,7 +93,7 @@ proof fn copy_ranks_first(
   (holder, copied) = (chain[chain.size - 2], chain[chain.size - 1])
   impact.taint_comes_from_inside(state, :name(inner))
   impact.taint_spreads(state, holder, copied)
-  prove has_copy_of(state, holder, :name(inner))
+  prove waits.has_copy_of(state, holder, :name(inner))
   ranks_fall_along(state, assessed, ranks, [Target.name(outer)] + chain[..chain.size - 1])
   weights_fall_along(state, assessed, ranks, chain)
   if ranks[copied].weight == ranks[chain[0]].weight {
@@ -108,7 +108,7 @@ proof fn ranks_fall_along(
   chain: [Target],
 ) {
   require is_ranking(state, assessed, ranks) and impact.is_chain(state, chain)
-  require every target in chain { not is_retired_name(state, target) }
+  require every target in chain { not waits.is_retired_name(state, target) }
   require assessed.reached.has(chain[0]) and impact.is_tainted(state, chain[chain.size - 1])
   decreases chain.size
   claim ranks.get(chain[0]) is some(first)
@@ -154,7 +154,7 @@ proof fn weights_fall_along(
 
 // If the inner file holds the outer one, then either they're one file or there's a chain back.
 proof fn embedding_goes_back(state: State, chain: Chain, outer: Text, inner: Text) {
-  require is_embedding(state, chain.targets, outer, inner)
+  require waits.is_embedding(state, chain.targets, outer, inner)
   require nesting.holds(state, file_in(state, :name(inner)), file_in(state, :name(outer)))
   claim embeds(state, inner, outer)
 }
@@ -181,8 +181,8 @@ proof fn links_are_followed(
   prove every outer: Target, inner: Target {
     if ranks.get(outer) is some(later)
         and ranks.get(inner) is some(earlier)
-        and not is_retired_name(state, outer)
-        and has_copy_of(state, outer, inner) {
+        and not waits.is_retired_name(state, outer)
+        and waits.has_copy_of(state, outer, inner) {
       earlier.group <= later.group and earlier.copy_group <= later.copy_group
     }
   } by {
@@ -204,13 +204,13 @@ proof fn copy_is_linked(
   }
 
   require assessed.tainted.has(outer) and ranks.has(:itself(outer)) and ranks.has(:itself(inner))
-  require not is_retired_name(state, outer) and has_copy_of(state, outer, inner)
+  require not waits.is_retired_name(state, outer) and waits.has_copy_of(state, outer, inner)
   claim ranks[:itself(inner)].group <= ranks[:itself(outer)].group
     and ranks[:itself(inner)].copy_group <= ranks[:itself(outer)].copy_group
 
-  prove is_copy_link(state, :itself(outer), :itself(inner)) or any digest: Digest {
+  prove waits.is_copy_link(state, :itself(outer), :itself(inner)) or any digest: Digest {
     ranks.has(:copy_of(digest))
-      and is_copy_link(state, :itself(outer), :copy_of(digest))
-      and is_copy_link(state, :copy_of(digest), :itself(inner))
+      and waits.is_copy_link(state, :itself(outer), :copy_of(digest))
+      and waits.is_copy_link(state, :copy_of(digest), :itself(inner))
   }
 }

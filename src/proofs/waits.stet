@@ -42,11 +42,11 @@ spec fn follows_waits(state: State, ranks: Map<Target, Rank>) -> Bool {
 spec fn has_true_levels(state: State, strength: Strength, ranks: Map<Node, Rank>) -> Bool {
   every outer: Node, inner: Node {
     if ranks.get(outer) is some(later) and ranks.get(inner) is some(earlier) {
-      (if is_link(state, strength, outer, inner) {
+      (if waits.is_link(state, strength, outer, inner) {
         level(earlier, strength) <= level(later, strength)
       })
         and if level(earlier, strength) == level(later, strength) {
-          is_led_to(state, strength, outer, inner)
+          waits.is_led_to(state, strength, outer, inner)
         }
     }
   }
@@ -63,12 +63,12 @@ spec fn are_links(
   (every link in numbered {
     nodes.get(link.0) is some(outer)
       and nodes.get(link.1) is some(inner)
-      and is_link(state, strength, outer, inner)
+      and waits.is_link(state, strength, outer, inner)
   })
     and every outer: Node, inner: Node {
       if numbers.get(outer) is some(from)
           and numbers.get(inner) is some(to)
-          and is_link(state, strength, outer, inner) {
+          and waits.is_link(state, strength, outer, inner) {
         numbered.has((from, to))
       }
     }
@@ -83,7 +83,7 @@ proof fn levels_are_true(
   ranks: [Rank],
   by_node: Map<Node, Rank>,
 ) {
-  require every node in nodes { is_tainted_node(state, node) }
+  require every node in nodes { waits.is_tainted_node(state, node) }
   require are_links(state, strength, nodes, numbers, numbered)
   require ranks.size == nodes.size
   require order.numbers_cycles(ranks.map(rank => level(rank, strength)), numbered)
@@ -99,7 +99,7 @@ proof fn levels_are_true(
     if by_node.has(outer)
         and by_node.has(inner)
         and level(by_node[outer], strength) == level(by_node[inner], strength) {
-      is_led_to(state, strength, outer, inner)
+      waits.is_led_to(state, strength, outer, inner)
     }
   } by {
     a_level_is_a_cycle(
@@ -124,49 +124,30 @@ proof fn a_level_is_a_cycle(
   from: Int,
   to: Int,
 ) {
-  require every node in nodes { is_tainted_node(state, node) }
+  require every node in nodes { waits.is_tainted_node(state, node) }
   require every link in numbered {
     nodes.get(link.0) is some(outer)
       and nodes.get(link.1) is some(inner)
-      and is_link(state, strength, outer, inner)
+      and waits.is_link(state, strength, outer, inner)
   }
 
   require levels.size == nodes.size and order.numbers_cycles(levels, numbered)
   require 0 <= from < nodes.size and 0 <= to < nodes.size and levels[from] == levels[to]
-  claim is_led_to(state, strength, nodes[from], nodes[to])
+  claim waits.is_led_to(state, strength, nodes[from], nodes[to])
 
   start = nodes[from]
-  part = order.Part { has: nodes.map(node => is_led_to(state, strength, start, node)) }
-  route_leads(state, strength, Route { nodes: [start] }, start, start)
+  part = order.Part { has: nodes.map(node => waits.is_led_to(state, strength, start, node)) }
+  waits.route_leads(state, strength, Route { nodes: [start] }, start, start)
   prove every link in numbered {
-    if is_led_to(state, strength, start, nodes[link.0]) {
-      is_led_to(state, strength, start, nodes[link.1])
+    if waits.is_led_to(state, strength, start, nodes[link.0]) {
+      waits.is_led_to(state, strength, start, nodes[link.1])
     }
   } by {
-    route_goes_on(state, strength, start, nodes[link.0], nodes[link.1])
+    waits.route_goes_on(state, strength, start, nodes[link.0], nodes[link.1])
   }
 
   prove part.is_closed(numbered)
   prove order.splits_no_number(levels, part)
-}
-
-proof fn route_leads(state: State, strength: Strength, route: Route, outer: Node, inner: Node) {
-  require is_route(state, strength, route.nodes, outer, inner)
-  claim is_led_to(state, strength, outer, inner)
-}
-
-proof fn route_goes_on(state: State, strength: Strength, start: Node, outer: Node, inner: Node) {
-  require is_led_to(state, strength, start, outer)
-  require is_link(state, strength, outer, inner) and is_tainted_node(state, inner)
-  claim is_led_to(state, strength, start, inner)
-
-  prove every route: Route {
-    if is_route(state, strength, route.nodes, start, outer) {
-      is_led_to(state, strength, start, inner)
-    }
-  } by {
-    route_leads(state, strength, Route { nodes: route.nodes + [inner] }, start, inner)
-  }
 }
 
 spec fn ranks_tainted_nodes(state: State, assessed: Impact, by_node: Map<Node, Rank>) -> Bool {
@@ -196,7 +177,13 @@ proof fn waits_are_followed(
     if ranks.get(:name(outer)) is some(later)
         and ranks.get(:name(inner)) is some(earlier)
         and state.assets.row(inner) is not none
-        and is_route(state, strength, route.nodes, :itself(:name(outer)), :itself(:name(inner))) {
+        and waits.is_route(
+          state,
+          strength,
+          route.nodes,
+          :itself(:name(outer)),
+          :itself(:name(inner)),
+        ) {
       is_no_later(earlier, later, strength)
     }
   } by {
@@ -214,7 +201,8 @@ proof fn levels_fall_along(
   inner: Text,
 ) {
   require ranks_tainted_nodes(state, assessed, by_node) and state.assets.row(inner) is not none
-  require is_route(state, strength, route, outer, :itself(:name(inner))) and by_node.has(outer)
+  require waits.is_route(state, strength, route, outer, :itself(:name(inner)))
+    and by_node.has(outer)
   decreases route.size
   claim by_node.get(:itself(:name(inner))) is some(earlier)
     and is_no_later(earlier, by_node[outer], strength)
@@ -226,8 +214,8 @@ proof fn levels_fall_along(
     prove if next is :itself(:name(name)) { state.assets.row(name) is not none }
 
     prove by_node.has(next)
-    prove is_link(state, :successor, outer, next)
-    prove strength is :successor or is_link(state, :hint, outer, next)
+    prove waits.is_link(state, :successor, outer, next)
+    prove strength is :successor or waits.is_link(state, :hint, outer, next)
     prove is_no_later(by_node[next], by_node[outer], strength)
     levels_fall_along(state, assessed, by_node, strength, route[1..], next, inner)
   }
@@ -255,6 +243,6 @@ proof fn a_needed_successor_is_waited_for(state: State) {
     }
   } by {
     (outer, inner) = (Node.itself(:name(name)), Node.itself(:name(successor)))
-    route_leads(state, :successor, Route { nodes: [outer, inner] }, outer, inner)
+    waits.route_leads(state, :successor, Route { nodes: [outer, inner] }, outer, inner)
   }
 }
