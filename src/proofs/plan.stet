@@ -3,8 +3,8 @@ part of plan
 
 spec fn is_ranking(state: State, assessed: Impact, ranks: Map<Target, Rank>) -> Bool {
   assessed.is_exact(state)
-    and follows_links(state, ranks)
-    and follows_nesting(state, ranks)
+    and ranking.follows_links(state, ranks)
+    and ranking.follows_nesting(state, ranks)
     and every target: Target { ranks.has(target) == assessed.tainted.has(target) }
 }
 
@@ -138,14 +138,21 @@ proof fn weights_fall_along(
     and ranks.get(chain[chain.size - 1]) is some(last)
     and last.weight <= first.weight
     and if last.weight == first.weight {
-      nesting.holds(state, file_in(state, chain[chain.size - 1]), file_in(state, chain[0]))
+      nesting.holds(
+        state,
+        ranking.file_in(state, chain[chain.size - 1]),
+        ranking.file_in(state, chain[0]),
+      )
     }
 
   if chain.size > 1 {
     weights_fall_along(state, assessed, ranks, chain[1..])
     impact.taint_spreads(state, chain[0], chain[1])
-    (first, next, last) =
-      (file_in(state, chain[0]), file_in(state, chain[1]), file_in(state, chain[chain.size - 1]))
+    (first, next, last) = (
+      ranking.file_in(state, chain[0]),
+      ranking.file_in(state, chain[1]),
+      ranking.file_in(state, chain[chain.size - 1]),
+    )
     if ranks[chain[chain.size - 1]].weight == ranks[chain[0]].weight {
       nesting.holding_adds_up(state, last, next, first)
     }
@@ -155,62 +162,36 @@ proof fn weights_fall_along(
 // If the inner file holds the outer one, then either they're one file or there's a chain back.
 proof fn embedding_goes_back(state: State, chain: Chain, outer: Text, inner: Text) {
   require waits.is_embedding(state, chain.targets, outer, inner)
-  require nesting.holds(state, file_in(state, :name(inner)), file_in(state, :name(outer)))
+  require nesting.holds(
+    state,
+    ranking.file_in(state, :name(inner)),
+    ranking.file_in(state, :name(outer)),
+  )
   claim embeds(state, inner, outer)
 }
 
-proof fn links_are_followed(
-  state: State,
-  assessed: Impact,
-  by_node: Map<Node, Rank>,
-  ranks: Map<Target, Rank>,
-) {
-  require assessed.is_exact(state) and follows_node_links(state, by_node)
-  require every digest: Digest {
-    by_node.has(:copy_of(digest)) == assessed.tainted.has(:file(digest))
+proof fn a_shared_group_is_a_cycle(state: State, ranks: Map<Target, Rank>, ranked: [(Text, Rank)]) {
+  require ranking.follows_waits(state, ranks)
+  require every (name, rank) in ranked {
+    ranks.get(:name(name)) == some(rank) and state.assets.row(name) is not none
   }
 
-  require every target: Target {
-    if ranks.get(target) is some(rank) {
-      assessed.tainted.has(target) and by_node.get(:itself(target)) == some(rank)
+  claim every i in 0..ranked.size {
+    every j in 0..ranked.size {
+      if ranked[i].1.group == ranked[j].1.group {
+        wait_for_each_other(state, ranked[i].0, ranked[j].0)
+      }
     }
-  }
-
-  claim follows_links(state, ranks)
-
-  prove every outer: Target, inner: Target {
-    if ranks.get(outer) is some(later)
-        and ranks.get(inner) is some(earlier)
-        and not waits.is_retired_name(state, outer)
-        and waits.has_copy_of(state, outer, inner) {
-      earlier.group <= later.group and earlier.copy_group <= later.copy_group
-    }
-  } by {
-    copy_is_linked(state, assessed, by_node, outer, inner)
   }
 }
 
-// A file reaches what it has a copy of in two links, by way of the copied file's `copy_of`.
-proof fn copy_is_linked(
-  state: State,
-  assessed: Impact,
-  ranks: Map<Node, Rank>,
-  outer: Target,
-  inner: Target,
-) {
-  require assessed.is_exact(state) and follows_node_links(state, ranks)
-  require every digest: Digest {
-    ranks.has(:copy_of(digest)) == assessed.tainted.has(:file(digest))
-  }
-
-  require assessed.tainted.has(outer) and ranks.has(:itself(outer)) and ranks.has(:itself(inner))
-  require not waits.is_retired_name(state, outer) and waits.has_copy_of(state, outer, inner)
-  claim ranks[:itself(inner)].group <= ranks[:itself(outer)].group
-    and ranks[:itself(inner)].copy_group <= ranks[:itself(outer)].copy_group
-
-  prove waits.is_copy_link(state, :itself(outer), :itself(inner)) or any digest: Digest {
-    ranks.has(:copy_of(digest))
-      and waits.is_copy_link(state, :itself(outer), :copy_of(digest))
-      and waits.is_copy_link(state, :copy_of(digest), :itself(inner))
+proof fn a_needed_successor_is_waited_for(state: State) {
+  claim every name: Text, successor: Text {
+    if report.needs_successor(state, name, successor) and is_step(state, successor) {
+      waits_for(state, :successor, name, successor)
+    }
+  } by {
+    (outer, inner) = (Node.itself(:name(name)), Node.itself(:name(successor)))
+    waits.route_leads(state, :successor, Route { nodes: [outer, inner] }, outer, inner)
   }
 }

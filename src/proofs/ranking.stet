@@ -1,44 +1,76 @@
-// Why a step comes after each one that it waits for, unless they wait for each other.
-part of plan
+// Why ranks that follow each link between two nodes also follow the copies, references and waits
+// between files and names.
+part of ranking
 
-// The number in a rank's group that counts the waits of this strength and all stronger ones.
-spec fn level(rank: Rank, strength: Strength) -> Int {
-  match strength {
-    :successor => rank.group.with_successors
-    :hint => rank.group.with_hints
-    :firm => rank.group.firm
-  }
-}
-
-// A wait counts at its own level, and at each one that's compared before that.
-spec fn is_no_later(earlier: Rank, later: Rank, strength: Strength) -> Bool {
-  earlier.group.with_successors <= later.group.with_successors
-    and (strength is :successor or earlier.group.with_hints <= later.group.with_hints)
-    and level(earlier, strength) <= level(later, strength)
-}
-
-spec fn reaches_each_asset(state: State, assessed: Impact) -> Bool {
-  every name: Text {
-    if state.assets.row(name) is not none { assessed.reached.has(:name(name)) }
-  }
-}
-
-// Whether no wait leads to a later level, and assets share one only if they wait for each other.
-spec fn follows_waits(state: State, ranks: Map<Target, Rank>) -> Bool {
-  every strength: Strength, outer: Text, inner: Text {
-    if ranks.get(:name(outer)) is some(later)
-        and ranks.get(:name(inner)) is some(earlier)
-        and state.assets.row(inner) is not none {
-      if waits_for(state, strength, outer, inner) {
-        is_no_later(earlier, later, strength)
-      } else {
-        level(earlier, strength) != level(later, strength)
-      }
+// This is `follows_links` for nodes.
+spec fn follows_node_links(state: State, ranks: Map<Node, Rank>) -> Bool {
+  every outer: Node, inner: Node {
+    if ranks.get(outer) is some(later) and ranks.get(inner) is some(earlier) {
+      (if waits.is_reference_link(state, outer, inner) { earlier.group <= later.group })
+        and if waits.is_copy_link(state, outer, inner) {
+          earlier.group <= later.group and earlier.copy_group <= later.copy_group
+        }
     }
   }
 }
 
-// The same for nodes, and for single links.
+proof fn links_are_followed(
+  state: State,
+  assessed: Impact,
+  by_node: Map<Node, Rank>,
+  ranks: Map<Target, Rank>,
+) {
+  require assessed.is_exact(state) and follows_node_links(state, by_node)
+  require every digest: Digest {
+    by_node.has(:copy_of(digest)) == assessed.tainted.has(:file(digest))
+  }
+
+  require every target: Target {
+    if ranks.get(target) is some(rank) {
+      assessed.tainted.has(target) and by_node.get(:itself(target)) == some(rank)
+    }
+  }
+
+  claim follows_links(state, ranks)
+
+  prove every outer: Target, inner: Target {
+    if ranks.get(outer) is some(later)
+        and ranks.get(inner) is some(earlier)
+        and not waits.is_retired_name(state, outer)
+        and waits.has_copy_of(state, outer, inner) {
+      earlier.group <= later.group and earlier.copy_group <= later.copy_group
+    }
+  } by {
+    copy_is_linked(state, assessed, by_node, outer, inner)
+  }
+}
+
+// A file reaches what it has a copy of in two links, by way of the copied file's `copy_of`.
+proof fn copy_is_linked(
+  state: State,
+  assessed: Impact,
+  ranks: Map<Node, Rank>,
+  outer: Target,
+  inner: Target,
+) {
+  require assessed.is_exact(state) and follows_node_links(state, ranks)
+  require every digest: Digest {
+    ranks.has(:copy_of(digest)) == assessed.tainted.has(:file(digest))
+  }
+
+  require assessed.tainted.has(outer) and ranks.has(:itself(outer)) and ranks.has(:itself(inner))
+  require not waits.is_retired_name(state, outer) and waits.has_copy_of(state, outer, inner)
+  claim ranks[:itself(inner)].group <= ranks[:itself(outer)].group
+    and ranks[:itself(inner)].copy_group <= ranks[:itself(outer)].copy_group
+
+  prove waits.is_copy_link(state, :itself(outer), :itself(inner)) or any digest: Digest {
+    ranks.has(:copy_of(digest))
+      and waits.is_copy_link(state, :itself(outer), :copy_of(digest))
+      and waits.is_copy_link(state, :copy_of(digest), :itself(inner))
+  }
+}
+
+// This is `follows_waits` for nodes, and for single links.
 spec fn has_true_levels(state: State, strength: Strength, ranks: Map<Node, Rank>) -> Bool {
   every outer: Node, inner: Node {
     if ranks.get(outer) is some(later) and ranks.get(inner) is some(earlier) {
@@ -218,31 +250,5 @@ proof fn levels_fall_along(
     prove strength is :successor or waits.is_link(state, :hint, outer, next)
     prove is_no_later(by_node[next], by_node[outer], strength)
     levels_fall_along(state, assessed, by_node, strength, route[1..], next, inner)
-  }
-}
-
-proof fn a_shared_group_is_a_cycle(state: State, ranks: Map<Target, Rank>, ranked: [(Text, Rank)]) {
-  require follows_waits(state, ranks)
-  require every (name, rank) in ranked {
-    ranks.get(:name(name)) == some(rank) and state.assets.row(name) is not none
-  }
-
-  claim every i in 0..ranked.size {
-    every j in 0..ranked.size {
-      if ranked[i].1.group == ranked[j].1.group {
-        wait_for_each_other(state, ranked[i].0, ranked[j].0)
-      }
-    }
-  }
-}
-
-proof fn a_needed_successor_is_waited_for(state: State) {
-  claim every name: Text, successor: Text {
-    if report.needs_successor(state, name, successor) and is_step(state, successor) {
-      waits_for(state, :successor, name, successor)
-    }
-  } by {
-    (outer, inner) = (Node.itself(:name(name)), Node.itself(:name(successor)))
-    waits.route_leads(state, :successor, Route { nodes: [outer, inner] }, outer, inner)
   }
 }
