@@ -69,6 +69,23 @@ pub spec fn problem_of(state: State, name: Text) -> Problem? {
   (try state.files.row(asset.digest)).problem
 }
 
+pub spec fn file_in(state: State, target: Target) -> Digest {
+  match target {
+    :name(name) => state.assets.row(name)?.digest else ""
+    :file(digest) => digest
+  }
+}
+
+// Returns the file that a target is, or that it stands for now if it's a name.
+pub fn file_of(state: State, target: Target) -> Digest {
+  claim result == file_in(state, target)
+
+  match target {
+    :name(name) => state.asset(name).digest
+    :file(digest) => digest
+  }
+}
+
 pub fn inner_targets(state: State, target: Target) -> List<Target> {
   claim every inner: Target { result.has(inner) == leads_to(state, target, inner) }
 
@@ -222,14 +239,34 @@ pub fn Impact.status(self, state: State, name: Str) -> Status {
     result is :clear | :unreadable | :retired
   }
 
+  judged = Target.name(name)
+  decide_status(state, name, judged, @tainted.has(judged))
+}
+
+// A version's status, and the nearest retired asset that its file is or leads to.
+pub data Verdict { status: Status, nearest_retired: Text? }
+
+pub fn assess_version(state: State, name: Str, digest: Digest) -> Verdict {
+  claim result.status == version_status_of(state, name, digest)
+
+  nearest = nearest_retired(state, :file(digest))
+  status = decide_status(state, name, :file(digest), nearest is not none)
+  Verdict { status, nearest_retired: nearest }
+}
+
+// What's judged is the asset's name, or the file of one of its versions.
+fn decide_status(state: State, name: Str, judged: Target, leads_to_retired: Bool) -> Status {
   if state.retirements.has(name) { return :retired }
-  if @tainted.has(:name(name)) { return :affected }
-  untainted_status(state, state.asset(name).digest)
+  if leads_to_retired { return :affected }
+
+  // It isn't enough that this file's own search is over. A file inside it may yet be affected.
+  if not sweep.is_finished(state) { return :checking }
+  if state.file(file_of(state, judged)).problem is none { :clear } else { :unreadable }
 }
 
 // Returns the nearest retired asset that this target is or leads to. Unlike `assess`, it stops
 // there, and keeps no links, of which there may be millions.
-pub fn nearest_retired(state: State, start: Target) -> Text? {
+fn nearest_retired(state: State, start: Target) -> Text? {
   claim (result is not none) == is_tainted(state, start)
 
   var reached = Set.of([start]), done = 0
@@ -266,20 +303,4 @@ spec fn is_passed(state: State, reached: Set<Target>, target: Target) -> Bool {
   not is_retired(state, target) and every inner: Target {
     if leads_to(state, target, inner) { reached.has(inner) }
   }
-}
-
-// `nearest` is what `nearest_retired` returns for the version's file.
-pub fn version_status(state: State, name: Str, digest: Digest, nearest: Text?) -> Status {
-  proved require (nearest is not none) == is_tainted(state, :file(digest))
-  claim result == version_status_of(state, name, digest)
-
-  if state.retirements.has(name) { return :retired }
-  if nearest is not none { return :affected }
-  untainted_status(state, digest)
-}
-
-fn untainted_status(state: State, digest: Digest) -> Status {
-  // It isn't enough that this file's own search is over. A file inside it may yet be affected.
-  if not sweep.is_finished(state) { return :checking }
-  if state.file(digest).problem is none { :clear } else { :unreadable }
 }

@@ -87,7 +87,7 @@ pub fn rank_tainted(state: State, assessed: Impact) -> Map<Target, Rank> {
   claim follows_nesting(state, result)
 
   targets = assessed.tainted.keys()
-  weights = nesting.weigh(state, Set.of(targets.map(target => file_of(state, target))))
+  weights = nesting.weigh(state, Set.of(targets.map(target => impact.file_of(state, target))))
   by_node = rank_nodes(state, nodes_for(targets), weights)
   ranks = own_ranks(targets, by_node)
   proof links_are_followed(state, assessed, by_node, ranks)
@@ -127,7 +127,7 @@ fn rank_nodes(state: State, nodes: [Node], weights: Map<Digest, Int>) -> Map<Nod
   claim follows_node_links(state, result)
   claim every target: Target {
     if result.get(:itself(target)) is some(rank) {
-      weights.get(file_in(state, target)) == some(rank.weight)
+      weights.get(impact.file_in(state, target)) == some(rank.weight)
     }
   }
 
@@ -275,27 +275,11 @@ fn successors_for(state: State, replacements: Map<Target, Text>, outer: Node) ->
     .map(successor => Node.itself(:name(successor)))
 }
 
-pub spec fn file_in(state: State, target: Target) -> Digest {
-  match target {
-    :name(name) => state.assets.row(name)?.digest else ""
-    :file(digest) => digest
-  }
-}
-
-fn file_of(state: State, target: Target) -> Digest {
-  claim result == file_in(state, target)
-
-  match target {
-    :name(name) => state.asset(name).digest
-    :file(digest) => digest
-  }
-}
-
 fn weight_of(state: State, weights: Map<Digest, Int>, node: Node) -> Int {
-  claim if node is :itself(target) { weights.get(file_in(state, target)) == some(result) }
+  claim if node is :itself(target) { weights.get(impact.file_in(state, target)) == some(result) }
 
   match node {
-    :itself(target) => weights[file_of(state, target)]
+    :itself(target) => weights[impact.file_of(state, target)]
     :copy_of(digest) => weights[digest]
   }
 }

@@ -1,6 +1,6 @@
 // What to tell someone who downloads a version of an asset.
 import ./catalog
-import ./impact { Status }
+import ./impact { Status, Verdict }
 import ./labels { Digest }
 import ./state { State }
 
@@ -11,11 +11,11 @@ pub fn notice_for(state: State, name: Text, digest: Digest) -> Notice {
   claim result.status == impact.version_status_of(state, name, digest)
   claim (result.warning is none) == (result.status is :clear)
 
-  nearest = impact.nearest_retired(state, :file(digest))
-  status = impact.version_status(state, name, digest, nearest)
+  Verdict { status, nearest_retired } = impact.assess_version(state, name, digest)
   warning: Text? = match status {
     :retired => "This file is retired. Use {replacement(state, name)} instead."
-    :affected => affected_warning(state, name, digest, nearest else panic("it leads to one"))
+    :affected =>
+      affected_warning(state, name, digest, nearest_retired else panic("it leads to one"))
     :checking => "The search for retired assets isn't over, so this file may still have one."
     :unreadable => unreadable_warning(state, digest)
     :clear => none

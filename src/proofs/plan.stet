@@ -140,8 +140,8 @@ proof fn weights_fall_along(
     and if last.weight == first.weight {
       nesting.holds(
         state,
-        ranking.file_in(state, chain[chain.size - 1]),
-        ranking.file_in(state, chain[0]),
+        impact.file_in(state, chain[chain.size - 1]),
+        impact.file_in(state, chain[0]),
       )
     }
 
@@ -149,9 +149,9 @@ proof fn weights_fall_along(
     weights_fall_along(state, assessed, ranks, chain[1..])
     impact.taint_spreads(state, chain[0], chain[1])
     (first, next, last) = (
-      ranking.file_in(state, chain[0]),
-      ranking.file_in(state, chain[1]),
-      ranking.file_in(state, chain[chain.size - 1]),
+      impact.file_in(state, chain[0]),
+      impact.file_in(state, chain[1]),
+      impact.file_in(state, chain[chain.size - 1]),
     )
     if ranks[chain[chain.size - 1]].weight == ranks[chain[0]].weight {
       nesting.holding_adds_up(state, last, next, first)
@@ -164,8 +164,8 @@ proof fn embedding_goes_back(state: State, chain: Chain, outer: Text, inner: Tex
   require waits.is_embedding(state, chain.targets, outer, inner)
   require nesting.holds(
     state,
-    ranking.file_in(state, :name(inner)),
-    ranking.file_in(state, :name(outer)),
+    impact.file_in(state, :name(inner)),
+    impact.file_in(state, :name(outer)),
   )
   claim embeds(state, inner, outer)
 }
