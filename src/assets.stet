@@ -13,7 +13,7 @@ import ./report { Report }
 import ./searcher
 import ./state { State, database }
 import ./versions { History }
-import ./warnings
+import ./warnings { Notice }
 
 const max_file_bytes = 32 << 20
 
@@ -119,44 +119,68 @@ data Choice { sha256: SentDigest? }
 Choice is http.Query { null_is_none = false }
 
 fn download(_: SignedIn<Text>, request: Request, name: Name, choice: Choice) -> Response {
+  chosen = choice.sha256
+
   // `database.read` would end the request at a damaged row, with no failure to catch.
-  store.read_state(database.state(), state => download_of(state, name, choice.sha256)) catch e {
+  store.read_state(database.state(), state => checked_download(state, name, chosen)) catch e {
     if e.cause is not :damaged { fail e }
 
     // The damage may be in the findings that the file leads to, and not in its own bytes.
-    database.read(request, state => download_of(state, name, choice.sha256, is_checked: false))
+    database.read(request, state => unchecked_download(state, name, chosen))
   }
 }
 
-// With no `chosen` digest, this is the current version. Unless `is_checked`, it reads no findings,
-// and warns of that.
-fn download_of(state: State, name: Text, chosen: Digest?, is_checked: Bool = true) -> Response {
-  claim succeeds
-    == (state.assets.row(name) is some(asset)
-      and state.versions.row((name, chosen else asset.digest)) is not none)
+// Whether the asset has the chosen version. With no `chosen` digest, that's its current one.
+spec fn has_version(state: State, name: Text, chosen: Digest?) -> Bool {
+  state.assets.row(name) is some(asset)
+    and state.versions.row((name, chosen else asset.digest)) is not none
+}
 
-  claim before http.user_file_download(_, _, body) {
-    state.assets.row(name) is some(asset)
-      and state.versions.row((name, chosen else asset.digest)) is not none
-      and body == state.bytes(chosen else asset.digest)
-  }
+spec fn is_version(state: State, name: Text, chosen: Digest?, bytes: [u8]) -> Bool {
+  has_version(state, name, chosen)
+    and state.assets.row(name) is some(asset)
+    and bytes == state.bytes(chosen else asset.digest)
+}
 
+fn checked_download(state: State, name: Text, chosen: Digest?) -> Response {
+  claim succeeds == has_version(state, name, chosen)
+  claim before http.user_file_download(_, _, body) { is_version(state, name, chosen, body) }
   claim if succeeds {
     (any Response.header(_, header, _) returned _ {
       identical(header, http.HeaderToSet.of("x-brand-warning"))
     })
       == match chosen {
-        _ if not is_checked => true
         some(digest) => impact.version_status_of(state, name, digest) is not :clear
         none => impact.status_of(state, name) is not :clear
       }
   }
 
+  digest = find_version(state, name, chosen)
+  proof impact.current_version_has_assets_status(state, name, impact.file_in(state, :name(name)))
+  file_response(state, name, digest, warnings.notice_for(state, name, digest))
+}
+
+// This reads no findings, and always warns of that.
+fn unchecked_download(state: State, name: Text, chosen: Digest?) -> Response {
+  claim succeeds == has_version(state, name, chosen)
+  claim before http.user_file_download(_, _, body) { is_version(state, name, chosen, body) }
+  claim if succeeds {
+    any Response.header(_, header, _) returned _ {
+      identical(header, http.HeaderToSet.of("x-brand-warning"))
+    }
+  }
+
+  file_response(state, name, find_version(state, name, chosen), warnings.unchecked())
+}
+
+fn find_version(state: State, name: Text, chosen: Digest?) -> Digest {
   asset = error.found(state.assets.get(name))
   digest = chosen else asset.digest
   _ = error.found(state.versions.get((name, digest)))
-  proof impact.current_version_has_assets_status(state, name, asset.digest)
-  notice = if is_checked { warnings.notice_for(state, name, digest) } else { warnings.unchecked() }
+  digest
+}
+
+fn file_response(state: State, name: Text, digest: Digest, notice: Notice) -> Response {
   response = http.user_file_download("application/octet-stream", name, state.read_file(digest))
     .header("x-brand-status", notice.status.name)
   if notice.warning is some(text) { response.header("x-brand-warning", text) } else { response }
