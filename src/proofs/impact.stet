@@ -1,14 +1,6 @@
 // Why following one link at a time shows whether any chain leads to something retired.
 part of impact
 
-proof fn stays_untainted(state: State, assessed: Impact, chain: [Target]) {
-  require assessed.is_safe(state) and chain.size > 0 and assessed.is_untainted(chain[0])
-  require every i in 1..chain.size { leads_to(state, chain[i - 1], chain[i]) }
-  claim every target in chain { assessed.is_untainted(target) }
-
-  if chain.size > 1 { stays_untainted(state, assessed, chain[..chain.size - 1]) }
-}
-
 proof fn untainted_has_no_chain(state: State, assessed: Impact, target: Target) {
   require assessed.is_safe(state) and assessed.is_untainted(target)
   claim not is_tainted(state, target)
