@@ -1,28 +1,22 @@
 // Checks that the built server answers for an asset whose every version holds all the earlier ones.
-import exec
-import /test/common/steps { add, check, finished_progress, get_large, listed, log_in }
-import /test/common/steps { retire_logo, start, upload }
+import /test/common/steps { check, finished_progress, get_large, listed, upload, with_retired_logo }
 
 const version_count = 2_500
 
 fn main() {
-  server = start()
-  api = log_in()
-  add(api, "logo.png", "the old logo")
-  add(api, "new.png", "the new logo")
-  retire_logo(api)
-  var log = "logo.png\n"
-  for i in 0..version_count {
-    log.add("line {i}\n")
-    check(upload(api, "log.txt", log) is some(200 | 201), "a version is stored")
-  }
+  with_retired_logo(api => {
+    var log = "logo.png\n"
+    for i in 0..version_count {
+      log.add("line {i}\n")
+      check(upload(api, "log.txt", log) is some(200 | 201), "a version is stored")
+    }
 
-  _ = finished_progress(api)
-  download = api.get("/assets/log.txt/content")
-  check(download.body == log.bytes, "it can be downloaded")
-  check(download.header("x-brand-status") == "affected", "its download is warned about")
-  findings = get_large(api, "/assets/log.txt").at("findings").items().count()
-  check(findings == version_count, "it has the logo's name, and each earlier version")
-  check(listed(api).has(("log.txt", version_count)), "the list has those findings too")
-  _ = exec.stop(server, :term, 10s)
+    _ = finished_progress(api)
+    download = api.get("/assets/log.txt/content")
+    check(download.body == log.bytes, "it can be downloaded")
+    check(download.header("x-brand-status") == "affected", "its download is warned about")
+    findings = get_large(api, "/assets/log.txt").at("findings").items().count()
+    check(findings == version_count, "it has the logo's name, and each earlier version")
+    check(listed(api).has(("log.txt", version_count)), "the list has those findings too")
+  })
 }

@@ -36,7 +36,8 @@ pub fn status_of(client: TestClient, name: Str) -> Text {
 // Returns the asset, kind, offset and entries of each of an asset's findings.
 pub fn findings_of(client: TestClient, name: Str) -> List<Text> {
   json.parse(client.get("/assets/{name.percent_encode()}").body).at("findings").items().map(it => {
-    "{it.at("asset").text()} {it.at("kind").text()} {it.at("offset").int()} {it.at("inside").json()}"
+    (asset, kind) = (it.at("asset").text(), it.at("kind").text())
+    "{asset} {kind} {it.at("offset").int()} {it.at("inside").json()}"
   })
 }
 

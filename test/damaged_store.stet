@@ -1,9 +1,8 @@
 // Checks that the built server refuses an upload whose stored bytes the disk has damaged.
-import exec
 import io
 import json
 import web
-import ./common/steps { add, check, finished_progress, log_in, retire_logo, start }
+import ./common/steps { add, add_logos, check, finished_progress, log_in, retire_logo, start, stop }
 
 const file_count = 40
 
@@ -33,8 +32,7 @@ fn download(api: web.Client, name: Str) -> List<u8>? {
 fn main() {
   var server = start()
   api = log_in()
-  add(api, "logo.png", "the old logo")
-  add(api, "new.png", "the new logo")
+  add_logos(api)
   retire_logo(api)
   files = List.filled_by(
     file_count,
@@ -42,7 +40,7 @@ fn main() {
   )
   for (name, bytes) in files { add(api, name, bytes) }
   _ = finished_progress(api)
-  _ = exec.stop(server, :term, 10s)
+  stop(server)
   damage_store()
 
   server = start()
@@ -60,5 +58,5 @@ fn main() {
     check(name == lost or download(api, name) == some(bytes), "the others download as before")
   }
 
-  _ = exec.stop(server, :term, 10s)
+  stop(server)
 }

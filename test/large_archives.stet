@@ -1,9 +1,8 @@
 // Checks that the built server opens the largest archives, and that crafted ones don't stall it.
-import exec
 import json
 import web
 import ./common/packing { gzipped, item, zipped }
-import ./common/steps { add, check, finished_plan, log_in, retire_logo, start }
+import ./common/steps { add, check, finished_plan, old_logo, with_retired_logo }
 
 const max_unpacked_bytes = 128 << 20
 const max_entries = 10_000
@@ -22,7 +21,7 @@ fn check_totals(api: web.Client) {
   add(api, "more-bytes.gz", gzipped(zeros))
   add(api, "most-entries.zip", zipped(List.filled(max_entries, item("a", ""))))
   add(api, "more-entries.zip", zipped(List.filled(max_entries + 1, item("a", ""))))
-  add(api, "last-byte.gz", gzipped(concat([zeros[9..], "OLD LOGO"])))
+  add(api, "last-byte.gz", gzipped(concat([zeros[1 + old_logo.size..], old_logo])))
   _ = finished_plan(api)
   for total in ["bytes.gz", "entries.zip"] {
     check(verdict_on(api, "most-{total}") == "clear whole", "a total may be reached")
@@ -30,7 +29,7 @@ fn check_totals(api: web.Client) {
   }
 
   offset = report_on(api, "last-byte.gz").at("findings").item(0).at("offset").int()
-  check(offset == max_unpacked_bytes - 8, "the logo is found at the very end")
+  check(offset == max_unpacked_bytes - old_logo.size, "the logo is found at the very end")
 }
 
 // Each entry is the same 30 MiB of empty blocks, so reading them all would take hours.
@@ -46,12 +45,8 @@ fn check_overlap(api: web.Client) {
 }
 
 fn main() {
-  server = start()
-  api = log_in()
-  add(api, "logo.png", "OLD LOGO")
-  add(api, "new.png", "the new logo")
-  retire_logo(api)
-  check_totals(api)
-  check_overlap(api)
-  _ = exec.stop(server, :term, 10s)
+  with_retired_logo(api => {
+    check_totals(api)
+    check_overlap(api)
+  })
 }

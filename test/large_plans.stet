@@ -1,8 +1,7 @@
 // Checks that the built server can make plans with thousands of steps and a million findings, and
 // list those findings.
-import exec
 import web
-import ./common/steps { check, finished_plan, listed, log_in, retire_logo, start, upload }
+import ./common/steps { add, check, finished_plan, listed, with_retired_logo }
 
 const crowd_size = 2_000
 const site_size = 1_200
@@ -11,8 +10,8 @@ const site_size = 1_200
 fn check_shared_file(api: web.Client) {
   footer = "<footer><img src=logo.png></footer>"
   for i in 0..crowd_size {
-    check(upload(api, "footer-{i}.html", footer) == 201, "a footer is stored")
-    check(upload(api, "letter-{i}.html", "Letter {i} {footer}") == 201, "a letter is stored")
+    add(api, "footer-{i}.html", footer)
+    add(api, "letter-{i}.html", "Letter {i} {footer}")
   }
 
   names = finished_plan(api).at("steps").items().map(step => step.at("name").text())
@@ -26,9 +25,7 @@ fn check_shared_file(api: web.Client) {
 fn check_linked_site(api: web.Client) {
   pages = List.filled_by(site_size, i => "product-{i}.html")
   menu = "logo.png {pages.join(" ")}"
-  for page in pages {
-    check(upload(api, page, menu) == 201, "a page of the site is stored")
-  }
+  for page in pages { add(api, page, menu) }
 
   plan = finished_plan(api)
   steps = plan.at("steps").items().filter(step => step.at("name").text().starts_with("product-"))
@@ -40,12 +37,8 @@ fn check_linked_site(api: web.Client) {
 }
 
 fn main() {
-  server = start()
-  api = log_in()
-  check(upload(api, "logo.png", "the old logo") == 201, "the logo is stored")
-  check(upload(api, "new.png", "the new logo") == 201, "its successor is stored")
-  retire_logo(api)
-  check_shared_file(api)
-  check_linked_site(api)
-  _ = exec.stop(server, :term, 10s)
+  with_retired_logo(api => {
+    check_shared_file(api)
+    check_linked_site(api)
+  })
 }

@@ -1,9 +1,8 @@
 // Checks that the search ends when its findings are inside entries with the longest names.
 import codec
-import exec
 import web
 import ./common/packing { gzipped, item }
-import ./common/steps { add, check, finished_plan, log_in, retire_logo, start }
+import ./common/steps { add, check, finished_plan, with_retired_logo }
 
 // Writes a ZIP whose entries have the longest name in its directory, and none in their own headers.
 fn with_long_names(contents: [List<u8>]) -> List<u8> {
@@ -42,11 +41,5 @@ fn check_long_names(api: web.Client) {
 }
 
 fn main() {
-  server = start()
-  api = log_in()
-  add(api, "logo.png", "OLD LOGO")
-  add(api, "new.png", "the new logo")
-  retire_logo(api)
-  check_long_names(api)
-  _ = exec.stop(server, :term, 10s)
+  with_retired_logo(api => { check_long_names(api) })
 }

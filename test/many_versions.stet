@@ -5,7 +5,7 @@ import exec
 import json
 import sha256
 import web
-import ./common/steps { add, check, log_in, start, upload }
+import ./common/steps { add, check, log_in, start, stop, upload }
 
 const max_file_bytes = 32 << 20
 const draft_count = 2_000
@@ -35,5 +35,5 @@ fn main() {
     check(digest_of(download.body) == digest, "each version comes back whole")
   }
 
-  _ = exec.stop(server, :term, 10s)
+  stop(server)
 }

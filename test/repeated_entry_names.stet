@@ -1,9 +1,7 @@
 // Checks that the built server answers when hundreds of findings are inside the longest names.
-import exec
 import json
-import web
 import ./common/packing { item, zipped }
-import ./common/steps { add, check, finished_plan, log_in, retire_logo, start }
+import ./common/steps { add, check, finished_plan, get_large, with_retired_logo }
 
 const page_count = 300
 const archives: [Str] = ["a.zip", "b.zip", "c.zip", "d.zip", "e.zip"]
@@ -26,25 +24,20 @@ fn check_findings(asset: json.Node) {
 }
 
 fn main() {
-  server = start()
-  api = log_in()
-  add(api, "logo.png", "the old logo")
-  add(api, "new.png", "the new logo")
-  retire_logo(api)
-  pages = List.filled_by(page_count, i => "p{i}.html")
-  for i, page in pages { add(api, page, "the old logo {i}.") }
-  for i, name in archives { add(api, name, nested(pages.join(" ") + " ".repeat(i))) }
+  with_retired_logo(api => {
+    pages = List.filled_by(page_count, i => "p{i}.html")
+    for i, page in pages { add(api, page, "the old logo {i}.") }
+    for i, name in archives { add(api, name, nested(pages.join(" ") + " ".repeat(i))) }
 
-  plan = finished_plan(api)
-  steps = plan.at("steps").items().filter(step => archives.has(step.at("name").text()))
-  check(steps.size == archives.size, "each archive is a step")
-  for step in steps { check_findings(step) }
+    plan = finished_plan(api)
+    steps = plan.at("steps").items().filter(step => archives.has(step.at("name").text()))
+    check(steps.size == archives.size, "each archive is a step")
+    for step in steps { check_findings(step) }
 
-  large = web.Request { max_body: 1 << 30 }
-  report = json.parse(api.request("/assets/a.zip", large).body)
-  check(report.at("status").text() == "affected", "an archive is affected")
-  check(report.at("problem").opt_text() is none, "a long name isn't a problem")
-  check_findings(report.root())
-  check_findings(json.parse(api.request("/assets", large).body).at("assets").item(0))
-  _ = exec.stop(server, :term, 10s)
+    report = get_large(api, "/assets/a.zip")
+    check(report.at("status").text() == "affected", "an archive is affected")
+    check(report.at("problem").opt_text() is none, "a long name isn't a problem")
+    check_findings(report.root())
+    check_findings(get_large(api, "/assets").at("assets").item(0))
+  })
 }

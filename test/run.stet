@@ -4,7 +4,7 @@ import exec
 import json
 import unix
 import web
-import ./common/steps { check, finished_plan, log_in, retire_logo, start, upload }
+import ./common/steps { add, add_logos, check, finished_plan, log_in, retire_logo, start, upload }
 
 const max_file_bytes = 32 << 20
 const chain_length = 200
@@ -14,11 +14,10 @@ fn main() {
   api = log_in()
 
   logo = Random.bytes(20_000)
-  check(upload(api, "logo.png", logo) == 201, "the logo is stored")
-  check(upload(api, "new.png", "the new logo") == 201, "its successor is stored")
+  add_logos(api, logo)
   for i in 0..chain_length {
     inner = if i == 0 { "logo.png" } else { "page-{i - 1}.html" }
-    check(upload(api, "page-{i}.html", "<a href={inner}>") == 201, "a page is stored")
+    add(api, "page-{i}.html", "<a href={inner}>")
   }
 
   retire_logo(api)
@@ -29,7 +28,7 @@ fn main() {
   padding = max_file_bytes / 4 * 3 - logo.size
   largest = codec.base64(List.filled_by(padding, i => u8(i % 251)) + logo)
   check(upload(api, "too-large.eml", largest + "x") == 413, "a larger file is refused")
-  check(upload(api, "largest.eml", largest) == 201, "the largest file is stored")
+  add(api, "largest.eml", largest)
 
   // Its search goes on after a crash.
   _ = exec.stop(server, :kill, 0s)

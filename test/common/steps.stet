@@ -1,5 +1,6 @@
 // Steps that the scripts share. Each script is run in an empty folder, with the program's path in
 // PROGRAM and a free address in URL.
+import error
 import exec
 import json
 import settings
@@ -27,6 +28,8 @@ pub fn start() -> exec.Child {
   if Exec.stream(server, :output)?.next() is none { panic("the server didn't start") }
   server
 }
+
+pub fn stop(server: exec.Child) { _ = exec.stop(server, :term, 10s) }
 
 pub fn upload(api: web.Client, name: Str, bytes: [u8]) -> u16? {
   request = web.Request { method: "PUT", body: :bytes("application/octet-stream", bytes) }
@@ -81,7 +84,33 @@ pub fn log_in() -> web.Client {
   api
 }
 
+pub const old_logo = "the old logo"
+
+pub fn add_logos(api: web.Client, logo: [u8] = old_logo) {
+  add(api, "logo.png", logo)
+  add(api, "new.png", "the new logo")
+}
+
 pub fn retire_logo(api: web.Client) {
   pairing = json.object().put("successor", "new.png").finish()
   _ = api.request("/retirements/logo.png", web.Request { method: "PUT", body: :json(pairing) })
+}
+
+// Runs a script as the admin of a new server. One that restarts the server calls `start` instead.
+pub fn with_server(script: fn(web.Client) fails error.Error | json.Error) {
+  server = start()
+  script(log_in())
+  stop(server)
+}
+
+// The same, once logo.png holds `logo` and is retired for new.png.
+pub fn with_retired_logo(
+  logo: [u8] = old_logo,
+  script: fn(web.Client) fails error.Error | json.Error,
+) {
+  with_server(api => {
+    add_logos(api, logo)
+    retire_logo(api)
+    script(api)
+  })
 }
