@@ -1,4 +1,4 @@
-import /test/common/packing { gzipped, item, zipped }
+import /test/common/packing { gzipped, item, overlapping, zipped }
 
 // Returns the path of each entry that came out whole, with its text unless it's an archive.
 fn listing(opened: Opened) -> List<Text> {
@@ -79,13 +79,6 @@ test "what came out of a damaged entry counts toward the total" {
   file = zipped([item("a", inner), item("b", "1"), item("c", "2")])
   opened = open(file, Totals { bytes: u32(inner.size + 6) })
   expect opened.problem == :damaged and listing(opened) == ["a", "b=1"]
-}
-
-// Every record of this ZIP leads to the same packed bytes.
-fn overlapping(count: Int, bytes: [u8], packed: [u8]) -> List<u8> {
-  (entry, sizes) = (item("a", bytes), packing.sizes_of(bytes, packed))
-  records = List.filled(count, packing.record(entry, sizes, 0)).flat_map(it => it)
-  packing.with_directory(packing.header(entry, sizes) + packed, records, count)
 }
 
 test "entries that overlap count each time" {

@@ -1,7 +1,7 @@
 // Checks that the built server opens the largest archives, and that crafted ones don't stall it.
 import json
 import web
-import ./common/packing { gzipped, item, zipped }
+import ./common/packing { gzipped, item, overlapping, zipped }
 import ./common/steps { add, check, finished_plan, old_logo, with_retired_logo }
 
 const max_unpacked_bytes = 128 << 20
@@ -36,10 +36,7 @@ fn check_totals(api: web.Client) {
 fn check_overlap(api: web.Client) {
   packed =
     List.filled_by(30 << 20, i => if i % 5 < 3 { u8(0) } else { 0xff }) + packing.deflated("")
-  (entry, sizes) = (item("a", ""), packing.sizes_of("", packed))
-  records = List.filled(max_entries, packing.record(entry, sizes, 0)).flat_map(it => it)
-  file = packing.with_directory(packing.header(entry, sizes) + packed, records, max_entries)
-  add(api, "overlap.zip", file)
+  add(api, "overlap.zip", overlapping(max_entries, "", packed))
   _ = finished_plan(api)
   check(verdict_on(api, "overlap.zip") == "unreadable damaged", "the overlap is given up on")
 }

@@ -64,6 +64,13 @@ pub fn zipped(items: [Item]) -> List<u8> {
   with_directory(file, records, items.size)
 }
 
+// Every record of this ZIP leads to the same packed bytes.
+pub fn overlapping(count: Int, bytes: [u8], packed: [u8]) -> List<u8> {
+  (entry, sizes) = (item("a", bytes), sizes_of(bytes, packed))
+  records = List.filled(count, record(entry, sizes, 0)).flat_map(it => it)
+  with_directory(header(entry, sizes) + packed, records, count)
+}
+
 pub fn sizes_of(bytes: [u8], packed: [u8]) -> List<u8> {
   [crc.crc32(0, bytes), u32(packed.size), u32(bytes.size)].flat_map(n => copy n.le_bytes()[..])
 }
