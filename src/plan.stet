@@ -12,6 +12,7 @@ import ./ranking
 import ./report { Cause, Report }
 import ./search { Target }
 import ./state { State }
+import ./successors
 import ./sweep
 import ./waits { Node, Route, Strength, depends_on, embeds, wait_for_each_other, waits_for }
 

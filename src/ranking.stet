@@ -9,6 +9,7 @@ import ./order { Link, Rank }
 import ./report
 import ./search { Target }
 import ./state { State }
+import ./successors
 import ./waits { Node, Route, Strength, waits_for }
 
 // Whether no link leads to a later group, and no copy to a later copy group, except from a retired
@@ -134,17 +135,17 @@ fn rank_nodes(state: State, nodes: [Node], weights: Map<Digest, Int>) -> Map<Nod
   claim every strength: Strength { has_true_levels(state, strength, result) }
 
   numbers = order.number_each(nodes)
-  replacements = report.replacements(state)
+  replacements = successors.replacements(state)
   copies = links(state, replacements, nodes, numbers, :copied)
   references = links(state, replacements, nodes, numbers, :reference)
   hints = links(state, replacements, nodes, numbers, :hint)
-  successors = links(state, replacements, nodes, numbers, :successor)
+  successor_links = links(state, replacements, nodes, numbers, :successor)
   ranks = order.ranks(
     nodes.map(node => weight_of(state, weights, node)),
     copies,
     references,
     hints,
-    successors,
+    successor_links,
   )
   prove every outer: Node, inner: Node {
     if numbers.get(outer) is some(from) and numbers.get(inner) is some(to) {
@@ -155,7 +156,7 @@ fn rank_nodes(state: State, nodes: [Node], weights: Map<Digest, Int>) -> Map<Nod
 
   prove are_links(state, :firm, nodes, numbers, copies + references)
   prove are_links(state, :hint, nodes, numbers, copies + references + hints)
-  spec all_links = copies + references + hints + successors
+  spec all_links = copies + references + hints + successor_links
   prove are_links(state, :successor, nodes, numbers, all_links)
 
   var by_node = Map<Node, Rank>()
@@ -189,7 +190,7 @@ fn links(
   numbers: Map<Node, Int>,
   kind: LinkKind,
 ) -> List<Link> {
-  proved require report.are_replacements(state, replacements)
+  proved require successors.are_replacements(state, replacements)
   claim every from, outer in nodes {
     every inner: Node {
       if numbers.get(inner) is some(to) and is_link_of_kind(state, kind, outer, inner) {
@@ -265,13 +266,13 @@ fn hints_for(state: State, outer: Node) -> List<Node> {
 // Only an asset waits for a successor. Nobody edits a retired file or an earlier version, so a wait
 // of theirs could only make a false cycle.
 fn successors_for(state: State, replacements: Map<Target, Text>, outer: Node) -> List<Node> {
-  proved require report.are_replacements(state, replacements)
+  proved require successors.are_replacements(state, replacements)
   claim every inner: Node {
     result.has(inner) == waits.is_successor_link(state, outer, inner)
   }
 
   :itself(:name(name)) = outer else return []
-  report.needed_successors(state, replacements, name)
+  successors.needed_successors(state, replacements, name)
     .map(successor => Node.itself(:name(successor)))
 }
 

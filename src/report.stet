@@ -8,6 +8,7 @@ import ./labels { Digest }
 import ./problems { Problem }
 import ./search { Finding, Target }
 import ./state { State }
+import ./successors
 
 pub type Kind = exact | base64 | reference
 
@@ -63,73 +64,10 @@ pub spec fn are_true(state: State, name: Text, causes: [Cause]) -> Bool {
   }
 }
 
-// Whether the asset's file is, holds or names something retired that `successor` is to replace.
-pub spec fn needs_successor(state: State, name: Text, successor: Text) -> Bool {
-  state.retirements.row(name) is none
-    and state.assets.row(name) is some(asset)
-    and any target: Target {
-      (target == :file(asset.digest) or impact.leads_to(state, :file(asset.digest), target))
-        and is_replaced_by(state, target, successor)
-    }
-}
-
-spec fn is_replaced_by(state: State, target: Target, successor: Text) -> Bool {
-  impact.is_retired(state, target)
-    and impact.retired_asset(state, target) is some(retired)
-    and catalog.replacement(state, retired) == successor
-}
-
-// Returns the `replace_with` of each retired name and file. That's slow to work out for a file that
-// thousands of assets have had, so a plan does it once.
-pub fn replacements(state: State) -> Map<Target, Text> {
-  claim are_replacements(state, result)
-
-  names = state.retirements.all().keys()
-  versions = state.versions.all().keys().filter(((name, _)) => state.retirements.has(name))
-  retired =
-    names.map(name => Target.name(name)) + versions.map(((_, digest)) => Target.file(digest))
-  prove every target: Target {
-    if impact.is_retired(state, target) { retired.has(target) }
-  }
-
-  var successors = Map<Target, Text>()
-  for done, target in retired {
-    invariant every other: Target, successor: Text {
-      (successors.get(other) == some(successor))
-        == (retired[..done].has(other) and is_replaced_by(state, other, successor))
-    }
-
-    name = impact.retired_asset(state, target) else continue
-    successors[target] =
-      catalog.replacement(state, name) else panic("a retired asset has a successor")
-  }
-
-  successors
-}
-
-pub spec fn are_replacements(state: State, successors: Map<Target, Text>) -> Bool {
-  every target: Target, successor: Text {
-    (successors.get(target) == some(successor)) == is_replaced_by(state, target, successor)
-  }
-}
-
-pub fn needed_successors(state: State, successors: Map<Target, Text>, name: Text) -> List<Text> {
-  proved require are_replacements(state, successors)
-  claim every successor: Text {
-    result.has(successor) == needs_successor(state, name, successor)
-  }
-
-  if state.retirements.has(name) { return [] }
-  file = Target.file(state.asset(name).digest)
-  var targets = impact.inner_targets(state, file)
-  targets.push(file)
-  targets.filter_map(target => successors.get(target))
-}
-
 // Whether each `replace_with` is a successor that the asset needs.
 pub spec fn name_needed_successors(state: State, name: Text, causes: [Cause]) -> Bool {
   every cause in causes {
-    if cause.replace_with is some(successor) { needs_successor(state, name, successor) }
+    if cause.replace_with is some(successor) { successors.needs_successor(state, name, successor) }
   }
 }
 
@@ -210,7 +148,7 @@ fn cause(state: State, file: Digest, finding: Finding) -> Cause {
   }
 
   claim if coverage.is_well_formed(state) and result.replace_with is some(successor) {
-    is_replaced_by(state, finding.target, successor)
+    successors.is_replaced_by(state, finding.target, successor)
       or (finding.target is :file(digest) and state.bytes(digest).size == 0)
   }
 

@@ -5,6 +5,7 @@ import ./labels { Digest }
 import ./report
 import ./search { Target }
 import ./state { State }
+import ./successors
 
 // Whether a chain of copies leads from one asset's current file to the other's.
 pub spec fn embeds(state: State, outer: Text, inner: Text) -> Bool {
@@ -102,7 +103,7 @@ pub spec fn is_hint(state: State, outer: Node, inner: Node) -> Bool {
 pub spec fn is_successor_link(state: State, outer: Node, inner: Node) -> Bool {
   outer is :itself(:name(name))
     and inner is :itself(:name(successor))
-    and report.needs_successor(state, name, successor)
+    and successors.needs_successor(state, name, successor)
 }
 
 pub spec data Route { nodes: List<Node> }

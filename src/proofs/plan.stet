@@ -187,7 +187,7 @@ proof fn a_shared_group_is_a_cycle(state: State, ranks: Map<Target, Rank>, ranke
 
 proof fn a_needed_successor_is_waited_for(state: State) {
   claim every name: Text, successor: Text {
-    if report.needs_successor(state, name, successor) and is_step(state, successor) {
+    if successors.needs_successor(state, name, successor) and is_step(state, successor) {
       waits_for(state, :successor, name, successor)
     }
   } by {
