@@ -144,3 +144,8 @@ pub fn replacement(state: State, name: Str) -> Text? {
   while state.retirements.get(successor) is some(later) { successor = later.successor }
   successor
 }
+
+// The same for an asset that's known to be retired.
+pub fn replacement_for_retired(state: State, name: Str) -> Text {
+  replacement(state, name) else panic("a retired asset has a successor")
+}

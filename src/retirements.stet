@@ -17,7 +17,7 @@ pub fn add_routes(edit router: http.Router<Text>) {
 data Pair is Json { name: Text, successor: Text, replace_with: Text, retired_at: Moment }
 
 fn pair(state: State, name: Str, retirement: Retirement) -> Pair {
-  replace_with = catalog.replacement(state, name) else panic("a retired asset has a successor")
+  replace_with = catalog.replacement_for_retired(state, name)
   Pair { name, successor: retirement.successor, replace_with, retired_at: retirement.retired_at }
 }
 

@@ -41,8 +41,7 @@ pub fn replacements(state: State) -> Map<Target, Text> {
     }
 
     name = impact.retired_asset(state, target) else continue
-    replace_with[target] =
-      catalog.replacement(state, name) else panic("a retired asset has a successor")
+    replace_with[target] = catalog.replacement_for_retired(state, name)
   }
 
   replace_with

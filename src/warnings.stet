@@ -13,7 +13,7 @@ pub fn notice_for(state: State, name: Text, digest: Digest) -> Notice {
 
   Verdict { status, nearest_retired } = impact.assess_version(state, name, digest)
   warning: Text? = match status {
-    :retired => "This file is retired. Use {replacement(state, name)} instead."
+    :retired => "This file is retired. Use {encoded_replacement(state, name)} instead."
     :affected =>
       affected_warning(state, name, digest, nearest_retired else panic("it leads to one"))
     :checking => "The search for retired assets isn't over, so this file may still have one."
@@ -33,7 +33,7 @@ pub fn unchecked() -> Notice {
 // This names just the nearest retired asset, since clients limit the size of a header.
 fn affected_warning(state: State, name: Str, digest: Digest, nearest: Str) -> Text {
   warning = "This file still contains or references the retired {nearest.percent_encode()}, "
-    + "which {replacement(state, nearest)} replaces."
+    + "which {encoded_replacement(state, nearest)} replaces."
 
   // An asset's findings are those of its current version, so they don't explain an earlier one.
   if digest != state.asset(name).digest { return warning }
@@ -45,7 +45,6 @@ fn unreadable_warning(state: State, digest: Digest) -> Text {
   "Some of this archive couldn't be opened ({problem.name}), so it may still have a retired asset."
 }
 
-fn replacement(state: State, retired: Str) -> Text {
-  (catalog.replacement(state, retired)
-    else panic("a retired asset has a successor")).percent_encode()
+fn encoded_replacement(state: State, retired: Str) -> Text {
+  catalog.replacement_for_retired(state, retired).percent_encode()
 }
