@@ -8,8 +8,8 @@ import ./access { Designer }
 import ./catalog
 import ./labels { Department, Digest, Name, SentDigest }
 import ./impact
-import ./overview
 import ./report { Report }
+import ./route_limits
 import ./searcher
 import ./state { State, database }
 import ./versions { History }
@@ -22,7 +22,7 @@ pub fn add_routes(edit router: http.Router<Text>) {
     group.write("PUT /assets/:name", upload)
   })
 
-  router.with(overview.large_reads, group => {
+  router.with(route_limits.large_reads, group => {
     group.read("GET /assets", list)
     group.read("GET /assets/:name", show)
     group.read("GET /assets/:name/content", download)
