@@ -9,7 +9,7 @@ import ./impact { Chain, Impact }
 import ./nesting
 import ./order { Group, Link, Rank }
 import ./ranking
-import ./report { Cause, Report }
+import ./report { ReportedFinding, Report }
 import ./search { Target }
 import ./state { State }
 import ./successors
@@ -23,7 +23,7 @@ pub data Step {
   department: Text,
   needs_edit: Bool,
   in_cycle: Bool,
-  findings: List<Cause>,
+  findings: List<ReportedFinding>,
 }
 
 // Until the plan is complete, the search may still add steps. The `unreadable` assets have to be
@@ -71,8 +71,8 @@ pub fn make(state: State) -> Plan {
   // It waits for each step that one of its findings has as `replace_with`.
   claim if guarantees.is_valid(state) {
     every step in result.steps {
-      every cause in step.findings {
-        if cause.replace_with is some(successor) and is_step(state, successor) {
+      every finding in step.findings {
+        if finding.replace_with is some(successor) and is_step(state, successor) {
           waits_for(state, :successor, step.name, successor)
         }
       }
@@ -163,6 +163,6 @@ fn shares_group(groups: [Group]) -> List<Bool> {
 
 fn step_for(take asset: Report, in_cycle: Bool) -> Step {
   Report { name, department, findings, .. } = take asset
-  needs_edit = findings.any(cause => cause.kind is not :reference or cause.replace_with is not none)
+  needs_edit = findings.any(it => it.kind is not :reference or it.replace_with is not none)
   Step { name, department, needs_edit, in_cycle, findings }
 }

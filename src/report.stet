@@ -12,10 +12,11 @@ import ./successors
 
 pub type Kind = exact | base64 | reference
 
-// Something retired or affected that's directly in a file. `sha256` says which version of `asset`
+// A stored `Finding` as a client is told it, which is what README.md calls a finding. It's of
+// something retired or affected that's directly in a file. `sha256` says which version of `asset`
 // was copied, and `replace_with` is there if that asset is retired. `inside` is the names of the
 // entries to open, outermost first.
-pub data Cause {
+pub data ReportedFinding {
   asset: Text,
   kind: Kind,
   inside: List<Text>,
@@ -27,7 +28,7 @@ pub data Cause {
 }
 
 // Whether the file with this digest really has what a client is told, where they're told it.
-spec fn Cause.is_true(self, state: State, digest: Digest) -> Bool {
+spec fn ReportedFinding.is_true(self, state: State, digest: Digest) -> Bool {
   any finding: Finding {
     @tells(finding)
       and are_names_of(state, digest, finding.inside, @inside)
@@ -35,7 +36,7 @@ spec fn Cause.is_true(self, state: State, digest: Digest) -> Bool {
   }
 }
 
-spec fn Cause.tells(self, finding: Finding) -> Bool {
+spec fn ReportedFinding.tells(self, finding: Finding) -> Bool {
   finding.offset == @offset
     and finding.is_escaped == @is_escaped
     and match (@kind, @sha256, @skip) {
@@ -56,18 +57,23 @@ spec fn are_names_of(state: State, digest: Digest, numbers: [Int], names: [Text]
   }
 }
 
-// Whether each cause is true of the asset's file, and each copy is of a version of the asset named.
-pub spec fn are_true(state: State, name: Text, causes: [Cause]) -> Bool {
-  state.assets.row(name) is some(asset) and every cause in causes {
-    cause.is_true(state, asset.digest)
-      and if cause.sha256 is some(inner) { state.versions.row((cause.asset, inner)) is not none }
+// Whether each finding is true of the asset's file, and each copy is of a version of the asset that
+// it names.
+pub spec fn are_true(state: State, name: Text, findings: [ReportedFinding]) -> Bool {
+  state.assets.row(name) is some(asset) and every finding in findings {
+    finding.is_true(state, asset.digest)
+      and if finding.sha256 is some(inner) {
+        state.versions.row((finding.asset, inner)) is not none
+      }
   }
 }
 
 // Whether each `replace_with` is a successor that the asset needs.
-pub spec fn name_needed_successors(state: State, name: Text, causes: [Cause]) -> Bool {
-  every cause in causes {
-    if cause.replace_with is some(successor) { successors.needs_successor(state, name, successor) }
+pub spec fn name_needed_successors(state: State, name: Text, findings: [ReportedFinding]) -> Bool {
+  every finding in findings {
+    if finding.replace_with is some(successor) {
+      successors.needs_successor(state, name, successor)
+    }
   }
 }
 
@@ -80,7 +86,7 @@ pub data Report is Json {
   status: Status,
   problem: Problem?,
   replace_with: Text?,
-  findings: List<Cause>,
+  findings: List<ReportedFinding>,
 }
 
 // The name has to be one of those that were assessed.
@@ -102,11 +108,11 @@ pub fn describe(state: State, assessed: Impact, name: Str) -> Report {
     status,
     problem: state.problem(name),
     replace_with: catalog.replacement(state, name),
-    findings: if status is :affected { causes(state, assessed, name) } else { [] },
+    findings: if status is :affected { reported_findings(state, assessed, name) } else { [] },
   }
 }
 
-fn causes(state: State, assessed: Impact, name: Str) -> List<Cause> {
+fn reported_findings(state: State, assessed: Impact, name: Str) -> List<ReportedFinding> {
   claim if guarantees.is_valid(state) { are_true(state, name, result) }
   claim if guarantees.is_valid(state) and state.retirements.row(name) is none {
     name_needed_successors(state, name, result)
@@ -124,14 +130,14 @@ fn causes(state: State, assessed: Impact, name: Str) -> List<Cause> {
     findings.push(Finding { target: :file(digest), form: :exact, offset: 0 })
   }
 
-  findings.sorted_by(finding => finding.offset).map(finding => cause(state, digest, finding))
+  findings.sorted_by(finding => finding.offset).map(finding => as_reported(state, digest, finding))
 }
 
 spec fn is_whole_file(finding: Finding, digest: Digest) -> Bool {
   finding == Finding { target: :file(digest), form: :exact, offset: 0 }
 }
 
-fn cause(state: State, file: Digest, finding: Finding) -> Cause {
+fn as_reported(state: State, file: Digest, finding: Finding) -> ReportedFinding {
   claim result.tells(finding)
     or not (coverage.is_true(state, file, finding) or is_whole_file(finding, file))
   claim if coverage.has_true_opening(state, file) {
@@ -153,7 +159,7 @@ fn cause(state: State, file: Digest, finding: Finding) -> Cause {
   }
 
   asset = asset_of(state, finding.target)
-  Cause {
+  ReportedFinding {
     asset,
     kind: match finding.form {
       :exact => :exact

@@ -121,7 +121,7 @@ pub spec fn Wanted.is_true(self, bytes: [u8], finding: Finding) -> Bool {
 
 // Whether the findings have each file that's in the text as base64, and each name that it refers
 // to.
-spec fn Wanted.covers_text(self, text: [u8], findings: [Finding]) -> Bool {
+spec fn Wanted.covers_base64_and_names(self, text: [u8], findings: [Finding]) -> Bool {
   (every i in 0..@files.size {
     encoded.has_no_copy(text, @files[i]) or has_target(findings, :file(@digests[i]))
   })
@@ -140,9 +140,12 @@ pub fn Wanted.find_in(self, bytes: [u8]) -> List<Finding> {
     if has_reference(bytes, name) { has_target(result, :name(name)) }
   }
 
-  (copies, others) = (@find_exact(bytes), @find_in_text(bytes))
+  (copies, others) = (@find_exact(bytes), @find_base64_and_names(bytes))
   plain = escapes.undo(bytes) else return copies + others
-  copies + others + @find_escaped_exact(bytes, plain, copies) + @find_escaped(bytes, plain, others)
+  copies
+    + others
+    + @find_escaped_exact(bytes, plain, copies)
+    + @find_escaped_base64_and_names(bytes, plain, others)
 }
 
 fn Wanted.find_exact(self, bytes: [u8]) -> List<Finding> {
@@ -164,12 +167,13 @@ fn Wanted.find_exact(self, bytes: [u8]) -> List<Finding> {
   findings
 }
 
-fn Wanted.find_in_text(self, text: [u8]) -> List<Finding> {
+// Returns the base64 copies and the references in the text as it stands, with no escape undone.
+fn Wanted.find_base64_and_names(self, text: [u8]) -> List<Finding> {
   claim every finding in result {
     finding.form is not :exact and not finding.is_escaped and @is_true(text, finding)
   }
 
-  claim @covers_text(text, result)
+  claim @covers_base64_and_names(text, result)
 
   var findings = List<Finding>()
   for i, found in encoded.find_each(text, @files) {
@@ -216,12 +220,17 @@ fn Wanted.find_escaped_exact(
 }
 
 // Returns the base64 copies and references that only show in `plain`.
-fn Wanted.find_escaped(self, bytes: [u8], plain: [u8], as_written: [Finding]) -> List<Finding> {
+fn Wanted.find_escaped_base64_and_names(
+  self,
+  bytes: [u8],
+  plain: [u8],
+  as_written: [Finding],
+) -> List<Finding> {
   proved require plain == escapes.unescaped(bytes)
   claim every finding in result { @is_true(bytes, finding) }
-  claim @covers_text(plain, as_written + result)
+  claim @covers_base64_and_names(plain, as_written + result)
 
-  @find_in_text(plain)
+  @find_base64_and_names(plain)
     .filter(finding => not as_written.any(known => known.target == finding.target))
     .map(finding => behind_escapes(bytes, finding))
 }
