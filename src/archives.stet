@@ -28,6 +28,8 @@ pub spec fn opened(file: [u8]) -> Opened {
 
   claim if not is_packed(file) { result == Opened {} }
 
+  // A spec's list may be of any size, but one that's passed to code has at most 2^48 items. No
+  // stored file comes near that.
   if is_packed(file) and file.size <= 1 << 48 { open(file) } else { Opened {} }
 }
 

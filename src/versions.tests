@@ -122,7 +122,6 @@ test "an empty version is listed and downloaded" with scenarios {
   })
 }
 
-// The last release stored just what this one does, so this one stands in for it.
 test "versions that were stored before a kill are listed and downloaded" with scenarios {
   with_server(() => {
     ada = log_in("ada")

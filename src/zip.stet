@@ -33,11 +33,16 @@ fn read_details(edit input: Cursor) -> Details {
 // An entry as the directory has it. `start` is the offset of its own header.
 pub type Record { pub readonly name: List<u8>, details: Details, start: u32 }
 
+// Before its details, a record has its mark, the version that wrote it and the one needed to read
+// it. An entry's own header has its mark and the second of those.
+const record_lead_size = 8
+const header_lead_size = 6
+
 fn read_record(edit input: Cursor) -> Record {
-  if not input.bytes(6 + 2).starts_with(record_mark) { fail Problem.damaged }
+  if not input.bytes(record_lead_size).starts_with(record_mark) { fail Problem.damaged }
   details = read_details(edit input)
   (name_size, extra_size, comment_size) = (input.le16(), input.le16(), input.le16())
-  _ = input.bytes(8)
+  _ = input.bytes(8)  // These are the entry's disk number and its attributes.
   start = input.le32()
   name = input.bytes(name_size)
   _ = input.bytes(Int(extra_size) + comment_size)
@@ -79,10 +84,12 @@ pub fn read_directory(file: [u8], max_records: Size) -> Directory {
 data End { start: u32, at: Int, count: u16, is_sound: Bool, needs_zip64: Bool }
 
 const end_size = 22
+const max_comment_size = 0xffff
+const zip64_locator_size = 20
 
 fn ends_in(file: [u8]) -> List<End> {
   var ends = List<End>()
-  for at in max(file.size - end_size - 0xffff, 0)..=file.size - end_size {
+  for at in max(file.size - end_size - max_comment_size, 0)..=file.size - end_size {
     if file[at..].starts_with(end_mark) { ends.push(read_end(file, at)) }
   }
 
@@ -92,22 +99,31 @@ fn ends_in(file: [u8]) -> List<End> {
 fn read_end(file: [u8], at: Size) -> End {
   require at + end_size <= file.size
 
-  (count, size, start) = (file.load_le16(at + 10), file.load_le32(at + 12), file.load_le32(at + 16))
+  // These fields follow the mark, and the archive's comment follows them.
+  disk_numbers = file.load_le32(at + 4)  // This disk's and the directory's take two bytes each.
+  count_on_disk = file.load_le16(at + 8)
+  count = file.load_le16(at + 10)
+  size = file.load_le32(at + 12)
+  start = file.load_le32(at + 16)
+  comment_size = file.load_le16(at + 20)
   var end = End { start, at, count, is_sound: false, needs_zip64: max(size, start) == in_zip64 }
 
   // Some writers add ZIP64's end record even if it says just the same. It follows the directory.
-  if file.slice(at - 20, at) is some(locator) and locator.starts_with(zip64_locator_mark) {
+  if file.slice(at - zip64_locator_size, at) is some(locator)
+      and locator.starts_with(zip64_locator_mark) {
     end.at = Int(start) + size
     record = file.slice(end.at, at) else []
+
+    // The locator has that record's offset at 8. The record has the count, size and start from 32.
     end.needs_zip64 = not record.starts_with(zip64_end_mark)
       or locator.le64(8) != u64(end.at)
       or (record.le64(32), record.le64(40), record.le64(48)) != (u64(count), u64(size), u64(start))
   }
 
   end.is_sound = Int(start) + size == end.at
-    and file.load_le32(at + 4) == 0
-    and file.load_le16(at + 8) == count
-    and at + end_size + file.load_le16(at + 20) == file.size
+    and disk_numbers == 0
+    and count_on_disk == count
+    and at + end_size + comment_size == file.size
   end
 }
 
@@ -125,7 +141,7 @@ pub fn Record.packed_in(self, file: [u8]) -> Packed {
   if [listed.packed_size, listed.size, @start].has(in_zip64) { fail Problem.unsupported }
   var input = cursor.new(file.slice(@start, file.size) else [])
   {
-    if not input.bytes(4 + 2).starts_with(header_mark) { fail Problem.damaged }
+    if not input.bytes(header_lead_size).starts_with(header_mark) { fail Problem.damaged }
     own = read_details(edit input)
     if (own.flags & is_encrypted) != 0 { fail Problem.encrypted }
     (name_size, extra_size) = (input.le16(), input.le16())

@@ -17,8 +17,7 @@ fn with_long_names(contents: [List<u8>]) -> List<u8> {
   packing.with_directory(entries, records, contents.size)
 }
 
-// Each finding is under three names of its own, and one change to the store couldn't hold them
-// whole.
+// Each finding is under three names of its own, which would take over 64 MiB if they weren't cut.
 fn check_long_names(api: web.Client) {
   var texts = List<Text>()
   for i in 0..125 {

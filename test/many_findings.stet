@@ -1,4 +1,4 @@
-// Checks that the built server's search ends when its findings are too many for one change to hold.
+// Checks that the built server's search ends when it has over 64 MiB of findings to save.
 // slow/many_exports.stet does the same with ordinary files.
 import codec
 import ./common/steps { add, check, finished_progress, get_large, retire_logo, upload, with_server }
