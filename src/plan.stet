@@ -7,9 +7,9 @@ import ./coverage
 import ./guarantees
 import ./impact { Chain, Impact }
 import ./nesting
-import ./order { Group, Link, Rank }
+import ./order { Group, Rank }
 import ./ranking
-import ./report { ReportedFinding, Report }
+import ./report { Report, ReportedFinding }
 import ./search { Target }
 import ./state { State }
 import ./successors

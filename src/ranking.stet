@@ -12,6 +12,21 @@ import ./state { State }
 import ./successors
 import ./waits { Node, Route, Strength, waits_for }
 
+pub fn rank_tainted(state: State, assessed: Impact) -> Map<Target, Rank> {
+  proved require assessed.is_exact(state) and reaches_each_asset(state, assessed)
+  claim every target: Target { result.has(target) == assessed.tainted.has(target) }
+  claim follows_links(state, result) and follows_waits(state, result)
+  claim follows_nesting(state, result)
+
+  targets = assessed.tainted.keys()
+  weights = nesting.weigh(state, Set.of(targets.map(target => impact.file_of(state, target))))
+  by_node = rank_nodes(state, nodes_for(targets), weights)
+  ranks = own_ranks(targets, by_node)
+  proof links_are_followed(state, assessed, by_node, ranks)
+  proof waits_are_followed(state, assessed, by_node, ranks)
+  ranks
+}
+
 // Whether no link leads to a later group, and no copy to a later copy group, except from a retired
 // name.
 pub spec fn follows_links(state: State, ranks: Map<Target, Rank>) -> Bool {
@@ -79,21 +94,6 @@ pub spec fn reaches_each_asset(state: State, assessed: Impact) -> Bool {
   every name: Text {
     if state.assets.row(name) is not none { assessed.reached.has(:name(name)) }
   }
-}
-
-pub fn rank_tainted(state: State, assessed: Impact) -> Map<Target, Rank> {
-  proved require assessed.is_exact(state) and reaches_each_asset(state, assessed)
-  claim every target: Target { result.has(target) == assessed.tainted.has(target) }
-  claim follows_links(state, result) and follows_waits(state, result)
-  claim follows_nesting(state, result)
-
-  targets = assessed.tainted.keys()
-  weights = nesting.weigh(state, Set.of(targets.map(target => impact.file_of(state, target))))
-  by_node = rank_nodes(state, nodes_for(targets), weights)
-  ranks = own_ranks(targets, by_node)
-  proof links_are_followed(state, assessed, by_node, ranks)
-  proof waits_are_followed(state, assessed, by_node, ranks)
-  ranks
 }
 
 fn own_ranks(targets: [Target], by_node: Map<Node, Rank>) -> Map<Target, Rank> {

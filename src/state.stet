@@ -6,7 +6,7 @@ import ./contents { Contents }
 import ./findings { Findings }
 import ./problems { Problem }
 import ./search { Finding, Target }
-import ./labels { Department, Digest, Name }
+import ./labels { Department, Digest }
 import ./coverage
 import ./searcher
 import ./sweep

@@ -1,6 +1,6 @@
 // Starts the server on data that earlier releases saved, whose searches saw through less. The
 // versions are those of `File` in state.stet, and old_releases.tests has what each one stored.
-import server/saved_state { Tx }
+import server/saved_state
 import server/saved_state_disk
 import server/scenarios { TestClient, kill, start }
 import /test/common/packing { item, zipped }
