@@ -18,23 +18,22 @@
 - A download whose `sha256` is malformed or sent twice gets 400, even if no asset has that name.
 - The warning for an affected earlier version doesn't point to `/assets/:name`, whose findings are the current version's.
 - Departments are free text, compared exactly. Any designer may replace any department's asset, or move it to another.
-- A reference is a name in any ASCII case that isn't part of a longer one, as it is in "new-logo.png" and "logo.png.bak". It means the asset's current version, while a copy stays the version that was copied.
+- A dot makes a name part of a longer one if more of a name lies beyond it, so "logo.png.bak" isn't a reference to logo.png.
+- A reference means the asset's current version, while a copy stays the version that was copied. So containment is followed through earlier versions too.
 - A file has one finding for each inner file or name and each kind, even if there are more copies. The next shows once that one has been replaced.
-- An exact copy can't start in the middle of an escape that stands for several bytes, since no offset leads there. So `\u0089PNG` doesn't start a PNG, and `%89PNG` does.
 - An upload's `content-encoding` may be empty, or list `identity` more than once. One with two `content-type` lines gets 400.
-- Findings are in order of `offset`, whichever entries they're in. The first entry that has one wins, even if it's escaped there and plain in a later one.
+- Findings are in order of `offset`, whichever entries they're in. One that's escaped in an earlier entry wins over one that's plain in a later entry.
 - An archive is opened by the search, so the search isn't over until it has been, even if nothing is retired. Its `problem` shows from then on.
 - Entries are opened in directory order, each with all that's in it before the next. An entry that can't be unpacked counts toward both totals, with the bytes that came out of it. A folder counts as an entry, and so does a gzip's.
 - An archive that's five deep is searched as bytes, and the entries after it are still opened.
 - A ZIP is `damaged` if an entry's own header, or the sizes after its data, disagree with the directory about its method, sizes or CRC. So is one that spans disks or has two directories. An entry's name is the one in the directory.
 - A ZIP that has ZIP64's records is opened if the plain ones say the same.
-- Containment is followed through stored files, including earlier versions. Base64 inside base64 is only found if the file between them was uploaded.
 - Base64 may use the standard alphabet or the URL-safe one, with or without padding.
-- An asset with the same bytes as a retired one is affected. An empty file is never a copy of anything.
+- An empty file is never a copy of anything.
 - A retired asset can still be downloaded, but gets no new versions, and isn't a step in the plan.
 - If a successor is retired later, `replace_with` follows on to its own successor.
 - When it's chosen, a successor can't be retired already. Nor can it have the bytes of any version of an asset that it would replace, even through an earlier retirement, or a name that reads as a reference to one.
 - If several assets have had a copied file, its finding names one that's retired, or else one that has it now, or else the first that had it.
-- If assets lead to each other, no order suits every link. A copy then counts for more than a reference, and a copy of a current version comes before its container, unless it holds that too.
+- Among steps that lead to each other, a copy counts for more than a reference.
 - `percent_clear` leaves out retired assets, and is rounded down.
 - A removed member's uploads and retirements stay.
